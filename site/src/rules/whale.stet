@@ -1,0 +1,133 @@
+// One whale and its air. Whatever it's told to do, it keeps enough for its known way back.
+import ./chart { Point, Way }
+
+pub const full_lungs = 4000
+
+// No swim may use the last of a whale's air, which is kept for waiting in line at the hole.
+pub const reserve = 660
+
+// The air that a stroke costs. Calves have the most effort, and so the shortest range.
+pub const least_effort = 16
+pub type Effort = Int where least_effort <= it <= 60
+
+// No whale ever runs out.
+pub type Air = Int where 0 < it <= full_lungs
+
+// A whale that's venturing swims toward its goal and away from its refuge. One that's homing swims
+// to its refuge. The others are there already.
+pub type Doing = waiting | breathing | venturing(goal: Point) | homing
+
+// `way` leads to the whale's refuge, which is the hole where it expects its next breath.
+pub type Whale {
+  pub readonly id: Int,
+  pub readonly pod: Int,
+  pub readonly effort: Effort,
+  pub readonly air: Air = full_lungs,
+  pub readonly way: Way,
+  pub readonly doing: Doing = :waiting,
+}
+  claim if @is_swimming() { @air >= reserve + @effort * @way.strokes_left }
+  claim if not @is_swimming() { @way.strokes_left == 0 }
+
+pub fn Whale.new(id: Int, pod: Int, effort: Effort, hole: Point) -> Whale {
+  Whale { id, pod, effort, way: Way(hole, hole) }
+}
+
+pub fn Whale.position(self) -> Point { @way.position() }
+
+pub fn Whale.refuge(self) -> Point { @way.to }
+
+pub fn Whale.is_swimming(self) -> Bool { @doing is :venturing(_) | :homing }
+
+pub fn Whale.is_at(self, hole: Point) -> Bool { not @is_swimming() and @refuge() == hole }
+
+pub fn Whale.is_breathing_at(self, hole: Point) -> Bool {
+  @doing == :breathing and @refuge() == hole
+}
+
+// This is negative for a whale that has had to dip into its reserve.
+fn Whale.strokes_in_hand(self) -> Int { (@air - reserve).floor_div(@effort) }
+
+fn Whale.can_swim(self, strokes: Int) -> Bool {
+  claim result == (@air >= reserve + @effort * strokes)
+
+  strokes <= @strokes_in_hand()
+}
+
+// How far the whale could swim on the air that it has.
+pub fn Whale.range(self) -> Int { max(@strokes_in_hand(), 0) * chart.stride }
+
+// ## Orders
+
+// The whale sets out for the goal, or changes course, and keeps the refuge that it has.
+pub fn Whale.venture(edit self, goal: Point) {
+  if @can_swim(0) { @doing = :venturing(goal) }
+}
+
+pub fn Whale.turn_back(edit self) {
+  if @is_swimming() { @doing = :homing }
+}
+
+pub fn Whale.can_reach(self, hole: Point) -> Bool { @can_swim(@position().strokes_to(hole)) }
+
+// The whale gives up its refuge for another hole.
+pub fn Whale.head_for(edit self, hole: Point) {
+  proved require @can_reach(hole)
+
+  @way = Way(@position(), hole)
+  @doing = :homing
+}
+
+pub fn Whale.surface(edit self) {
+  if @doing == :waiting { @doing = :breathing }
+}
+
+pub fn Whale.make_room(edit self) {
+  if @doing == :breathing { @doing = :waiting }
+}
+
+// ## Time
+
+// A whale that waits its turn hangs still, and uses just one unit of air in a tick.
+pub fn Whale.tick(edit self) {
+  require @doing != :waiting or @air > 1
+  claim @refuge() == old @refuge()
+  claim if old @is_swimming() {
+    @air >= reserve
+  } else {
+    @air >= old @air - 1 and @doing == old @doing
+  }
+
+  claim if @is_swimming() { @air == old @air - @effort }
+
+  // It turns back only when one more stroke outward would leave too little for the way back.
+  claim if old @doing is :venturing(goal) {
+    (@doing == old @doing) == old @can_return_from(@position().step_toward(goal))
+  }
+
+  match @doing {
+    :waiting => @air -= 1
+    :breathing => @air = full_lungs
+    :venturing(goal) => @swim_out(@position().step_toward(goal))
+    :homing => @swim_home()
+  }
+}
+
+fn Whale.can_return_from(self, next: Point) -> Bool { @can_swim(1 + next.strokes_to(@refuge())) }
+
+fn Whale.swim_out(edit self, next: Point) {
+  require @is_swimming()
+
+  if not @can_return_from(next) { return @swim_home() }
+  @way = Way(next, @refuge())
+  @air -= @effort
+}
+
+fn Whale.swim_home(edit self) {
+  if @way.strokes_left > 0 {
+    @way.advance()
+    @air -= @effort
+  }
+
+  @doing = if @way.strokes_left > 0 { :homing } else { :waiting }
+}
