@@ -1,0 +1,123 @@
+// The holes and the whales together. Other modules can only change a Sound through these methods,
+// so its claims hold whatever the pods, the tide or the player do.
+import ./chart { Point }
+import ./hole { Hole, Kind, Radius, fresh_ticks, thin_ice_ticks }
+import ./line { breathing_at, can_all_wait, is_never_crowded }
+import ./whale { Effort, Whale, full_lungs, least_effort }
+
+// How far off a whale can tell whether a hole is open.
+pub const sight = 1400
+
+pub type Sound {
+  pub readonly holes: Map<Point, Hole> = Map(),
+  pub readonly whales: List<Whale> = [],
+  pub readonly until_turn: Int = line.turn_ticks,
+}
+  claim @whales.size <= line.most_whales and 0 < @until_turn <= line.turn_ticks
+  claim can_all_wait(@whales, @until_turn)
+  claim is_never_crowded(@whales, @holes)
+  claim every whale in @whales { can_count_on_refuge(whale, @holes) }
+
+// A whale that's at a hole has it open. A swimmer's refuge may close, but the swimmer would be out
+// of air to spend before that ice could grow too thick to break.
+spec fn can_count_on_refuge(whale: Whale, holes: Map<Point, Hole>) -> Bool {
+  refuge = holes.get(whale.refuge()) else return false
+  if not whale.is_swimming() { return refuge.is_open() }
+  (refuge.closed_for - fresh_ticks) * least_effort <= full_lungs - whale.air
+}
+
+pub fn Sound.new() -> Sound { Sound {} }
+
+// Opens a hole, or widens the one that's there.
+pub fn Sound.open(edit self, at: Point, by: Radius, kind: Kind = :gap) {
+  if by > 0 { @holes.get_or_insert(at, Hole(kind, 0)).widen(by) }
+}
+
+// Returns false if the sound is full, or there's no open hole there.
+pub fn Sound.add_whale(edit self, id: Int, pod: Int, effort: Effort, at: Point) -> Bool {
+  if @whales.size == line.most_whales or line.places_at(@holes, at) == 0 { return false }
+  @whales.push(Whale(id, pod, effort, at))
+  true
+}
+
+// A whale that's at the sea swims away. That's the only way to leave the sound.
+pub fn Sound.release(edit self, id: Int) -> Bool {
+  place = @whales.find_where(whale => whale.id == id) else return false
+  leaver = @whales[place]
+  if leaver.is_swimming() or @holes.get(leaver.refuge())?.kind != :sea { return false }
+  _ = @whales.remove(place)
+  true
+}
+
+// `growth` says how much ice grows in this tick at each place.
+pub fn Sound.tick(edit self, growth: pure fn(Point) -> Radius) {
+  claim @whales.size == old @whales.size
+
+  move_whales(edit @whales, @holes, @until_turn)
+  tend_holes(edit @holes, @whales, growth)
+  @until_turn -= 1
+  if @until_turn == 0 {
+    line.take_turn(edit @whales, @holes)
+    @until_turn = line.turn_ticks
+  }
+}
+
+// What's true of a whale that has had its tick, while its refuge has yet to.
+spec fn is_a_tick_ahead(whale: Whale, holes: Map<Point, Hole>) -> Bool {
+  refuge = holes.get(whale.refuge()) else return false
+  refuge.closed_for < thin_ice_ticks
+    and if whale.is_swimming() {
+      (refuge.closed_for + 1 - fresh_ticks) * least_effort <= full_lungs - whale.air
+    }
+}
+
+fn move_whales(edit whales: [Whale], holes: Map<Point, Hole>, until_turn: Int) {
+  proved require whales.size <= line.most_whales and 0 < until_turn <= line.turn_ticks
+  proved require can_all_wait(whales, until_turn)
+  proved require every whale in whales { can_count_on_refuge(whale, holes) }
+  claim every place, whale in whales { whale.air > until_turn - 1 + place * line.turn_ticks }
+  claim every whale in whales { is_a_tick_ahead(whale, holes) }
+  claim every at: Point { breathing_at(whales, at) == breathing_at(old whales, at) }
+
+  for edit whale in whales { whale.tick() }
+}
+
+fn tend_holes(edit holes: Map<Point, Hole>, whales: [Whale], growth: pure fn(Point) -> Radius) {
+  proved require every whale in whales { is_a_tick_ahead(whale, holes) }
+  proved require is_never_crowded(whales, holes)
+  claim every whale in whales { can_count_on_refuge(whale, holes) }
+  claim is_never_crowded(whales, holes)
+
+  for at, edit hole in holes {
+    invariant every key, before in old holes {
+      holes.get(key) is some(now)
+        and if _rest.has(key) {
+          identical(now, before)
+        } else {
+          is_tended(now, before, whales, key)
+        }
+    }
+
+    tend(edit hole, whales, at, growth(at))
+  }
+
+  prove every whale in whales { can_count_on_refuge(whale, holes) }
+  holes.retain((_, hole) => not hole.is_gone())
+}
+
+spec fn is_tended(now: Hole, before: Hole, whales: [Whale], at: Point) -> Bool {
+  now.closed_for <= before.closed_for + 1 and every whale in whales {
+    if whale.is_at(at) { now.is_open() and now.places() >= before.places() }
+  }
+}
+
+fn tend(edit hole: Hole, whales: [Whale], at: Point, growth: Radius) {
+  proved require every whale in whales {
+    if whale.is_at(at) { hole.closed_for <= thin_ice_ticks }
+  }
+
+  claim is_tended(hole, old hole, whales, at)
+
+  if whales.any(whale => whale.is_at(at)) { hole.keep_open() } else { hole.freeze(growth) }
+  if whales.any(whale => whale.position().distance_to(at) <= sight) { hole.report() }
+}
