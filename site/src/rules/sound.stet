@@ -1,12 +1,10 @@
 // The holes and the whales together. Other modules can only change a Sound through these methods,
 // so its claims hold whatever the pods, the tide or the player do.
 import ./chart { Point }
-import ./hole { Hole, Kind, Radius, fresh_ticks, thin_ice_ticks }
+import ./crossing { sight }
+import ./hole { Hole, Kind, News, Radius, fresh_ticks, thin_ice_ticks }
 import ./line { breathing_at, can_all_wait, is_never_crowded }
 import ./whale { Effort, Whale, full_lungs, least_effort }
-
-// How far off a whale can tell whether a hole is open.
-pub const sight = 1400
 
 pub type Sound {
   pub readonly holes: Map<Point, Hole> = Map(),
@@ -48,6 +46,73 @@ pub fn Sound.release(edit self, id: Int) -> Bool {
   _ = @whales.remove(place)
   true
 }
+
+// ## Orders
+
+// Sends a whale out from its refuge, or changes its course.
+pub fn Sound.steer(edit self, id: Int, goal: Point) {
+  place = @whales.find_where(whale => whale.id == id) else return
+  @whales[place].venture(goal)
+}
+
+pub fn Sound.recall(edit self, id: Int) {
+  place = @whales.find_where(whale => whale.id == id) else return
+  @whales[place].turn_back()
+}
+
+// Sends one whale to another hole, if the news of it is fresh and the whale has the air.
+pub fn Sound.send(edit self, id: Int, to: Point) -> Bool {
+  place = @whales.find_where(whale => whale.id == id) else return false
+  if @news_of(to)?.is_fresh() != true or not @whales[place].can_reach(to) { return false }
+  @whales[place].head_for(to)
+  true
+}
+
+pub fn Sound.news_of(self, at: Point) -> News? { try @holes.get(at)?.news }
+
+pub fn Sound.can_cross(self, pod: Int, to: Point) -> Bool {
+  news = @news_of(to) else return false
+  @whales.all(whale => whale.pod != pod or crossing.can_attempt(whale, to, news))
+}
+
+// The whole pod sets out, or none of it does.
+pub fn Sound.cross(edit self, pod: Int, to: Point) -> Bool {
+  claim result == old @can_cross(pod, to)
+  claim if not result { identical(self, old self) }
+  claim @whales.size == old @whales.size
+  claim if result {
+    every place, before in old @whales {
+      if before.pod == pod {
+        before.range() >= before.position().distance_to(to)
+          and crossing.is_bound_for(@whales[place], to)
+      } else {
+        identical(@whales[place], before)
+      }
+    }
+  }
+
+  if not @can_cross(pod, to) { return false }
+  news = @news_of(to) else return false
+  for place in 0..@whales.size {
+    invariant @whales.size == old @whales.size
+    invariant every other, before in old @whales {
+      if before.pod == pod and other < place {
+        crossing.is_bound_for(@whales[other], to)
+      } else {
+        identical(@whales[other], before)
+      }
+    }
+
+    invariant can_all_wait(@whales, @until_turn) and is_never_crowded(@whales, @holes)
+    invariant every whale in @whales { can_count_on_refuge(whale, @holes) }
+
+    if @whales[place].pod == pod { crossing.attempt(edit @whales[place], to, news) }
+  }
+
+  true
+}
+
+// ## Time
 
 // `growth` says how much ice grows in this tick at each place.
 pub fn Sound.tick(edit self, growth: pure fn(Point) -> Radius) {

@@ -51,3 +51,57 @@ test "a whale can leave from the sea, and from nowhere else" {
   expect sound.release(1) == (kind == :sea)
   expect sound.whales.is_empty() == (kind == :sea)
 }
+
+// Pod 1 is an adult and two calves, of which the weaker has a range of 4,980 on full lungs. Whale 4
+// is a stranger that has seen the hole to the east, and swum off.
+fn pod_with_news(east: Point, news_age: Int) -> Sound {
+  var sound = Sound()
+  sound.open(home, hole.widest, kind: :inlet)
+  sound.open(east, 3000)
+  for id, effort in [16, 30, 40] { expect sound.add_whale(id, 1, effort, home) }
+  expect sound.add_whale(4, 2, 16, east)
+  run(edit sound, 1)
+  expect sound.send(4, home)
+  while sound.news_of(east)?.age == 0 { run(edit sound, 1) }
+  run(edit sound, news_age - 1)
+  sound
+}
+
+fn east_by(distance: Int) -> Point { Point.nearest(home.x + distance, home.y) }
+
+fn is_pod_at(sound: Sound, at: Point) -> Bool {
+  sound.whales.all(whale => whale.pod != 1 or whale.is_at(at))
+}
+
+test "on fresh news, a pod goes as far as its weakest calf can swim" {
+  expect not pod_with_news(east_by(4981), 50).can_cross(1, east_by(4981))
+  var sound = pod_with_news(east_by(4980), 50)
+  expect sound.cross(1, east_by(4980))
+  run(edit sound, 83)
+  expect is_pod_at(sound, east_by(4980))
+}
+
+test "a pod that finds new ice over its hole breaks through" {
+  east = east_by(4000)
+  var sound = pod_with_news(east, hole.fresh_ticks)
+  expect sound.cross(1, east)
+  for _ in 0..66 { sound.tick(_ => 500) }
+  expect line.places_at(sound.holes, east) == 0
+  run(edit sound, 1)
+  expect is_pod_at(sound, east) and line.places_at(sound.holes, east) == 2
+}
+
+test "on stale news, a pod goes only where it could turn back from" {
+  expect not pod_with_news(east_by(3661), 200).can_cross(1, east_by(3661))
+  var sound = pod_with_news(east_by(3660), 200)
+  expect sound.cross(1, east_by(3660))
+  expect sound.whales.all(whale => whale.refuge() == home)
+  run(edit sound, 38)
+  expect sound.news_of(east_by(3660))?.age == 0 and sound.cross(1, east_by(3660))
+}
+
+test "no pod sets out for a hole that it hasn't heard of" {
+  var sound = pod_with_news(east_by(4000), 50)
+  sound.open(east_by(2000), 3000)
+  expect not sound.cross(1, east_by(2000)) and not sound.send(0, east_by(2000))
+}

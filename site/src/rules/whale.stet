@@ -48,7 +48,7 @@ pub fn Whale.is_breathing_at(self, hole: Point) -> Bool {
 // This is negative for a whale that has had to dip into its reserve.
 fn Whale.strokes_in_hand(self) -> Int { (@air - reserve).floor_div(@effort) }
 
-fn Whale.can_swim(self, strokes: Int) -> Bool {
+pub fn Whale.can_swim(self, strokes: Int) -> Bool {
   claim result == (@air >= reserve + @effort * strokes)
 
   strokes <= @strokes_in_hand()
