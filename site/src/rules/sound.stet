@@ -26,6 +26,8 @@ spec fn can_count_on_refuge(whale: Whale, holes: Map<Point, Hole>) -> Bool {
 
 pub fn Sound.new() -> Sound { Sound {} }
 
+pub fn Sound.whale(self, id: Int) -> Whale? { @whales.first_where(whale => whale.id == id) }
+
 // Opens a hole, or widens the one that's there.
 pub fn Sound.open(edit self, at: Point, by: Radius, kind: Kind = :gap) {
   if by > 0 { @holes.get_or_insert(at, Hole(kind, 0)).widen(by) }

@@ -1,0 +1,121 @@
+// Where a scout chooses to go. When it has to turn back isn't decided here, but by its air.
+import random { Rng }
+import shading { direction }
+import ../rules/chart { Point }
+import ../rules/crossing { sight }
+import ../rules/line
+import ../rules/sound { Sound }
+import ../rules/whale { Whale }
+import ./events { Event }
+import ./meters
+
+// A scout that's exploring turns by `curl` radians in each tick, so its track is a loop.
+pub type Errand =
+  | resting(ticks: Int)
+  | exploring(heading: F32, curl: F32)
+  | checking(lead: Point)
+  | visiting(hole: Point, ticks_to_breathe: Int)
+  | returning
+
+pub type Scout { pub readonly id: Int, pub readonly errand: Errand }
+
+// What the scouts of one pod share, until it moves on. `lead` is a place that's worth a look.
+pub data Search {
+  home: Point,
+  lead: Point? = none,
+  visited: List<Point> = [],
+  is_over: Bool = false,
+}
+
+// A hole is only of interest if it's at least this much nearer to the sea than home is.
+pub const least_progress = 600
+
+const rested_air = whale.full_lungs * 9 / 10
+
+pub fn Scout.new(id: Int, rest_ticks: Int) -> Scout { Scout { id, errand: :resting(rest_ticks) } }
+
+pub fn Scout.is_home(self) -> Bool { @errand is :resting(_) }
+
+pub fn Scout.think(
+  edit self,
+  edit sound: Sound,
+  edit search: Search,
+  edit rng: Rng,
+  edit events: List<Event>,
+) {
+  me = sound.whale(@id) else panic("a scout left the sound without its pod")
+  @errand = match @errand {
+    :resting(ticks) => rest(me, ticks, search, edit rng)
+    :exploring(_, _) | :checking(_) => @look_around(me, edit sound, edit search, edit events)
+    :visiting(hole, 0) => go_home(me, hole, edit sound, search.home, edit events)
+    :visiting(hole, ticks) => :visiting(hole, ticks - Int(me.is_breathing_at(hole)))
+    :returning => if me.is_at(search.home) { :resting(rng.between(10, 40)) } else { :returning }
+  }
+
+  @steer(me, edit sound, edit search)
+}
+
+fn rest(me: Whale, ticks: Int, search: Search, edit rng: Rng) -> Errand {
+  is_eager = ticks <= 0 or search.lead is not none
+  if search.is_over or not is_eager or me.air < rested_air { return :resting(max(ticks - 1, 0)) }
+
+  // The scout aims to one side of where it means to search, and curls round toward it.
+  (bearing, curl) = (F32(rng.float() - 0.5) * 2.3, F32(rng.float() - 0.5) * 0.04)
+  :exploring(bearing - curl * 45, curl)
+}
+
+fn Scout.look_around(
+  self,
+  me: Whale,
+  edit sound: Sound,
+  edit search: Search,
+  edit events: List<Event>,
+) -> Errand {
+  if discovery(me, sound, search) is some(hole) and sound.send(@id, hole) {
+    search.visited.push(hole)
+    events.push(:called(me.position()))
+    return :visiting(hole, line.turn_ticks - 1)
+  }
+
+  is_at_lead = @errand == :checking(me.position())
+  if me.doing is :venturing(_) and not search.is_over and not is_at_lead { return @errand }
+  sound.recall(@id)
+  :returning
+}
+
+// An open hole in sight that leads toward the sea, and that this pod hasn't tried yet.
+fn discovery(me: Whale, sound: Sound, search: Search) -> Point? {
+  for at, hole in sound.holes {
+    is_new =
+      hole.kind == :sea or (at.x >= search.home.x + least_progress and not search.visited.has(at))
+    if is_new and hole.is_open() and me.position().distance_to(at) <= sight { return at }
+  }
+
+  none
+}
+
+// Once it has breathed at the hole that it found, the scout calls again and goes for the others.
+fn go_home(
+  me: Whale,
+  hole: Point,
+  edit sound: Sound,
+  home: Point,
+  edit events: List<Event>,
+) -> Errand {
+  if not sound.send(me.id, home) { return :visiting(hole, 0) }
+  events.push(:called(hole))
+  :returning
+}
+
+fn Scout.steer(edit self, me: Whale, edit sound: Sound, edit search: Search) {
+  if @errand is :exploring(_, _) and search.lead.take() is some(lead) { @errand = :checking(lead) }
+  match @errand {
+    :exploring(heading, curl) => {
+      ahead = meters.of(me.position()) + direction(heading) * 8
+      sound.steer(@id, meters.to_point(meters.in_channel(ahead)))
+      @errand = :exploring(heading + curl, curl)
+    }
+    :checking(lead) => sound.steer(@id, lead)
+    else => {}
+  }
+}
