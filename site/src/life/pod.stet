@@ -1,0 +1,144 @@
+// A family of belugas, which waits at one hole until it hears of a better one that it can reach.
+import random { Rng }
+import ../rules/chart { Point }
+import ../rules/crossing
+import ../rules/hole { News }
+import ../rules/line
+import ../rules/sound { Sound }
+import ../rules/whale { Whale }
+import ./events { Event }
+import ./scout { Scout, Search, least_progress }
+
+// A pod that's gathering has chosen its next hole, and is waiting for its scouts and its breath.
+pub type Plan = searching | gathering(to: Point) | crossing(to: Point) | retreating | leaving | gone
+
+// `calf` is the whale with the shortest range. `ticks` counts from the last change of home.
+pub type Pod {
+  pub readonly id: Int,
+  pub readonly name: Text,
+  pub readonly calf_name: Text,
+  pub readonly calf: Int,
+  pub readonly members: List<Int>,
+  pub readonly scouts: List<Scout>,
+  pub readonly plan: Plan = :searching,
+  search: Search,
+  ticks: Int = 0,
+}
+
+const shortest_stay = 7 * chart.ticks_per_second
+
+// The efforts come from the strongest whale to the weakest, and the first two are the scouts'.
+pub data Family { name: Text, calf_name: Text, efforts: List<whale.Effort> }
+
+pub fn Pod.new(id: Int, family: Family, home: Point, edit sound: Sound) -> Pod {
+  members = List.filled_by(family.efforts.size, k => id * line.most_whales + k)
+  for k, member in members {
+    if not sound.add_whale(member, id, family.efforts[k], home) { panic("no room for the pod") }
+  }
+
+  Pod {
+    id,
+    name: family.name,
+    calf_name: family.calf_name,
+    calf: members[members.size - 1],
+    members,
+    scouts: scouts_of(members),
+    search: Search { home },
+  }
+}
+
+// The second scout waits a while, so that the two don't come and go together.
+fn scouts_of(members: [Int]) -> List<Scout> { [Scout(members[0], 5), Scout(members[1], 45)] }
+
+pub fn Pod.home(self) -> Point { @search.home }
+
+pub fn Pod.weakest(self, sound: Sound) -> Whale {
+  sound.whale(@calf) else panic("a calf left the sound without its pod")
+}
+
+// Breaking ice is loud, and a scout will go to look if it's ahead and not too far.
+pub fn Pod.hear_ice(edit self, at: Point) {
+  if @is_progress(at) and @home().distance_to(at) < 7000 { @search.lead = at }
+}
+
+fn Pod.is_progress(self, at: Point) -> Bool { at.x >= @home().x + least_progress }
+
+pub fn Pod.think(edit self, edit sound: Sound, edit rng: Rng, edit events: List<Event>) {
+  @ticks += 1
+  match @plan {
+    :searching | :gathering(_) => @stay(edit sound, edit rng, edit events)
+    :crossing(to) => @keep_crossing(to, edit sound, edit events)
+    :retreating => if @is_all_at(@home(), sound) { @settle(@home(), sound) }
+    :leaving => if @ticks > shortest_stay / 2 { @leave(edit sound, edit events) }
+    :gone => {}
+  }
+}
+
+fn Pod.stay(edit self, edit sound: Sound, edit rng: Rng, edit events: List<Event>) {
+  choice = if @ticks < shortest_stay { none } else { @choose(sound) }
+  @search.is_over = choice is not none
+  for edit scout in @scouts { scout.think(edit sound, edit @search, edit rng, edit events) }
+
+  @plan = if choice is some(to) { :gathering(to) } else { :searching }
+  is_gathered = @scouts.all(scout => scout.is_home()) and @is_all_at(@home(), sound)
+  if choice is some(to) and is_gathered and sound.cross(@id, to) { @plan = :crossing(to) }
+}
+
+// The holes ahead that the pod has heard of.
+pub fn Pod.prospects(self, sound: Sound) -> List<(Point, News)> {
+  var prospects = List<(Point, News)>()
+  for at, hole in sound.holes {
+    if hole.news is some(news) and (@is_progress(at) or hole.kind == :sea) {
+      prospects.push((at, news))
+    }
+  }
+
+  prospects
+}
+
+// The pod plans by what its calf can do when rested, so that it doesn't change its mind with every
+// breath.
+fn Pod.choose(self, sound: Sound) -> Point? {
+  strokes = @weakest(sound).rested_strokes()
+  reachable =
+    @prospects(sound).filter(((at, news)) => crossing.strokes_needed(@home(), at, news) <= strokes)
+  reachable.max_by(((at, news)) => appeal(at, news)).map(((at, _)) => at)
+}
+
+// A hole is better for being nearer the sea, and worse for each tick that its news has aged.
+fn appeal(at: Point, news: News) -> Int { at.x - news.age * 4 }
+
+fn Pod.keep_crossing(edit self, to: Point, edit sound: Sound, edit events: List<Event>) {
+  if @is_all_at(to, sound) { return @settle(to, sound) }
+  calf = @weakest(sound)
+  if calf.refuge() == to { return }
+
+  // The pod set out on stale news. It commits if that's confirmed, and otherwise it turns back as
+  // soon as it hears the worst, or its calf has to.
+  news = sound.news_of(to)
+  if news?.is_fresh() == true and sound.cross(@id, to) { return }
+  if news is not none and @members.all(id => sound.whale(id)?.doing == :venturing(to)) { return }
+  for id in @members { sound.recall(id) }
+  @plan = :retreating
+  events.push(:turned_back(@name))
+}
+
+fn Pod.is_all_at(self, at: Point, sound: Sound) -> Bool {
+  sound.whales.all(whale => whale.pod != @id or whale.is_at(at))
+}
+
+fn Pod.settle(edit self, home: Point, sound: Sound) {
+  @plan = if sound.holes.get(home)?.kind == :sea { :leaving } else { :searching }
+  @search = Search { home }
+  @scouts = scouts_of(@members)
+  @ticks = 0
+}
+
+fn Pod.leave(edit self, edit sound: Sound, edit events: List<Event>) {
+  for id in @members {
+    if not sound.release(id) { panic("a whale missed the sea") }
+  }
+
+  @plan = :gone
+  events.push(:reached_sea(@name, @members.size))
+}

@@ -1,0 +1,89 @@
+const home = Point { x: 3000, y: 6000 }
+
+// The calf can swim 83 strokes, which is 49.8 meters.
+const family = Family { name: "Test", calf_name: "Tiny", efforts: [16, 16, 20, 30, 40] }
+
+data Trial { sound: Sound, pod: Pod, rng: Rng, events: List<Event> = [] }
+
+fn east_by(distance: Int) -> Point { Point.nearest(home.x + distance, home.y) }
+
+// The pod has just heard a hole being opened.
+fn Trial.new(hole: Point, kind: hole.Kind = :gap) -> Trial {
+  var sound = Sound()
+  sound.open(home, 6000)
+  sound.open(hole, 6000, kind: kind)
+  var pod = Pod(1, family, home, edit sound)
+  pod.hear_ice(hole)
+  Trial { sound, pod, rng: random.new(1) }
+}
+
+fn Trial.run(edit self, ticks: Int, growth: hole.Radius = 0) {
+  for _ in 0..ticks {
+    @pod.think(edit @sound, edit @rng, edit @events)
+    @sound.tick(_ => growth)
+  }
+}
+
+test "a pod crosses to the hole that its scout found, with everyone" {
+  var trial = Trial(east_by(4900))
+  trial.run(400)
+  expect trial.pod.home() == east_by(4900)
+  expect trial.sound.whales.map(whale => whale.refuge()) == List.filled(5, east_by(4900))
+}
+
+test "a pod stays put if only its adults could make the crossing" {
+  var trial = Trial(east_by(5100))
+  for _ in 0..1000 {
+    trial.run(1)
+    expect trial.pod.weakest(trial.sound).is_at(home)
+  }
+
+  expect trial.events.has(:called(east_by(5100)))
+}
+
+test "a pod doesn't go back toward the inlet" {
+  var trial = Trial(east_by(-1000))
+  trial.run(600)
+  expect trial.sound.news_of(east_by(-1000)) is not none and trial.pod.home() == home
+}
+
+test "a pod that reaches the sea leaves the sound" {
+  var trial = Trial(east_by(3000), kind: :sea)
+  trial.run(400)
+  expect trial.pod.plan == :gone and trial.sound.whales.is_empty()
+  expect trial.events.last() == :reached_sea("Test", 5)
+}
+
+// The pod hears of a hole, and is then kept from acting until the news is stale.
+fn stale_trial(growth: hole.Radius) -> Trial {
+  var trial = Trial(east_by(3500))
+  while trial.pod.plan != :gathering(east_by(3500)) or not trial.pod.scouts[0].is_home() {
+    for edit scout in trial.pod.scouts[..1] {
+      scout.think(edit trial.sound, edit trial.pod.search, edit trial.rng, edit trial.events)
+    }
+
+    trial.sound.tick(_ => 0)
+    if trial.sound.news_of(east_by(3500)) is not none { trial.pod.plan = :gathering(east_by(3500)) }
+  }
+
+  for _ in 0..hole.fresh_ticks { trial.sound.tick(_ => growth) }
+  trial.pod.ticks = shortest_stay
+  trial.run(1)
+  expect trial.pod.plan == :crossing(east_by(3500))
+  expect trial.sound.whales.all(whale => whale.refuge() == home)
+  trial
+}
+
+test "on stale news of a hole that's still open, the pod gets there" {
+  var trial = stale_trial(0)
+  trial.run(62)
+  expect trial.pod.home() == east_by(3500) and not trial.events.has(:turned_back("Test"))
+}
+
+test "on stale news of a hole that has frozen, the whole pod turns back" {
+  var trial = stale_trial(100)
+  trial.run(40)
+  expect trial.pod.plan == :retreating and trial.events.last() == :turned_back("Test")
+  trial.run(35)
+  expect trial.pod.plan == :searching and trial.pod.weakest(trial.sound).is_at(home)
+}
