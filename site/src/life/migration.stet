@@ -1,0 +1,104 @@
+// The whole migration: pods come in at the inlet, the tide works the ice, and pods leave by the
+// sea.
+import random { Rng }
+import shading { Vec2, vec2 }
+import ../rules/chart { Point }
+import ../rules/hole { Radius }
+import ../rules/line
+import ../rules/sound { Sound }
+import ./events { Event }
+import ./families
+import ./meters
+import ./pod { Pod }
+import ./tide
+
+pub const inlet = Point { x: 900, y: 6900 }
+pub const most_pods = line.most_whales / families.largest
+
+const ticks_between_pods = 25 * chart.ticks_per_second
+const cracks_per_tick = 0.02
+
+// Holes that are closer together than this would be one hole.
+const hole_spacing = 1100
+
+// `inlet_empty_for` is in ticks. `events` holds what has happened since they were last taken.
+pub type Migration {
+  pub readonly sound: Sound,
+  pub readonly pods: List<Pod> = [],
+  pub readonly ticks: Int = 0,
+  pub readonly whales_at_sea: Int = 0,
+  pods_so_far: Int = 0,
+  inlet_empty_for: Int = 0,
+  events: List<Event> = [],
+  rng: Rng,
+}
+
+// It opens with the migration under way: one pod at the inlet, and two that are farther on.
+pub fn Migration.new(seed: Int) -> Migration {
+  var sound = Sound()
+  sound.open(inlet, hole.widest, kind: :inlet)
+  for k in 0..7 {
+    sound.open(Point { x: 22_400, y: 1800 + k * 1650 }, hole.widest, kind: :sea)
+  }
+
+  for (x, y) in [(4300, 4600), (7600, 5300), (10_600, 8500), (6900, 9300), (13_900, 6600)] {
+    sound.open(Point { x, y }, 6000)
+  }
+
+  var migration = Migration { sound, rng: random.new(seed) }
+  for home in [Point { x: 10_600, y: 8500 }, Point { x: 4300, y: 4600 }, inlet] {
+    migration.add_pod(home)
+  }
+
+  migration
+}
+
+pub fn Migration.seconds(self) -> F32 { meters.seconds(@ticks) }
+
+pub fn Migration.take_events(edit self) -> List<Event> { replace(edit @events, []) }
+
+pub fn Migration.tick(edit self) {
+  @ticks += 1
+  for edit pod in @pods { pod.think(edit @sound, edit @rng, edit @events) }
+  @whales_at_sea += @pods.sum(pod => if pod.plan == :gone { pod.members.size } else { 0 })
+  @pods.retain(pod => pod.plan != :gone)
+  @welcome_pod()
+  @let_tide_crack_ice()
+  @pass_time()
+}
+
+fn Migration.pass_time(edit self) {
+  closed = @sound.holes.keys().filter(at => line.places_at(@sound.holes, at) == 0)
+  seconds = @seconds()
+  @sound.tick(at => tide.ice_growth(meters.of(at), seconds))
+  for at in closed {
+    if line.places_at(@sound.holes, at) > 0 { @events.push(:broke_through(at)) }
+  }
+}
+
+fn Migration.welcome_pod(edit self) {
+  @inlet_empty_for = if @pods.any(pod => pod.home() == inlet) { 0 } else { @inlet_empty_for + 1 }
+  if @inlet_empty_for >= ticks_between_pods and @pods.size < most_pods { @add_pod(inlet) }
+}
+
+fn Migration.add_pod(edit self, home: Point) {
+  @pods.push(Pod(@pods_so_far, families.family(@pods_so_far, edit @rng), home, edit @sound))
+  @pods_so_far += 1
+}
+
+fn Migration.let_tide_crack_ice(edit self) {
+  if not @rng.chance(cracks_per_tick) { return }
+  (across, down) = @rng.float32_pair()
+  place = meters.channel_start + (meters.channel_end - meters.channel_start) * vec2(across, down)
+  at = meters.to_point(place)
+  if tide.pressure(place, @seconds()) < 0 and @hole_near(at) is none {
+    @sound.open(at, @rng.between(3000, 5500))
+    @events.push(:cracked(at))
+  }
+}
+
+// The nearest hole, open or closed, that's too close for another to be made here.
+fn Migration.hole_near(self, at: Point) -> Point? {
+  nearest = try @sound.holes.keys().min_by(hole => hole.distance_to(at))
+  if nearest.distance_to(at) < hole_spacing { nearest } else { none }
+}
