@@ -16,7 +16,7 @@ pub const inlet = Point { x: 900, y: 6900 }
 pub const most_pods = line.most_whales / families.largest
 
 const ticks_between_pods = 25 * chart.ticks_per_second
-const cracks_per_tick = 0.02
+const cracks_per_tick = 0.035
 
 // Holes that are closer together than this would be one hole.
 const hole_spacing = 1100
@@ -92,7 +92,7 @@ fn Migration.let_tide_crack_ice(edit self) {
   place = meters.channel_start + (meters.channel_end - meters.channel_start) * vec2(across, down)
   at = meters.to_point(place)
   if tide.pressure(place, @seconds()) < 0 and @hole_near(at) is none {
-    @sound.open(at, @rng.between(3000, 5500))
+    @sound.open(at, @rng.between(2200, 5000))
     @events.push(:cracked(at))
   }
 }

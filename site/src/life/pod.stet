@@ -23,9 +23,16 @@ pub type Pod {
   pub readonly plan: Plan = :searching,
   search: Search,
   ticks: Int = 0,
+  gathered_for: Int = 0,
 }
 
-const shortest_stay = 7 * chart.ticks_per_second
+// After each crossing the calf nurses, while the scouts' first finds grow stale.
+const nursing_ticks = 15 * chart.ticks_per_second
+const last_breath_ticks = 4 * chart.ticks_per_second
+const leaving_ticks = 4 * chart.ticks_per_second
+
+// A pod will share a hole with one other, but it won't join a bigger crowd than this.
+const largest_crowd = 8
 
 // The efforts come from the strongest whale to the weakest, and the first two are the scouts'.
 pub data Family { name: Text, calf_name: Text, efforts: List<whale.Effort> }
@@ -43,7 +50,7 @@ pub fn Pod.new(id: Int, family: Family, home: Point, edit sound: Sound) -> Pod {
     calf: members[members.size - 1],
     members,
     scouts: scouts_of(members),
-    search: Search { home },
+    search: Search { home, strokes: whale.rested_strokes(family.efforts[members.size - 1]) },
   }
 }
 
@@ -51,6 +58,11 @@ pub fn Pod.new(id: Int, family: Family, home: Point, edit sound: Sound) -> Pod {
 fn scouts_of(members: [Int]) -> List<Scout> { [Scout(members[0], 5), Scout(members[1], 45)] }
 
 pub fn Pod.home(self) -> Point { @search.home }
+
+// How far the pod will plan to swim on fresh news.
+pub fn Pod.range(self) -> Int { @search.strokes * chart.stride }
+
+pub fn Pod.is_nursing(self) -> Bool { @ticks < nursing_ticks }
 
 pub fn Pod.weakest(self, sound: Sound) -> Whale {
   sound.whale(@calf) else panic("a calf left the sound without its pod")
@@ -69,19 +81,25 @@ pub fn Pod.think(edit self, edit sound: Sound, edit rng: Rng, edit events: List<
     :searching | :gathering(_) => @stay(edit sound, edit rng, edit events)
     :crossing(to) => @keep_crossing(to, edit sound, edit events)
     :retreating => if @is_all_at(@home(), sound) { @settle(@home(), sound) }
-    :leaving => if @ticks > shortest_stay / 2 { @leave(edit sound, edit events) }
+    :leaving => if @ticks > leaving_ticks { @leave(edit sound, edit events) }
     :gone => {}
   }
 }
 
 fn Pod.stay(edit self, edit sound: Sound, edit rng: Rng, edit events: List<Event>) {
-  choice = if @ticks < shortest_stay { none } else { @choose(sound) }
-  @search.is_over = choice is not none
+  choice = if @is_nursing() { none } else { @choose(sound) }
+  @search.choice = choice
   for edit scout in @scouts { scout.think(edit sound, edit @search, edit rng, edit events) }
 
   @plan = if choice is some(to) { :gathering(to) } else { :searching }
-  is_gathered = @scouts.all(scout => scout.is_home()) and @is_all_at(@home(), sound)
-  if choice is some(to) and is_gathered and sound.cross(@id, to) { @plan = :crossing(to) }
+  @gathered_for = if choice is some(to) and @is_gathered(to) { @gathered_for + 1 } else { 0 }
+  if choice is some(to) and @gathered_for > last_breath_ticks and sound.cross(@id, to) {
+    @plan = :crossing(to)
+  }
+}
+
+fn Pod.is_gathered(self, to: Point) -> Bool {
+  @scouts.all(scout => scout.is_home() or scout.is_calling_from(to))
 }
 
 // The holes ahead that the pod has heard of.
@@ -96,17 +114,20 @@ pub fn Pod.prospects(self, sound: Sound) -> List<(Point, News)> {
   prospects
 }
 
-// The pod plans by what its calf can do when rested, so that it doesn't change its mind with every
-// breath.
 fn Pod.choose(self, sound: Sound) -> Point? {
-  strokes = @weakest(sound).rested_strokes()
-  reachable =
-    @prospects(sound).filter(((at, news)) => crossing.strokes_needed(@home(), at, news) <= strokes)
+  reachable = @prospects(sound).filter(((at, news)) => {
+    crossing.strokes_needed(@home(), at, news) <= @search.strokes and not is_crowded(at, sound)
+  })
+
   reachable.max_by(((at, news)) => appeal(at, news)).map(((at, _)) => at)
 }
 
+pub fn is_crowded(at: Point, sound: Sound) -> Bool {
+  sound.whales.count(whale => whale.refuge() == at) > largest_crowd
+}
+
 // A hole is better for being nearer the sea, and worse for each tick that its news has aged.
-fn appeal(at: Point, news: News) -> Int { at.x - news.age * 4 }
+fn appeal(at: Point, news: News) -> Int { at.x - news.age }
 
 fn Pod.keep_crossing(edit self, to: Point, edit sound: Sound, edit events: List<Event>) {
   if @is_all_at(to, sound) { return @settle(to, sound) }
@@ -129,7 +150,7 @@ fn Pod.is_all_at(self, at: Point, sound: Sound) -> Bool {
 
 fn Pod.settle(edit self, home: Point, sound: Sound) {
   @plan = if sound.holes.get(home)?.kind == :sea { :leaving } else { :searching }
-  @search = Search { home }
+  @search = Search { home, strokes: @search.strokes }
   @scouts = scouts_of(@members)
   @ticks = 0
 }

@@ -67,7 +67,8 @@ fn stale_trial(growth: hole.Radius) -> Trial {
   }
 
   for _ in 0..hole.fresh_ticks { trial.sound.tick(_ => growth) }
-  trial.pod.ticks = shortest_stay
+  trial.pod.ticks = nursing_ticks
+  trial.pod.gathered_for = last_breath_ticks
   trial.run(1)
   expect trial.pod.plan == :crossing(east_by(3500))
   expect trial.sound.whales.all(whale => whale.refuge() == home)
@@ -81,7 +82,7 @@ test "on stale news of a hole that's still open, the pod gets there" {
 }
 
 test "on stale news of a hole that has frozen, the whole pod turns back" {
-  var trial = stale_trial(100)
+  var trial = stale_trial(200)
   trial.run(40)
   expect trial.pod.plan == :retreating and trial.events.last() == :turned_back("Test")
   trial.run(35)

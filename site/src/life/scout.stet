@@ -15,26 +15,40 @@ pub type Errand =
   | exploring(heading: F32, curl: F32)
   | checking(lead: Point)
   | visiting(hole: Point, ticks_to_breathe: Int)
+  | calling(hole: Point, patience: Int)
   | returning
 
 pub type Scout { pub readonly id: Int, pub readonly errand: Errand }
 
-// What the scouts of one pod share, until it moves on. `lead` is a place that's worth a look.
+// What the scouts of one pod share, until it moves on. `strokes` is how many the calf can swim,
+// `lead` is a place that's worth a look, and `choice` is the hole that the pod has settled on.
 pub data Search {
   home: Point,
+  strokes: Int,
   lead: Point? = none,
   visited: List<Point> = [],
-  is_over: Bool = false,
+  choice: Point? = none,
+}
+
+// Whether the pod could reach this hole only on fresh news, so that a scout has to stay and call.
+fn Search.needs_caller(self, hole: Point) -> Bool {
+  @home.strokes_to(hole) <= @strokes < crossing.strokes_to_try(@home, hole)
 }
 
 // A hole is only of interest if it's at least this much nearer to the sea than home is.
 pub const least_progress = 600
 
+const patience_ticks = 35 * chart.ticks_per_second
+const ticks_between_calls = 3 * chart.ticks_per_second
 const rested_air = whale.full_lungs * 9 / 10
 
 pub fn Scout.new(id: Int, rest_ticks: Int) -> Scout { Scout { id, errand: :resting(rest_ticks) } }
 
 pub fn Scout.is_home(self) -> Bool { @errand is :resting(_) }
+
+pub fn Scout.is_calling_from(self, at: Point) -> Bool {
+  @errand is :calling(hole, _) and hole == at
+}
 
 pub fn Scout.think(
   edit self,
@@ -47,9 +61,13 @@ pub fn Scout.think(
   @errand = match @errand {
     :resting(ticks) => rest(me, ticks, search, edit rng)
     :exploring(_, _) | :checking(_) => @look_around(me, edit sound, edit search, edit events)
-    :visiting(hole, 0) => go_home(me, hole, edit sound, search.home, edit events)
+    :visiting(hole, 0) => {
+      events.push(:called(hole))
+      :calling(hole, if search.needs_caller(hole) { patience_ticks } else { 0 })
+    }
     :visiting(hole, ticks) => :visiting(hole, ticks - Int(me.is_breathing_at(hole)))
-    :returning => if me.is_at(search.home) { :resting(rng.between(10, 40)) } else { :returning }
+    :calling(hole, patience) => @call(hole, patience, edit sound, edit search, edit events)
+    :returning => if me.is_at(search.home) { :resting(rng.between(30, 90)) } else { :returning }
   }
 
   @steer(me, edit sound, edit search)
@@ -57,7 +75,9 @@ pub fn Scout.think(
 
 fn rest(me: Whale, ticks: Int, search: Search, edit rng: Rng) -> Errand {
   is_eager = ticks <= 0 or search.lead is not none
-  if search.is_over or not is_eager or me.air < rested_air { return :resting(max(ticks - 1, 0)) }
+  if search.choice is not none or not is_eager or me.air < rested_air {
+    return :resting(max(ticks - 1, 0))
+  }
 
   // The scout aims to one side of where it means to search, and curls round toward it.
   (bearing, curl) = (F32(rng.float() - 0.5) * 2.3, F32(rng.float() - 0.5) * 0.04)
@@ -78,7 +98,7 @@ fn Scout.look_around(
   }
 
   is_at_lead = @errand == :checking(me.position())
-  if me.doing is :venturing(_) and not search.is_over and not is_at_lead { return @errand }
+  if me.doing is :venturing(_) and search.choice is none and not is_at_lead { return @errand }
   sound.recall(@id)
   :returning
 }
@@ -86,25 +106,36 @@ fn Scout.look_around(
 // An open hole in sight that leads toward the sea, and that this pod hasn't tried yet.
 fn discovery(me: Whale, sound: Sound, search: Search) -> Point? {
   for at, hole in sound.holes {
-    is_new =
-      hole.kind == :sea or (at.x >= search.home.x + least_progress and not search.visited.has(at))
+    is_ahead = hole.kind == :sea or at.x >= search.home.x + least_progress
+    is_new = is_ahead and not search.visited.has(at)
     if is_new and hole.is_open() and me.position().distance_to(at) <= sight { return at }
   }
 
   none
 }
 
-// Once it has breathed at the hole that it found, the scout calls again and goes for the others.
-fn go_home(
-  me: Whale,
+// The scout keeps the hole open and the news of it fresh, until the pod comes or chooses another.
+fn Scout.call(
+  self,
   hole: Point,
+  patience: Int,
   edit sound: Sound,
-  home: Point,
+  edit search: Search,
   edit events: List<Event>,
 ) -> Errand {
-  if not sound.send(me.id, home) { return :visiting(hole, 0) }
-  events.push(:called(hole))
-  :returning
+  is_wanted = if search.choice is some(choice) {
+    choice == hole and search.needs_caller(hole)
+  } else {
+    patience > 0
+  }
+
+  if not is_wanted and sound.send(@id, search.home) {
+    if search.needs_caller(hole) { search.visited.retain(other => other != hole) }
+    return :returning
+  }
+
+  if patience.floor_mod(ticks_between_calls) == 1 { events.push(:called(hole)) }
+  :calling(hole, patience - 1)
 }
 
 fn Scout.steer(edit self, me: Whale, edit sound: Sound, edit search: Search) {

@@ -15,8 +15,12 @@ pub fn strokes_needed(from: Point, to: Point, news: News) -> Int {
   claim result * chart.stride >= from.distance_to(to)
   claim if not news.is_fresh() { result * chart.stride >= 2 * (from.distance_to(to) - sight) }
 
+  if news.is_fresh() { from.strokes_to(to) } else { strokes_to_try(from, to) }
+}
+
+pub fn strokes_to_try(from: Point, to: Point) -> Int {
   one_way = from.strokes_to(to)
-  if news.is_fresh() { one_way } else { max(one_way, 2 * (one_way - sight_strokes)) }
+  max(one_way, 2 * (one_way - sight_strokes))
 }
 
 pub fn can_attempt(whale: Whale, to: Point, news: News) -> Bool {

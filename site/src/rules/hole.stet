@@ -11,13 +11,13 @@ pub const worn_radius = 6400
 const wear_per_tick = 25
 
 // For this long after a hole closes, its ice is thin enough for a whale's back to break.
-pub const thin_ice_ticks = 36 * chart.ticks_per_second
+pub const thin_ice_ticks = 26 * chart.ticks_per_second
 
 // News is fresh for this long. After that, the hole may be solid by the time a whale gets there.
-pub const fresh_ticks = 15 * chart.ticks_per_second
+pub const fresh_ticks = 5 * chart.ticks_per_second
 
 // Counts of ticks stop here, which is when old news is forgotten and a closed hole leaves no trace.
-pub const memory_ticks = 80 * chart.ticks_per_second
+pub const memory_ticks = 70 * chart.ticks_per_second
 pub type Age = Int where 0 <= it <= memory_ticks
 
 // A whale saw the hole open, `age` ticks ago, and called out. Calls carry across the whole sound.

@@ -34,13 +34,13 @@ test "whales break new ice, and wear the hole wider" {
 }
 
 test "news outlives the hole, until a whale looks again" {
-  var hole = Hole(:gap, 1000)
+  var hole = Hole(:gap, 400)
   expect hole.news is none
   hole.report()
   neglect(edit hole, fresh_ticks)
   expect hole.has_fresh_news() and not hole.is_open()
   neglect(edit hole, 1)
-  expect hole.news == News { age: fresh_ticks + 1, radius: 1000 } and not hole.has_fresh_news()
+  expect hole.news == News { age: fresh_ticks + 1, radius: 400 } and not hole.has_fresh_news()
   hole.report()
   expect hole.news is none
 }

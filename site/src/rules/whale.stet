@@ -57,8 +57,9 @@ pub fn Whale.can_swim(self, strokes: Int) -> Bool {
 // How far the whale could swim on the air that it has.
 pub fn Whale.range(self) -> Int { max(@strokes_in_hand(), 0) * chart.stride }
 
-// The strokes that it can count on having soon after a turn at the surface.
-pub fn Whale.rested_strokes(self) -> Int { (full_lungs - 20 - reserve) / @effort }
+// The strokes that a whale has soon after a turn at the surface. A pod plans by these, so that it
+// doesn't change its mind with every breath.
+pub fn rested_strokes(effort: Effort) -> Int { (full_lungs - 20 - reserve) / effort }
 
 // ## Orders
 
