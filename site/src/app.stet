@@ -34,9 +34,9 @@ task play {
     seconds = F32(min(now - last_frame, 250.0) / 1000.0)
     last_frame = now
     if @has_gpu != true { continue }
-    graphics.resize_to_display(canvas, most_pixels: 3_000_000)
+    graphics.resize_to_display(canvas, most_pixels: 2_400_000)
     world.camera.resize(F32(max(canvas.width, 1)) / F32(max(canvas.height, 1)))
-    world.step(seconds)
+    world.run(seconds)
     draw(world, canvas)
   }
 }

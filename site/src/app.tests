@@ -26,7 +26,7 @@ fn color_at(tab: BrowserTab, x: F64, y: F64) -> TestColor {
 }
 
 fn is_pool(color: TestColor) -> Bool {
-  color.g > 150 and color.g > color.r + 30 and color.g > color.b - 15
+  color.g > 135 and color.g > color.r + 30 and color.g > color.b - 40
 }
 
 test "a hole is a bright pool, and the sea is to the east" {
@@ -37,6 +37,17 @@ test "a hole is a bright pool, and the sea is to the east" {
   expect not is_pool(color_at(tab, 139.0, 80.0))
   sea = color_at(tab, 240.0, 70.0)
   expect sea.b > 100 and sea.b > sea.r + 40
+}
+
+test "the sound is covered in blue floes, between two pale shores" {
+  set_time_limit(2m)
+  tab = open_sound()
+  redraw(tab)
+  ice = List.filled_by(40, k => color_at(tab, 160.0 + F64(k), 60.0))
+  expect ice.count(color => color.b > 80 and color.b > color.g + 25) >= 30
+  blues = ice.map(color => color.b).sorted()
+  expect blues[39] - blues[0] > 25
+  for y in [-15.0, 155.0] { expect color_at(tab, 100.0, y).r > 50 }
 }
 
 test "without a GPU, the page says what it needs" {

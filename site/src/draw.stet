@@ -3,6 +3,8 @@ import browser
 import gpu
 import graphics { Frame, RenderPass, Texture }
 import shading { Rgb, black, exp, transparent, vec2 }
+import ./picture/ice
+import ./picture/shore
 import ./picture/pools { Opening }
 import ./picture/scene { Scene }
 import ./picture/water
@@ -24,7 +26,7 @@ pub fn draw(world: World, canvas: HTMLCanvasElement) {
 
   picture = frame.render_to_texture(frame.width, frame.height, transparent, (edit pass) => {
     pass.camera = view
-    draw_surface(edit pass, scene, openings)
+    draw_surface(edit pass, world, scene, openings)
   })
 
   frame.render_to_screen(black, (edit pass) => pass.fill(pixel => {
@@ -36,8 +38,23 @@ pub fn draw(world: World, canvas: HTMLCanvasElement) {
 // Lets bright colors fade gently to white.
 fn film_curve(amount: F32) -> F32 { 1 - exp(amount * -1.35) }
 
-fn draw_surface(edit pass: RenderPass, scene: Scene, openings: Texture) {
+fn draw_surface(edit pass: RenderPass, world: World, scene: Scene, openings: Texture) {
   pass.fill(
     pixel => water.color_at(pixel.position_2d(), Opening.of(openings.sample(pixel.uv)), scene)
+  )
+  pass.draw_quads(
+    gpu.Buffer.of(world.floes),
+    :premultiplied,
+    floe => floe.quad(),
+    (pixel, floe) => {
+      at = pixel.position_2d()
+      ice.color_at(floe, at, Opening.of(openings.sample(scene.uv(at))), scene)
+    },
+  )
+  pass.draw_quads(
+    gpu.Buffer.of(shore.both),
+    :premultiplied,
+    land => land.quad(),
+    (pixel, _) => shore.color_at(pixel.position_2d(), scene),
   )
 }

@@ -2,12 +2,14 @@
 import ./life/migration { Migration }
 import ./life/meters
 import ./picture/camera { Camera }
+import ./picture/floes { Floe }
 import ./picture/pools { Pools }
 
 // `unspent` is the time since the rules last ticked.
 pub type World {
   pub readonly migration: Migration,
   pub readonly pools: Pools = Pools(),
+  pub readonly floes: List<Floe> = floes.new(),
   pub readonly time: F64 = 0.0,
   pub camera: Camera = Camera(),
   unspent: F32 = 0,
@@ -15,8 +17,16 @@ pub type World {
 
 pub fn World.new(seed: Int) -> World { World { migration: Migration(seed) } }
 
+// Springs and steering stay steady only if their steps are short.
+const longest_step: F32 = 0.05
+
+pub fn World.run(edit self, seconds: F32) {
+  steps = (seconds / longest_step).ceil().to_int_clamped()
+  for _ in 0..steps { @step(seconds / F32(steps)) }
+}
+
 // The rules tick ten times a second, and the picture eases after them at every step.
-pub fn World.step(edit self, seconds: F32) {
+fn World.step(edit self, seconds: F32) {
   @time += seconds
   @unspent += seconds
   while @unspent >= meters.seconds(1) {
@@ -25,4 +35,6 @@ pub fn World.step(edit self, seconds: F32) {
   }
 
   @pools.follow(@migration.sound, seconds)
+  pools = @pools.all()
+  for edit floe in @floes { floe.step(pools, F32(@time), seconds) }
 }

@@ -38,29 +38,25 @@ const glow_reach: F32 = 30
 
 pub fn Pool.quad(self) -> Quad { Quad.square(@at, glow_reach) }
 
-// What the map says of one place. `water` and `new_ice` are how far inside their edges it is, and
-// are negative outside them.
-pub data Opening { water: F32, new_ice: F32, glow: F32 }
+// What the map says of one place. `water` is how far it is inside the open water, and `cleared` how
+// far inside the circle that no floe may cover. Both are negative outside.
+pub data Opening { water: F32, cleared: F32, glow: F32 }
 
 // The map keeps the greatest value that any pool gives, and starts at zero, so depths are shifted.
-const depth_shift: F32 = 8
+const depth_shift: F32 = 10
 
 pub fn Pool.map_at(self, at: Vec2) -> Rgba {
   distance = (at - @at).length()
   ragged = distance * (0.84 + noise(at * 0.3) * 0.26 + noise(at * 1.1) * 0.07)
 
-  // A pool that has nearly closed leaves the map altogether, so that it has no rim either.
-  (water, new_ice) =
-    (@radius - smoothstep(0.5, 0, @radius) * 8, @spread - smoothstep(1, 0, @spread) * 8)
-  halo = exp(-max(distance - @radius, 0) / 5.5) * smoothstep(glow_reach, glow_reach * 0.6, distance)
-  rgba(
-    water - ragged + depth_shift,
-    new_ice - ragged + depth_shift,
-    halo * @glow * smoothstep(0, 4, @radius),
-    0,
-  )
+  // The water reaches in under the floes, so that their edges give the pool its shape. One that has
+  // nearly closed leaves the map altogether.
+  water = @radius * 1.45 - smoothstep(0.5, 0, @radius) * depth_shift - ragged
+  cleared = @spread * 0.8 - smoothstep(1, 0, @spread) * depth_shift - ragged
+  halo = exp(-max(distance - @radius, 0) / 6.5) * smoothstep(glow_reach, glow_reach * 0.6, distance)
+  rgba(water + depth_shift, cleared + depth_shift, halo * @glow * smoothstep(0, 4, @radius), 0)
 }
 
 pub fn Opening.of(texel: Rgba) -> Opening {
-  Opening { water: texel.r - depth_shift, new_ice: texel.g - depth_shift, glow: texel.b }
+  Opening { water: texel.r - depth_shift, cleared: texel.g - depth_shift, glow: texel.b }
 }

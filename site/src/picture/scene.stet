@@ -1,6 +1,6 @@
 // What every shader knows: the time, the view and the light. Places are in meters.
 import math { tau }
-import shading { Camera2d, Rgb, Vec2, direction, noise, rgb, sin, smoothstep, vec2 }
+import shading { Camera2d, Rgb, Vec2, black, direction, noise, rgb, sin, smoothstep, vec2 }
 
 const day_seconds: F32 = 240
 
@@ -40,6 +40,7 @@ pub fn Scene.coverage(self, inside: F32) -> F32 { smoothstep(-@pixel * 0.7, @pix
 
 // The northern lights, as they fall on the ice.
 pub fn Scene.aurora(self, at: Vec2) -> Rgb {
+  if @night == 0 { return black }
   fold = at.y * 0.035 + at.x * 0.012 + noise(vec2(at.x * 0.018 - @time * 0.06, @time * 0.04)) * 2.6
   band = sin(fold * 1.7 + @time * 0.07)
   rays = 0.55 + 0.45 * noise(vec2(at.x * 0.16 + at.y * 0.07 + @time * 0.5, fold * 0.6))
