@@ -21,11 +21,16 @@ task find_gpu {
   }
 }
 
+// Each visit has its own migration, unless the address names one, as in /?seed=7.
+fn seed() -> Int {
+  window.location.search.strip_prefix("?seed=")?.to_int() else Random.below(1_000_000)
+}
+
 // The world keeps nothing on the GPU, so it just waits while there's none.
 task play {
   run while @screen is some(canvas)
 
-  var world = World(1)
+  var world = World(seed())
   var last_frame = await Window.next_frame()
   loop {
     now = await Window.next_frame()

@@ -1,12 +1,13 @@
 // Draws the world, from the depths up.
 import browser
-import gpu
-import graphics { Frame, RenderPass, Texture }
-import shading { Rgb, black, exp, transparent, vec2 }
+import gpu { Buffer }
+import graphics { Frame, RenderPass, Sampler, Texture }
+import shading { Rgb, Rgba, Vec2, black, exp, log2, transparent, vec2 }
+import ./picture/beluga
 import ./picture/ice
-import ./picture/shore
 import ./picture/pools { Opening }
 import ./picture/scene { Scene }
+import ./picture/shore
 import ./picture/water
 import ./world { World }
 
@@ -14,47 +15,99 @@ pub fn draw(world: World, canvas: HTMLCanvasElement) {
   var frame = Frame.new(canvas)
   view = world.camera.view()
   scene = Scene(F32(world.time), view, view.size.x / F32(frame.width))
-  openings = frame.render_to_texture(frame.width, frame.height, transparent, (edit pass) => {
-    pass.camera = view
-    pass.draw_quads(
-      gpu.Buffer.of(world.pools.all()),
-      :max,
-      pool => pool.quad(),
-      (pixel, pool) => pool.map_at(pixel.position_2d()),
-    )
-  })
-
-  picture = frame.render_to_texture(frame.width, frame.height, transparent, (edit pass) => {
-    pass.camera = view
+  openings = layer(edit frame, scene, (edit pass) => draw_openings(edit pass, world))
+  depths = layer(edit frame, scene, (edit pass) => draw_depths(edit pass, world, scene))
+  picture = layer(edit frame, scene, (edit pass) => {
+    draw_ice(edit pass, world, scene, openings, depths)
     draw_surface(edit pass, world, scene, openings)
   })
 
-  frame.render_to_screen(black, (edit pass) => pass.fill(pixel => {
-    vignette = 1.12 - (pixel.uv - vec2(0.5, 0.5)).length_squared() * 0.75
-    (pixel.sample(picture, pixel.uv).rgb() * vignette).map(film_curve)
-  }))
+  frame.render_to_screen(black, (edit pass) => pass.fill(pixel => develop(picture, pixel.uv)))
 }
 
-// Lets bright colors fade gently to white.
-fn film_curve(amount: F32) -> F32 { 1 - exp(amount * -1.35) }
-
-fn draw_surface(edit pass: RenderPass, world: World, scene: Scene, openings: Texture) {
-  pass.fill(
-    pixel => water.color_at(pixel.position_2d(), Opening.of(openings.sample(pixel.uv)), scene)
+// Each layer has mipmaps, which serve as blurred copies of it.
+fn layer(edit frame: Frame, scene: Scene, paint: fn(edit RenderPass)) -> Texture {
+  frame.render_to_texture(
+    frame.width,
+    frame.height,
+    transparent,
+    sampler: Sampler { repeats: false, most_mipmaps: 6 },
+    (edit pass) => {
+      pass.camera = scene.view
+      paint(edit pass)
+    },
   )
+}
+
+// The layer as it looks when it's blurred over this many meters.
+fn blurred(layer: Texture, at: Vec2, meters: F32, scene: Scene) -> Rgba {
+  layer.sample(scene.uv(at), max(log2(meters / scene.pixel), 0))
+}
+
+fn draw_openings(edit pass: RenderPass, world: World) {
   pass.draw_quads(
-    gpu.Buffer.of(world.floes),
+    Buffer.of(world.pools.all()),
+    :max,
+    pool => pool.quad(),
+    (pixel, pool) => pool.map_at(pixel.position_2d()),
+  )
+}
+
+fn draw_depths(edit pass: RenderPass, world: World, scene: Scene) {
+  pass.draw_quads(
+    Buffer.of(world.bodies),
+    :premultiplied,
+    body => beluga.quad(body),
+    (pixel, body) => beluga.color_at(body, pixel.position_2d(), scene),
+  )
+}
+
+fn draw_ice(edit pass: RenderPass, world: World, scene: Scene, openings: Texture, depths: Texture) {
+  pass.fill(pixel => {
+    at = pixel.position_2d()
+    water.color_at(
+      at,
+      Opening.of(openings.sample(pixel.uv)),
+      blurred(depths, at + water.refraction(at, scene.time), 0.12, scene),
+      scene,
+    )
+  })
+
+  pass.draw_quads(
+    Buffer.of(world.floes),
     :premultiplied,
     floe => floe.quad(),
     (pixel, floe) => {
       at = pixel.position_2d()
-      ice.color_at(floe, at, Opening.of(openings.sample(scene.uv(at))), scene)
+      below = blurred(depths, at + ice.refraction(floe), 0.3, scene) * 0.8
+        + blurred(depths, at, 1.5, scene) * 0.3
+      ice.color_at(floe, at, Opening.of(openings.sample(scene.uv(at))), below.rgb(), scene)
     },
   )
   pass.draw_quads(
-    gpu.Buffer.of(shore.both),
+    Buffer.of(shore.both),
     :premultiplied,
     land => land.quad(),
     (pixel, _) => shore.color_at(pixel.position_2d(), scene),
   )
+}
+
+// A whale is drawn a second time as it rises, wherever there's open water for it to rise into.
+fn draw_surface(edit pass: RenderPass, world: World, scene: Scene, openings: Texture) {
+  pass.draw_quads(
+    Buffer.of(world.bodies.filter(body => body.depth < 1)),
+    :premultiplied,
+    body => beluga.quad(body),
+    (pixel, body) => {
+      at = pixel.position_2d()
+      openness = water.openness(at, Opening.of(openings.sample(scene.uv(at))))
+      (try beluga.color_at(body, at, scene)) * ((1 - body.depth) * openness)
+    },
+  )
+}
+
+// Darkens the corners, and lets bright colors fade gently to white.
+fn develop(picture: Texture, uv: Vec2) -> Rgb {
+  vignette = 1.12 - (uv - vec2(0.5, 0.5)).length_squared() * 0.8
+  (picture.sample(uv).rgb() * vignette).map(amount => 1 - exp(amount * -1.35))
 }

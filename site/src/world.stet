@@ -1,6 +1,7 @@
 // The migration, and all that moves on the screen because of it.
 import ./life/migration { Migration }
 import ./life/meters
+import ./picture/bodies { Body }
 import ./picture/camera { Camera }
 import ./picture/floes { Floe }
 import ./picture/pools { Pools }
@@ -10,6 +11,7 @@ pub type World {
   pub readonly migration: Migration,
   pub readonly pools: Pools = Pools(),
   pub readonly floes: List<Floe> = floes.new(),
+  pub readonly bodies: List<Body> = [],
   pub readonly time: F64 = 0.0,
   pub camera: Camera = Camera(),
   unspent: F32 = 0,
@@ -35,6 +37,7 @@ fn World.step(edit self, seconds: F32) {
   }
 
   @pools.follow(@migration.sound, seconds)
+  bodies.follow(edit @bodies, @migration.sound, @pools, seconds)
   pools = @pools.all()
   for edit floe in @floes { floe.step(pools, F32(@time), seconds) }
 }

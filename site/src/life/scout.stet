@@ -94,7 +94,7 @@ fn Scout.look_around(
   if discovery(me, sound, search) is some(hole) and sound.send(@id, hole) {
     search.visited.push(hole)
     events.push(:called(me.position()))
-    return :visiting(hole, line.turn_ticks - 1)
+    return :visiting(hole, line.turn_ticks / 2)
   }
 
   is_at_lead = @errand == :checking(me.position())

@@ -16,7 +16,7 @@ pub fn Pools.new() -> Pools { Pools {} }
 
 pub fn Pools.all(self) -> List<Pool> { @by_place.values() }
 
-pub fn Pools.radius_at(self, at: Point) -> F32 { @by_place.get(at)?.radius else 0 }
+pub fn Pools.radius_at(self, at: Point) -> F32? { @by_place.get(at)?.radius }
 
 pub fn Pools.follow(edit self, sound: Sound, seconds: F32) {
   @by_place.retain((at, _) => sound.holes.has(at))

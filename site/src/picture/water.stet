@@ -1,5 +1,5 @@
 // Everything that shows between the floes: the pools, the new ice that closes them, and the sea.
-import shading { Rgb, Vec2, exp, noise, rgb, sin, smoothstep, vec2 }
+import shading { Rgb, Rgba, Vec2, exp, noise, rgb, sin, smoothstep, vec2 }
 import ./pools { Opening }
 import ./scene { Scene, rough }
 
@@ -10,22 +10,36 @@ pub fn seaward(at: Vec2) -> F32 {
   at.x - 214 - sin(at.y * 0.055 + 1) * 3 - noise(at * 0.12) * 4
 }
 
-pub fn color_at(at: Vec2, opening: Opening, scene: Scene) -> Rgb {
-  var around = new_ice(at, opening, scene)
+// How the small waves bend the view of what's under them.
+pub fn refraction(at: Vec2, time: F32) -> Vec2 {
+  vec2(sin(at.y * 2.1 + time * 2.3), sin(at.x * 1.9 - time * 1.9)) * 0.05
+}
+
+// From 0.0 where a whale would be under ice to 1.0 where it can break the surface.
+pub fn openness(at: Vec2, opening: Opening) -> F32 {
+  in_pool = smoothstep(-2.2, -0.2, opening.cleared) * smoothstep(0, 1, opening.water)
+  max(in_pool, smoothstep(-2, 3, seaward(at)))
+}
+
+// `below` is what's under the water here, premultiplied.
+pub fn color_at(at: Vec2, opening: Opening, below: Rgba, scene: Scene) -> Rgb {
+  var color = new_ice(at, opening, scene)
   if at.x > 190 {
-    around = around.mix(sea(at, scene), smoothstep(-14, -3, seaward(at)))
+    color = color.mix(sea(at, scene), smoothstep(-14, -3, seaward(at)))
   }
 
-  if opening.water < -1 { return around }
-  rim = exp(-opening.water.abs() * 4.5)
-  around.mix(pool(at, opening, scene), scene.coverage(opening.water))
-    + rgb(0.5, 0.9, 0.95) * (rim * 0.3)
+  if opening.water > -1 {
+    color = color.mix(pool(at, opening, scene), scene.coverage(opening.water))
+      + rgb(0.5, 0.9, 0.95) * (exp(-opening.water.abs() * 4.5) * 0.3)
+  }
+
+  color * (1 - below.a * 0.6) + below.rgb() * rgb(0.2, 0.5, 0.62)
 }
 
 // A pool is lit from within, brightest at its edge, where the light comes through the ice as well.
 fn pool(at: Vec2, opening: Opening, scene: Scene) -> Rgb {
-  shallows = exp(-max(opening.water, 0) * 0.3)
-  rgb(0.004, 0.2, 0.42).mix(pool_light * 1.7, shallows) * (0.55 + opening.glow * 0.45)
+  shallows = exp(-max(opening.water, 0) * 0.42)
+  rgb(0.003, 0.17, 0.36).mix(pool_light * 1.9, shallows) * (0.55 + opening.glow * 0.45)
     + rgb(0.2, 0.6, 0.6) * (ripples(at * 0.6, scene.time) * (0.1 + shallows * 0.4))
 }
 

@@ -5,7 +5,7 @@ import ./hole { Hole }
 import ./whale { Whale }
 
 pub const most_whales = 32
-pub const turn_ticks = 2 * chart.ticks_per_second
+pub const turn_ticks = 3 * chart.ticks_per_second
 
 // Why nobody drowns in a crowd: each whale has the air to wait out a whole turn for every whale
 // ahead of it. A swimmer's reserve is enough for the last place in the line.

@@ -1,10 +1,10 @@
 // One whale and its air. Whatever it's told to do, it keeps enough for its known way back.
 import ./chart { Point, Way }
 
-pub const full_lungs = 4000
+pub const full_lungs = 4340
 
 // No swim may use the last of a whale's air, which is kept for waiting in line at the hole.
-pub const reserve = 660
+pub const reserve = 1000
 
 // The air that a stroke costs. Calves have the most effort, and so the shortest range.
 pub const least_effort = 16

@@ -11,7 +11,7 @@ test "a scout swims out half its range, turns, and gets home with its reserve" {
     ticks += 1
   }
 
-  expect (farthest, ticks, scout.air) == (104 * 60, 208, 672)
+  expect (farthest, ticks, scout.air) == (104 * 60, 208, 1012)
   expect scout.is_at(home)
 }
 
@@ -36,7 +36,7 @@ test "a calf reaches a hole at the edge of its range, and none beyond it" {
   expect not calf.can_reach(Point { ..edge, x: edge.x + 1 })
   if calf.can_reach(edge) { calf.head_for(edge) }
   for _ in 0..83 { calf.tick() }
-  expect calf.is_at(edge) and calf.air == 680
+  expect calf.is_at(edge) and calf.air == 1020
 }
 
 test "waiting uses air slowly, and a breath restores it" {

@@ -1,0 +1,15 @@
+test "each body keeps near its whale, and one that has surfaced is over its hole" {
+  set_time_limit(2m)
+  var world = World(1)
+  world.run(10)
+  for _ in 0..600 {
+    world.run(0.1)
+    for whale in world.migration.sound.whales {
+      body = world.bodies.first_where(body => body.id == whale.id) else panic("no body")
+      distance = (body.at - meters.of(whale.position())).length()
+      is_entering = body.at.x < 0
+      expect is_entering or distance < 16
+      if body.depth == 0 and whale.doing == :breathing { expect is_entering or distance < 11 }
+    }
+  }
+}
