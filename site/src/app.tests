@@ -1,4 +1,4 @@
-import shading { Vec2, direction }
+import shading { Vec2, direction, vec2 }
 import test_tabs { BrowserTab, TestColor, css, open_blank_tab, wait }
 
 with test_tabs
@@ -22,33 +22,12 @@ fn redraw(tab: BrowserTab) {
   tab.set_gpu_drawing(false)
 }
 
-fn color_at(tab: BrowserTab, x: F64, y: F64) -> TestColor {
-  tab.color_at(css("canvas"), (x + 6.0) * 3.0, (y + 22.0) * 3.0)
+fn color_at(tab: BrowserTab, at: Vec2) -> TestColor {
+  tab.color_at(css("canvas"), F64(at.x + 6) * 3, F64(at.y + 22) * 3)
 }
 
 fn is_pool(color: TestColor) -> Bool {
-  color.g > 135 and color.g > color.r + 30 and color.g > color.b - 40
-}
-
-test "a hole is a bright pool, and the sea is to the east" {
-  set_time_limit(2m)
-  tab = open_sound()
-  redraw(tab)
-  expect is_pool(color_at(tab, 139.0, 66.0))
-  expect not is_pool(color_at(tab, 139.0, 80.0))
-  sea = color_at(tab, 240.0, 70.0)
-  expect sea.b > 100 and sea.b > sea.r + 40
-}
-
-test "the sound is covered in blue floes, between two pale shores" {
-  set_time_limit(2m)
-  tab = open_sound()
-  redraw(tab)
-  ice = List.filled_by(40, k => color_at(tab, 160.0 + F64(k), 60.0))
-  expect ice.count(color => color.b > 80 and color.b > color.g + 25) >= 30
-  blues = ice.map(color => color.b).sorted()
-  expect blues[39] - blues[0] > 25
-  for y in [-15.0, 155.0] { expect color_at(tab, 100.0, y).r > 50 }
+  color.g > 115 and color.g > color.r + 30 and color.g > color.b - 45
 }
 
 // The same world as the page's, which says where to look for what moves.
@@ -58,25 +37,57 @@ fn twin_after(time: Duration) -> World {
   world
 }
 
-fn color_of(tab: BrowserTab, at: Vec2) -> TestColor { color_at(tab, F64(at.x), F64(at.y)) }
+test "the first picture has pools, blue floes, two pale shores and the sea" {
+  set_time_limit(3m)
+  tab = open_sound()
+  redraw(tab)
+  world = twin_after(1200ms)
+  pools = world.pools.all().filter(pool => pool.radius > 2)
+  in_pools =
+    pools.flat_map(pool => List.filled_by(6, k => pool.at + direction(F32(k)) * pool.radius * 0.45))
+  clear_of_whales = in_pools.filter(at => world.bodies.all(body => (body.at - at).length() > 3.5))
+  expect clear_of_whales.size > 15 and clear_of_whales.all(at => is_pool(color_at(tab, at)))
 
-test "a breathing whale is white, and a scout is a pale blue shape under the ice" {
-  set_time_limit(2m)
+  ice = List.filled_by(40, k => color_at(tab, vec2(130 + F32(k), 35)))
+  expect ice.count(color => color.b > 80 and color.b > color.g + 25) >= 30
+  expect ice.count(color => is_pool(color)) == 0
+  blues = ice.map(color => color.b).sorted()
+  expect blues[39] - blues[0] > 25
+
+  for y in [F32(-15), 155] { expect color_at(tab, vec2(100, y)).r > 50 }
+  sea = color_at(tab, vec2(240, 70))
+  expect sea.b > 100 and sea.b > sea.r + 40
+}
+
+test "a breathing whale is white, and a swimmer is a pale blue shape with a track behind it" {
+  set_time_limit(3m)
   tab = open_sound()
   wait(4s)
   redraw(tab)
   world = twin_after(5200ms)
   breather =
     world.bodies.first_where(body => body.depth == 0 and body.youth == 0) else panic("nobody's up")
-  white = color_of(tab, breather.at)
+  white = color_at(tab, breather.at)
   expect white.r > 200 and white.g > 200 and white.b > 200
 
-  scout =
-    world.bodies.first_where(body => body.speed > 4 and body.at.x > 115) else panic("no scout")
-  ghost = color_of(tab, scout.at)
+  swimmer = world.bodies.first_where(body => body.speed > 4 and is_under_ice(body.at, world))
+    else panic("nobody's out")
+  ghost = color_at(tab, swimmer.at)
   expect ghost.g > 160 and ghost.r < ghost.b - 40
-  expect color_of(tab, scout.at + direction(scout.heading) * 6).g < ghost.g - 40
+
+  dashes = world.tracks.dashes.filter(dash => is_under_ice(dash.to, world))
+  on_track = dashes.sum(dash => brightness(color_at(tab, dash.to)))
+  beside_track = dashes.sum(
+    dash => brightness(color_at(tab, dash.to + (dash.to - dash.from).perpendicular() * 1.5))
+  )
+  expect dashes.size > 50 and on_track > beside_track + dashes.size * 60
 }
+
+fn is_under_ice(at: Vec2, world: World) -> Bool {
+  at.x > 0 and world.pools.all().all(pool => (pool.at - at).length() > pool.radius + 6)
+}
+
+fn brightness(color: TestColor) -> Int { color.r + color.g + color.b }
 
 test "without a GPU, the page says what it needs" {
   tab = open_blank_tab()

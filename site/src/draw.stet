@@ -55,10 +55,16 @@ fn draw_openings(edit pass: RenderPass, world: World) {
 
 fn draw_depths(edit pass: RenderPass, world: World, scene: Scene) {
   pass.draw_quads(
+    Buffer.of(world.tracks.dashes),
+    :max,
+    dash => dash.quad(scene),
+    (pixel, dash) => dash.color_at(pixel.position_2d(), scene),
+  )
+  pass.draw_quads(
     Buffer.of(world.bodies),
     :premultiplied,
     body => beluga.quad(body),
-    (pixel, body) => beluga.color_at(body, pixel.position_2d(), scene),
+    (pixel, body) => (try beluga.color_at(body, pixel.position_2d(), scene)) * water.tint,
   )
 }
 

@@ -5,6 +5,7 @@ import ./picture/bodies { Body }
 import ./picture/camera { Camera }
 import ./picture/floes { Floe }
 import ./picture/pools { Pools }
+import ./picture/tracks { Tracks }
 
 // `unspent` is the time since the rules last ticked.
 pub type World {
@@ -12,12 +13,20 @@ pub type World {
   pub readonly pools: Pools = Pools(),
   pub readonly floes: List<Floe> = floes.new(),
   pub readonly bodies: List<Body> = [],
+  pub readonly tracks: Tracks = Tracks(),
   pub readonly time: F64 = 0.0,
   pub camera: Camera = Camera(),
   unspent: F32 = 0,
 }
 
-pub fn World.new(seed: Int) -> World { World { migration: Migration(seed) } }
+// The world has a head start, so that its first picture already has tracks in it.
+const head_start: F32 = 24
+
+pub fn World.new(seed: Int) -> World {
+  var world = World { migration: Migration(seed) }
+  world.run(head_start)
+  world
+}
 
 // Springs and steering stay steady only if their steps are short.
 const longest_step: F32 = 0.05
@@ -38,6 +47,7 @@ fn World.step(edit self, seconds: F32) {
 
   @pools.follow(@migration.sound, seconds)
   bodies.follow(edit @bodies, @migration.sound, @pools, seconds)
+  @tracks.follow(@bodies, @migration.sound, F32(@time))
   pools = @pools.all()
   for edit floe in @floes { floe.step(pools, F32(@time), seconds) }
 }

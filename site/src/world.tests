@@ -13,3 +13,11 @@ test "each body keeps near its whale, and one that has surfaced is over its hole
     }
   }
 }
+
+test "old tracks are dropped, so they don't pile up" {
+  set_time_limit(2m)
+  var world = World(1)
+  world.run(120)
+  expect 200 < world.tracks.dashes.size < 4000
+  expect world.tracks.dashes.all(dash => F64(dash.born) > world.time - 76.0)
+}

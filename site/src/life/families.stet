@@ -17,6 +17,7 @@ const names: List<(Text, Text)> = [
   ("Halo", "Smudge"),
   ("Winterlight", "Fog"),
   ("Moonrise", "Slate"),
+  ("Rime", "Flint"),
 ]
 
 // Two scouts, some other adults, sometimes a yearling, and a calf.

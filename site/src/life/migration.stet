@@ -27,7 +27,7 @@ pub type Migration {
   pub readonly pods: List<Pod> = [],
   pub readonly ticks: Int = 0,
   pub readonly whales_at_sea: Int = 0,
-  pods_so_far: Int = 0,
+  next_id: Int = 0,
   inlet_empty_for: Int = 0,
   events: List<Event> = [],
   rng: Rng,
@@ -81,9 +81,12 @@ fn Migration.welcome_pod(edit self) {
   if @inlet_empty_for >= ticks_between_pods and @pods.size < most_pods { @add_pod(inlet) }
 }
 
+// No two pods in the sound have ids that are alike modulo `most_pods`. That keeps their names and
+// their colors apart.
 fn Migration.add_pod(edit self, home: Point) {
-  @pods.push(Pod(@pods_so_far, families.family(@pods_so_far, edit @rng), home, edit @sound))
-  @pods_so_far += 1
+  while @pods.any(pod => pod.id % most_pods == @next_id % most_pods) { @next_id += 1 }
+  @pods.push(Pod(@next_id, families.family(@next_id, edit @rng), home, edit @sound))
+  @next_id += 1
 }
 
 fn Migration.let_tide_crack_ice(edit self) {

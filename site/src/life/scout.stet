@@ -1,6 +1,6 @@
 // Where a scout chooses to go. When it has to turn back isn't decided here, but by its air.
 import random { Rng }
-import shading { direction }
+import shading { Vec2, direction, smoothstep }
 import ../rules/chart { Point }
 import ../rules/crossing { sight }
 import ../rules/line
@@ -144,9 +144,17 @@ fn Scout.steer(edit self, me: Whale, edit sound: Sound, edit search: Search) {
     :exploring(heading, curl) => {
       ahead = meters.of(me.position()) + direction(heading) * 8
       sound.steer(@id, meters.to_point(meters.in_channel(ahead)))
-      @errand = :exploring(heading + curl, curl)
+      @errand = :exploring(heading + curl + turn_from_shore(ahead), curl)
     }
     :checking(lead) => sound.steer(@id, lead)
     else => {}
   }
+}
+
+// A scout that's heading east curves away from a shore, and doesn't run along it.
+fn turn_from_shore(at: Vec2) -> F32 {
+  (
+    smoothstep(10, 0, at.y - meters.channel_start.y)
+      - smoothstep(10, 0, meters.channel_end.y - at.y)
+  ) * 0.07
 }

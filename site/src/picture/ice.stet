@@ -11,8 +11,7 @@ const cloudy_ice = rgb(0.014, 0.1, 0.3)
 const frost = rgb(0.25, 0.55, 0.95)
 const snow = rgb(0.4, 0.6, 0.95)
 
-// What's left of each color once it has come up through the ice.
-const tint = rgb(0.2, 0.42, 0.6)
+const clarity: F32 = 0.6
 
 // Each floe bends the light a little differently, so a whale seems to break where it passes a
 // crack.
@@ -38,7 +37,7 @@ pub fn color_at(floe: Floe, at: Vec2, opening: Opening, below: Rgb, scene: Scene
     saturate((from_edge + floe.worn - floe.outline.depth(offset + jag + scene.sun * 0.5)) * 2)
   color = surface(floe, on_sheet, inside, opening, scene)
     + rim(inside, sunward, at, opening, scene)
-    + below * tint
+    + below * clarity
   coverage = scene.coverage(inside)
   (color * coverage).with_alpha(max(coverage, smoothstep(-0.7, 0, inside) * 0.3))
 }

@@ -45,8 +45,8 @@ pub fn Scene.aurora(self, at: Vec2) -> Rgb {
   band = sin(fold * 1.7 + @time * 0.07)
   rays = 0.55 + 0.45 * noise(vec2(at.x * 0.16 + at.y * 0.07 + @time * 0.5, fold * 0.6))
   (
-    rgb(0.04, 0.75, 0.38) * smoothstep(0.3, 1, band)
-      + rgb(0.3, 0.06, 0.45) * smoothstep(0.5, 0, (band - 0.1).abs()) * 0.5
+    rgb(0.02, 0.8, 0.55) * smoothstep(0.45, 1, band).powi(2)
+      + rgb(0.2, 0.08, 0.7) * smoothstep(0.5, 0, (band - 0.35).abs()) * 0.5
   ) * (rays * @night)
 }
 

@@ -31,7 +31,7 @@ pub fn color_at(at: Vec2, scene: Scene) -> Rgba? {
   ground = rgb(0.6, 0.7, 0.9).mix(rgb(0.03, 0.04, 0.08), smoothstep(0.66, 0.76, bareness))
   color = ground * (
     scene.skylight * rgb(0.1, 0.19, 0.38) + scene.sunlight * (sunward.powi(2) * 0.8)
-      + scene.aurora(at) * 0.35
+      + scene.aurora(at) * (0.05 + sunward * 0.2)
   )
   coverage = scene.coverage(inside)
   (color * coverage).with_alpha(max(coverage, smoothstep(-3, 0, inside) * 0.5))

@@ -1,9 +1,12 @@
 // Everything that shows between the floes: the pools, the new ice that closes them, and the sea.
-import shading { Rgb, Rgba, Vec2, exp, noise, rgb, sin, smoothstep, vec2 }
+import shading { Rgb, Rgba, Vec2, exp, noise, rgb, rgba, sin, smoothstep, vec2 }
 import ./pools { Opening }
 import ./scene { Scene, rough }
 
 pub const pool_light = rgb(0.02, 0.58, 0.76)
+
+// What's left of each color of a whale that's down below.
+pub const tint = rgba(0.36, 0.78, 1, 1)
 
 // How far east of the ice's edge a place is.
 pub fn seaward(at: Vec2) -> F32 {
@@ -33,7 +36,7 @@ pub fn color_at(at: Vec2, opening: Opening, below: Rgba, scene: Scene) -> Rgb {
       + rgb(0.5, 0.9, 0.95) * (exp(-opening.water.abs() * 4.5) * 0.3)
   }
 
-  color * (1 - below.a * 0.6) + below.rgb() * rgb(0.2, 0.5, 0.62)
+  color * (1 - below.a * 0.6) + below.rgb() * (0.25 + below.a * 0.35)
 }
 
 // A pool is lit from within, brightest at its edge, where the light comes through the ice as well.
@@ -68,8 +71,9 @@ fn sea(at: Vec2, scene: Scene) -> Rgb {
     0.95,
     noise(at * vec2(2.6, 1.3) + vec2(scene.time * 1.3, 0)) * (0.6 + chop * 0.4) + swell * 0.06,
   )
-  pool_light.mix(rgb(0.004, 0.13, 0.4), smoothstep(-6, 24, seaward(at)))
-      * (0.42 + swell * 0.1 + chop * 0.2)
+  pool_light.mix(rgb(0.004, 0.13, 0.4), smoothstep(-6, 24, seaward(at))) * (
+    (0.42 + swell * 0.1 + chop * 0.2) * (1 - scene.night * 0.5)
+  )
     + scene.sunlight * (glitter * 0.9 + swell * chop * 0.06)
-    + scene.aurora(at) * 0.15
+    + scene.aurora(at) * (0.04 + chop * 0.25)
 }
