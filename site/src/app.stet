@@ -3,6 +3,7 @@ import browser
 import gpu
 import graphics
 import ./draw { draw }
+import ./input
 import ./world { World }
 
 var screen: HTMLCanvasElement? = none
@@ -41,6 +42,7 @@ task play {
     if @has_gpu != true { continue }
     graphics.resize_to_display(canvas, most_pixels: 2_400_000)
     world.camera.resize(F32(max(canvas.width, 1)) / F32(max(canvas.height, 1)))
+    input.apply(edit world)
     world.run(seconds)
     draw(world, canvas)
   }
@@ -52,6 +54,11 @@ view Page() {
       role="img"
       aria-label="A frozen sound seen from above, where belugas swim from one breathing hole to the next."
       on.mount={@screen = element}
+      on.pointerdown={input.press(event)}
+      on.pointermove={input.move(event)}
+      on.pointerup={input.lift(event)}
+      on.pointercancel={input.leave()}
+      on.pointerleave={input.leave()}
     ></canvas>
     if @has_gpu == false { <p>"This page needs WebGPU."</p> }
   </main>

@@ -83,6 +83,29 @@ test "a breathing whale is white, and a swimmer is a pale blue shape with a trac
   expect dashes.size > 50 and on_track > beside_track + dashes.size * 60
 }
 
+fn point_at(tab: BrowserTab, at: Vec2) {
+  tab.point_at(css("canvas"), F64(at.x + 6) * 3, F64(at.y + 22) * 3)
+}
+
+test "a press opens a pool under the pointer, which freezes over if nobody uses it" {
+  set_time_limit(4m)
+  place = vec2(195, 30)
+  tab = open_sound()
+  point_at(tab, place)
+  tab.pointer_down()
+  tab.pointer_up()
+  point_at(tab, vec2(240, 0))
+  wait(2s)
+  redraw(tab)
+  expect is_pool(color_at(tab, place)) and not is_pool(color_at(tab, place + vec2(-12, 0)))
+
+  tab.set_frame_rate(4)
+  wait(45s)
+  tab.set_frame_rate(10)
+  redraw(tab)
+  expect not is_pool(color_at(tab, place))
+}
+
 fn is_under_ice(at: Vec2, world: World) -> Bool {
   at.x > 0 and world.pools.all().all(pool => (pool.at - at).length() > pool.radius + 6)
 }

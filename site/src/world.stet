@@ -1,4 +1,5 @@
 // The migration, and all that moves on the screen because of it.
+import shading { Vec2 }
 import ./life/migration { Migration }
 import ./life/meters
 import ./picture/bodies { Body }
@@ -7,7 +8,10 @@ import ./picture/floes { Floe }
 import ./picture/pools { Pools }
 import ./picture/tracks { Tracks }
 
-// `unspent` is the time since the rules last ticked.
+// The player's pointer, in meters.
+pub data Hand { at: Vec2, is_pushing: Bool }
+
+// `unspent` is the time since the rules last ticked, and `tap` is a push that they've yet to see.
 pub type World {
   pub readonly migration: Migration,
   pub readonly pools: Pools = Pools(),
@@ -16,6 +20,8 @@ pub type World {
   pub readonly tracks: Tracks = Tracks(),
   pub readonly time: F64 = 0.0,
   pub camera: Camera = Camera(),
+  pub readonly hand: Hand? = none,
+  tap: Vec2? = none,
   unspent: F32 = 0,
 }
 
@@ -27,6 +33,11 @@ pub fn World.new(seed: Int) -> World {
   world.run(head_start)
   world
 }
+
+pub fn World.point(edit self, hand: Hand?) { @hand = hand }
+
+// A tap can be over between two ticks, so it's kept for the next.
+pub fn World.tap_at(edit self, at: Vec2) { @tap = at }
 
 // Springs and steering stay steady only if their steps are short.
 const longest_step: F32 = 0.05
@@ -42,7 +53,7 @@ fn World.step(edit self, seconds: F32) {
   @unspent += seconds
   while @unspent >= meters.seconds(1) {
     @unspent -= meters.seconds(1)
-    @migration.tick()
+    @tick()
   }
 
   @pools.follow(@migration.sound, seconds)
@@ -50,4 +61,15 @@ fn World.step(edit self, seconds: F32) {
   @tracks.follow(@bodies, @migration.sound, F32(@time))
   pools = @pools.all()
   for edit floe in @floes { floe.step(pools, F32(@time), seconds) }
+}
+
+fn World.tick(edit self) {
+  held = if @hand is some(hand) and hand.is_pushing { some(hand.at) } else { none }
+  if @tap.take() is some(at) {
+    @migration.push(at)
+  } else if held is some(at) {
+    @migration.push(at)
+  }
+
+  @migration.tick()
 }

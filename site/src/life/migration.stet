@@ -10,6 +10,7 @@ import ./events { Event }
 import ./families
 import ./meters
 import ./pod { Pod }
+import ./strength { Strength }
 import ./tide
 
 pub const inlet = Point { x: 900, y: 6900 }
@@ -17,6 +18,10 @@ pub const most_pods = line.most_whales / families.largest
 
 const ticks_between_pods = 25 * chart.ticks_per_second
 const cracks_per_tick = 0.035
+
+// The first shove parts the floes this far, and each tick of pushing adds a little more.
+const first_shove = 3200
+const steady_push = 300
 
 // Holes that are closer together than this would be one hole.
 const hole_spacing = 1100
@@ -27,6 +32,7 @@ pub type Migration {
   pub readonly pods: List<Pod> = [],
   pub readonly ticks: Int = 0,
   pub readonly whales_at_sea: Int = 0,
+  pub readonly strength: Strength = Strength(),
   next_id: Int = 0,
   inlet_empty_for: Int = 0,
   events: List<Event> = [],
@@ -57,8 +63,25 @@ pub fn Migration.seconds(self) -> F32 { meters.seconds(@ticks) }
 
 pub fn Migration.take_events(edit self) -> List<Event> { replace(edit @events, []) }
 
+// The player pushes at the ice for one tick. That widens a hole that's near, or else opens one.
+pub fn Migration.push(edit self, place: Vec2) {
+  if (meters.in_channel(place) - place).length() > 6 { return }
+  aim = meters.to_point(meters.in_channel(place))
+  at = @hole_near(aim) else aim
+  radius = @sound.holes.get(at)?.radius else 0
+  shove = if radius == 0 { first_shove } else { min(steady_push, hole.widest - radius) }
+  if shove == 0 or not @strength.spend(shove) { return }
+
+  @sound.open(at, shove)
+  if radius == 0 {
+    @events.push(:cracked(at))
+    for edit pod in @pods { pod.hear_ice(at) }
+  }
+}
+
 pub fn Migration.tick(edit self) {
   @ticks += 1
+  @strength.recover()
   for edit pod in @pods { pod.think(edit @sound, edit @rng, edit @events) }
   @whales_at_sea += @pods.sum(pod => if pod.plan == :gone { pod.members.size } else { 0 })
   @pods.retain(pod => pod.plan != :gone)

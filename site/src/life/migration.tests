@@ -30,3 +30,79 @@ test "no two pods in the sound share a name" {
     expect Set.of(migration.pods.map(pod => pod.name)).size == migration.pods.size
   }
 }
+
+fn radius_at(migration: Migration, place: Vec2) -> Int {
+  migration.sound.holes.get(meters.to_point(place))?.radius else 0
+}
+
+test "a push opens a hole, and more pushing nearby widens the same one" {
+  place = vec2(170, 40)
+  var migration = Migration(1)
+  migration.push(place)
+  expect radius_at(migration, place) == 3200
+  migration.push(place + vec2(5, 0))
+  expect (radius_at(migration, place), radius_at(migration, place + vec2(5, 0))) == (3500, 0)
+
+  for _ in 0..50 { migration.push(place) }
+  expect radius_at(migration, place) == hole.widest
+  expect migration.strength.left == strength.full - hole.widest
+}
+
+test "pushing at the land or the open sea does nothing, and costs nothing" {
+  var migration = Migration(1)
+  holes = migration.sound.holes
+  migration.push(each(vec2(100, 2), vec2(100, 140), vec2(240, 60), vec2(-5, 20)))
+  expect migration.sound.holes == holes and migration.strength.left == strength.full
+}
+
+test "strength runs out after six holes, and comes back" {
+  var migration = Migration(1)
+  places = List.filled_by(7, k => vec2(30 + F32(k) * 20, 20))
+  for place in places { migration.push(place) }
+  expect places.map(place => radius_at(migration, place) > 0) == List.filled(6, true) + [false]
+  run(edit migration, minute)
+  expect migration.strength.left == strength.full
+}
+
+// Opens a hole 30 meters ahead of each pod that's looking for one.
+fn help(edit migration: Migration) {
+  for pod in copy migration.pods {
+    if pod.plan == :searching and not pod.is_nursing() {
+      for _ in 0..6 {
+        migration.push(meters.in_channel(meters.of(pod.home()) + vec2(30, 0)))
+      }
+    }
+  }
+}
+
+test "a helpful player gets far more whales to the sea" {
+  seed = each(1, 2, 3)
+  var helped = Migration(seed), alone = Migration(seed)
+  for _ in 0..120 {
+    help(edit helped)
+    run(edit helped, 100)
+    run(edit alone, 100)
+  }
+
+  expect helped.whales_at_sea * 2 > alone.whales_at_sea * 3
+}
+
+// The proofs cover the sound. This covers the pods' part, whatever the player does.
+test "pods stay whole, and calves stay with them" (seed: u8, pushes: List<(Point, u8)>) {
+  var migration = Migration(seed)
+  for (at, ticks) in pushes[..min(pushes.size, 12)] {
+    migration.push(meters.of(at))
+    for _ in 0..ticks {
+      migration.tick()
+      for pod in migration.pods { expect is_together(pod, migration.sound) }
+    }
+  }
+}
+
+fn is_together(pod: Pod, sound: Sound) -> Bool {
+  calf = pod.weakest(sound)
+  pod.members[pod.scouts.size..].all(id => {
+    whale = sound.whale(id) else return false
+    whale.position().distance_to(calf.position()) <= 4 * chart.stride
+  })
+}
