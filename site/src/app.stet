@@ -42,7 +42,7 @@ task play {
     if @has_gpu != true { continue }
     graphics.resize_to_display(canvas, most_pixels: 2_400_000)
     world.camera.resize(F32(max(canvas.width, 1)) / F32(max(canvas.height, 1)))
-    input.apply(edit world)
+    input.apply(edit world, seconds)
     world.run(seconds)
     draw(world, canvas)
   }
@@ -52,13 +52,20 @@ view Page() {
   <main>
     <canvas
       role="img"
+      tabindex="0"
+      autofocus
       aria-label="A frozen sound seen from above, where belugas swim from one breathing hole to the next."
       on.mount={@screen = element}
       on.pointerdown={input.press(event)}
       on.pointermove={input.move(event)}
       on.pointerup={input.lift(event)}
-      on.pointercancel={input.leave()}
+      on.pointercancel={input.cancel(event)}
       on.pointerleave={input.leave()}
+      on.blur={input.leave()}
+      on.wheel={input.turn_wheel(event)}
+      on.contextmenu={event.prevent_default()}
+      on.keydown={input.key_down(event)}
+      on.keyup={input.key_up(event)}
     ></canvas>
     if @has_gpu == false { <p>"This page needs WebGPU."</p> }
   </main>

@@ -106,6 +106,24 @@ test "a press opens a pool under the pointer, which freezes over if nobody uses 
   expect not is_pool(color_at(tab, place))
 }
 
+test "the keys move the hand, zoom in on it, and push the ice there" {
+  set_time_limit(3m)
+  tab = open_sound()
+  for _ in 0..10 { tab.press("right") }
+  for _ in 0..8 { tab.press("up") }
+  for _ in 0..3 { tab.press("+") }
+  tab.key_down("enter")
+  wait(1500ms)
+  tab.key_up("enter")
+  tab.press("down")
+  wait(1s)
+  redraw(tab)
+
+  // The hand was at (567, 169). Unzoomed, the widest pool would end 45 pixels from there.
+  for x in [567.0, 510.0] { expect is_pool(tab.color_at(css("canvas"), x, 160.0)) }
+  expect not is_pool(tab.color_at(css("canvas"), 300.0, 100.0))
+}
+
 fn is_under_ice(at: Vec2, world: World) -> Bool {
   at.x > 0 and world.pools.all().all(pool => (pool.at - at).length() > pool.radius + 6)
 }

@@ -1,27 +1,111 @@
-// Collects what the player does between frames, and hands it to the world.
+// Collects what the player does between frames, and hands it to the world. Places here run from
+// (0, 0) to (1, 1) across the window.
 import shading { Vec2, vec2 }
+import extra/gestures { Motion }
 import ./world { Hand, World }
 
-// These places run from (0, 0) to (1, 1) across the window.
+// A press only becomes a push after this long, since it may be the first finger of a pinch.
+const push_delay: F32 = 0.12
+const key_step: F32 = 0.25
+
+// What the camera is doing. Moving it by hand sets it free.
+pub type Watching = everything | pod(id: Int) | free
+
+type Grip = loose | pressing(seconds: F32) | panning
+data Drag { from: Vec2, to: Vec2, scale: F32 }
+
+pub var watching = Watching.everything
+var pointers = gestures.Pointers.new()
+var grip = Grip.loose
 var pointer: Vec2? = none
 var tap: Vec2? = none
-var is_pushing = false
+var drags: List<Drag> = []
 
-fn place_of(event: PointerEvent) -> Vec2 {
-  vec2(F32(event.x / max(event.width, 1.0)), F32(event.y / max(event.height, 1.0)))
+pub fn watch(subject: Watching) { @watching = subject }
+
+fn in_window(x: F64, y: F64, event: PointerEvent) -> Vec2 {
+  vec2(F32(x / max(event.width, 1.0)), F32(y / max(event.height, 1.0)))
+}
+
+fn move_camera(motion: Motion, event: PointerEvent) {
+  from = in_window(motion.x - motion.dx, motion.y - motion.dy, event)
+  @drags.push(Drag { from, to: in_window(motion.x, motion.y, event), scale: F32(motion.scale) })
+  @watching = :free
 }
 
 pub fn press(event: PointerEvent) {
-  (@pointer, @tap, @is_pushing) = (place_of(event), place_of(event), true)
+  @pointers.press(event)
+  @pointer = in_window(event.x, event.y, event)
+  @grip = if @pointers.count() == 1 and event.button == 0 and not event.shift {
+    :pressing(0)
+  } else {
+    :panning
+  }
 }
 
-pub fn move(event: PointerEvent) { @pointer = place_of(event) }
+pub fn move(event: PointerEvent) {
+  @pointer = in_window(event.x, event.y, event)
+  if @pointers.move(event) is some(motion) and @grip == :panning { move_camera(motion, event) }
+}
 
-pub fn lift(event: PointerEvent) { (@pointer, @is_pushing) = (place_of(event), false) }
+pub fn lift(event: PointerEvent) {
+  @pointers.lift(event)
+  if @pointers.count() == 0 { let_go() }
+  if event.touch { @pointer = none }
+}
 
-pub fn leave() { (@pointer, @is_pushing) = (none, false) }
+fn let_go() {
+  if @grip is :pressing(seconds) and seconds < push_delay { @tap = @pointer }
+  @grip = :loose
+}
 
-pub fn apply(edit world: World) {
-  if @tap.take() is some(uv) { world.tap_at(world.camera.place_at(uv)) }
-  world.point(@pointer.map(uv => Hand { at: world.camera.place_at(uv), is_pushing: @is_pushing }))
+pub fn cancel(event: PointerEvent) {
+  @pointers.cancel(event)
+  leave()
+}
+
+pub fn leave() { (@pointer, @grip) = (none, :loose) }
+
+pub fn turn_wheel(event: PointerEvent) {
+  event.prevent_default()
+  move_camera(gestures.wheel(event, always_zooms: true), event)
+}
+
+// The keys move the same hand that the pointer does, and zoom about it.
+pub fn key_down(event: KeyEvent) {
+  hand = @pointer else vec2(0.5, 0.5)
+  if event.key == "Enter" and @grip == :loose { (@pointer, @grip) = (hand, :pressing(0)) }
+  motion = gestures.key(event, 1.0, 1.0) else return
+  event.prevent_default()
+  moved = hand - vec2(F32(motion.dx), F32(motion.dy)) * key_step
+  inside = moved.max(vec2(0.02, 0.02)).min(vec2(0.98, 0.98))
+  @pointer = inside
+  if motion.scale != 1.0 or moved != inside {
+    @drags.push(Drag { from: moved, to: inside, scale: F32(motion.scale) })
+    @watching = :free
+  }
+}
+
+pub fn key_up(event: KeyEvent) {
+  if event.key == "Enter" { let_go() }
+}
+
+pub fn apply(edit world: World, seconds: F32) {
+  aim_camera(edit world, seconds)
+  if @grip is :pressing(so_far) { @grip = :pressing(so_far + seconds) }
+  is_pushing = @grip is :pressing(so_far) and so_far >= push_delay
+  if @tap.take() is some(uv) { world.push_at(world.camera.place_at(uv)) }
+  world.point(@pointer.map(uv => Hand { at: world.camera.place_at(uv), is_pushing }))
+}
+
+fn aim_camera(edit world: World, seconds: F32) {
+  for drag in replace(edit @drags, []) { world.camera.drag(drag.from, drag.to, drag.scale) }
+  match @watching {
+    :everything => world.camera.pull_back(seconds)
+    :pod(id) => match world.place_of_pod(id) {
+      some(place) => world.camera.close_in_on(place + vec2(14, 3), seconds)
+      none => @watching = :everything
+    }
+    :free => {}
+  }
 }

@@ -11,7 +11,7 @@ import ./picture/tracks { Tracks }
 // The player's pointer, in meters.
 pub data Hand { at: Vec2, is_pushing: Bool }
 
-// `unspent` is the time since the rules last ticked, and `tap` is a push that they've yet to see.
+// `unspent` is the time since the rules last ticked, and `push` is one that they've yet to see.
 pub type World {
   pub readonly migration: Migration,
   pub readonly pools: Pools = Pools(),
@@ -21,7 +21,7 @@ pub type World {
   pub readonly time: F64 = 0.0,
   pub camera: Camera = Camera(),
   pub readonly hand: Hand? = none,
-  tap: Vec2? = none,
+  push: Vec2? = none,
   unspent: F32 = 0,
 }
 
@@ -34,10 +34,18 @@ pub fn World.new(seed: Int) -> World {
   world
 }
 
-pub fn World.point(edit self, hand: Hand?) { @hand = hand }
+pub fn World.place_of_pod(self, id: Int) -> Vec2? {
+  pod = try @migration.pods.first_where(pod => pod.id == id)
+  meters.of(pod.weakest(@migration.sound).position())
+}
 
-// A tap can be over between two ticks, so it's kept for the next.
-pub fn World.tap_at(edit self, at: Vec2) { @tap = at }
+pub fn World.point(edit self, hand: Hand?) {
+  if hand is some(now) and now.is_pushing { @push_at(now.at) }
+  @hand = hand
+}
+
+// A push can be over between two ticks, so it's kept for the next.
+pub fn World.push_at(edit self, at: Vec2) { @push = at }
 
 // Springs and steering stay steady only if their steps are short.
 const longest_step: F32 = 0.05
@@ -64,12 +72,6 @@ fn World.step(edit self, seconds: F32) {
 }
 
 fn World.tick(edit self) {
-  held = if @hand is some(hand) and hand.is_pushing { some(hand.at) } else { none }
-  if @tap.take() is some(at) {
-    @migration.push(at)
-  } else if held is some(at) {
-    @migration.push(at)
-  }
-
+  if @push.take() is some(at) { @migration.push(at) }
   @migration.tick()
 }
