@@ -1,5 +1,6 @@
 import shading { Vec2, direction, vec2 }
 import test_tabs { BrowserTab, TestColor, css, open_blank_tab, wait }
+import ./picture/effects { Ring, call_gold }
 
 with test_tabs
 
@@ -122,6 +123,43 @@ test "the keys move the hand, zoom in on it, and push the ice there" {
   // The hand was at (567, 169). Unzoomed, the widest pool would end 45 pixels from there.
   for x in [567.0, 510.0] { expect is_pool(tab.color_at(css("canvas"), x, 160.0)) }
   expect not is_pool(tab.color_at(css("canvas"), 300.0, 100.0))
+}
+
+// The first moment, to a tenth of a second, at which the page's world shows something.
+fn first_moment(shows: fn(World) -> Bool) -> (Duration, World) {
+  var time = 1200ms, world = twin_after(time)
+  while not shows(world) {
+    world.run(0.1)
+    time += 100ms
+    expect time < 1m
+  }
+
+  (time, world)
+}
+
+fn young_call(world: World) -> Ring? {
+  world.effects.rings.first_where(
+    ring => ring.color == call_gold and 0.4 < F32(world.time) - ring.born < 0.6
+  )
+}
+
+test "a call spreads as a golden ring" {
+  set_time_limit(4m)
+  (time, world) = first_moment(world => young_call(world) is not none)
+  call = young_call(world) else panic("no call")
+  tab = open_sound()
+  wait(time - 1200ms)
+  redraw(tab)
+
+  // The ring is about ten meters out by now.
+  spokes = List.filled_by(
+    8,
+    k => List.filled_by(
+      16,
+      step => color_at(tab, call.at + direction(F32(k) * 0.8) * (7.5 + F32(step) / 3)),
+    ),
+  )
+  expect spokes.count(spoke => spoke.any(color => color.r > 130 and color.r > color.b - 40)) >= 6
 }
 
 fn is_under_ice(at: Vec2, world: World) -> Bool {

@@ -8,6 +8,7 @@ import ./picture/ice
 import ./picture/pools { Opening }
 import ./picture/scene { Scene }
 import ./picture/shore
+import ./picture/snow
 import ./picture/water
 import ./world { World }
 
@@ -20,6 +21,7 @@ pub fn draw(world: World, canvas: HTMLCanvasElement) {
   picture = layer(edit frame, scene, (edit pass) => {
     draw_ice(edit pass, world, scene, openings, depths)
     draw_surface(edit pass, world, scene, openings)
+    draw_air(edit pass, world, scene)
   })
 
   frame.render_to_screen(black, (edit pass) => pass.fill(pixel => develop(picture, pixel.uv)))
@@ -109,6 +111,27 @@ fn draw_surface(edit pass: RenderPass, world: World, scene: Scene, openings: Tex
       openness = water.openness(at, Opening.of(openings.sample(scene.uv(at))))
       (try beluga.color_at(body, at, scene)) * ((1 - body.depth) * openness)
     },
+  )
+}
+
+fn draw_air(edit pass: RenderPass, world: World, scene: Scene) {
+  pass.draw_quads(
+    Buffer.of(world.effects.rings),
+    :add,
+    ring => ring.quad(scene),
+    (pixel, ring) => ring.color_at(pixel.position_2d(), scene),
+  )
+  pass.draw_quads(
+    Buffer.of(world.effects.puffs),
+    :alpha,
+    puff => puff.quad(scene),
+    (pixel, puff) => puff.color_at(pixel.uv, scene),
+  )
+  pass.draw_quads(
+    Buffer.of(snow.flakes),
+    :alpha,
+    flake => snow.quad(flake, scene),
+    (pixel, _) => snow.color_at(pixel.uv, scene),
   )
 }
 

@@ -1,9 +1,11 @@
 // The migration, and all that moves on the screen because of it.
 import shading { Vec2 }
+import ./life/events { Event }
 import ./life/migration { Migration }
 import ./life/meters
 import ./picture/bodies { Body }
 import ./picture/camera { Camera }
+import ./picture/effects { Effects }
 import ./picture/floes { Floe }
 import ./picture/pools { Pools }
 import ./picture/tracks { Tracks }
@@ -18,6 +20,7 @@ pub type World {
   pub readonly floes: List<Floe> = floes.new(),
   pub readonly bodies: List<Body> = [],
   pub readonly tracks: Tracks = Tracks(),
+  pub readonly effects: Effects = Effects(),
   pub readonly time: F64 = 0.0,
   pub camera: Camera = Camera(),
   pub readonly hand: Hand? = none,
@@ -67,11 +70,21 @@ fn World.step(edit self, seconds: F32) {
   @pools.follow(@migration.sound, seconds)
   bodies.follow(edit @bodies, @migration.sound, @pools, seconds)
   @tracks.follow(@bodies, @migration.sound, F32(@time))
+  @effects.follow(@bodies, F32(@time))
   pools = @pools.all()
   for edit floe in @floes { floe.step(pools, F32(@time), seconds) }
 }
 
 fn World.tick(edit self) {
-  if @push.take() is some(at) { @migration.push(at) }
+  if @push.take() is some(at) and @migration.push(at) { @effects.throw_chips(at, 2, F32(@time)) }
   @migration.tick()
+  for event in @migration.take_events() { @show(event) }
+}
+
+fn World.show(edit self, event: Event) {
+  match event {
+    :called(from) => @effects.call(meters.of(from), F32(@time))
+    :cracked(at) | :broke_through(at) => @effects.shatter(meters.of(at), F32(@time))
+    :turned_back(_) | :reached_sea(_, _) => {}
+  }
 }

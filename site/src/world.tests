@@ -21,3 +21,12 @@ test "old tracks are dropped, so they don't pile up" {
   expect 200 < world.tracks.dashes.size < 4000
   expect world.tracks.dashes.all(dash => F64(dash.born) > world.time - 76.0)
 }
+
+test "a whale blows when it surfaces, and the mist clears" {
+  var world = World(1)
+  surfaced = world.bodies.filter(body => body.depth == 0)
+  world.run(2)
+  expect not surfaced.is_empty() and not world.effects.puffs.is_empty()
+  world.run(30)
+  expect world.effects.puffs.all(puff => F64(puff.born) > world.time - 3.0)
+}

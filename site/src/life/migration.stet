@@ -64,19 +64,22 @@ pub fn Migration.seconds(self) -> F32 { meters.seconds(@ticks) }
 pub fn Migration.take_events(edit self) -> List<Event> { replace(edit @events, []) }
 
 // The player pushes at the ice for one tick. That widens a hole that's near, or else opens one.
-pub fn Migration.push(edit self, place: Vec2) {
-  if (meters.in_channel(place) - place).length() > 6 { return }
+// Returns whether the ice moved.
+pub fn Migration.push(edit self, place: Vec2) -> ignorable Bool {
+  if (meters.in_channel(place) - place).length() > 6 { return false }
   aim = meters.to_point(meters.in_channel(place))
   at = @hole_near(aim) else aim
   radius = @sound.holes.get(at)?.radius else 0
   shove = if radius == 0 { first_shove } else { min(steady_push, hole.widest - radius) }
-  if shove == 0 or not @strength.spend(shove) { return }
+  if shove == 0 or not @strength.spend(shove) { return false }
 
   @sound.open(at, shove)
   if radius == 0 {
     @events.push(:cracked(at))
     for edit pod in @pods { pod.hear_ice(at) }
   }
+
+  true
 }
 
 pub fn Migration.tick(edit self) {
