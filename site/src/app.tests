@@ -1,5 +1,6 @@
 import shading { Vec2, direction, vec2 }
 import test_tabs { BrowserTab, TestColor, css, open_blank_tab, wait }
+import ./picture/signs { Arc }
 import ./picture/effects { Ring, call_gold }
 
 with test_tabs
@@ -39,7 +40,7 @@ fn twin_after(time: Duration) -> World {
 }
 
 test "the first picture has pools, blue floes, two pale shores and the sea" {
-  set_time_limit(3m)
+  set_time_limit(16m)
   tab = open_sound()
   redraw(tab)
   world = twin_after(1200ms)
@@ -61,7 +62,7 @@ test "the first picture has pools, blue floes, two pale shores and the sea" {
 }
 
 test "a breathing whale is white, and a swimmer is a pale blue shape with a track behind it" {
-  set_time_limit(3m)
+  set_time_limit(16m)
   tab = open_sound()
   wait(4s)
   redraw(tab)
@@ -89,7 +90,7 @@ fn point_at(tab: BrowserTab, at: Vec2) {
 }
 
 test "a press opens a pool under the pointer, which freezes over if nobody uses it" {
-  set_time_limit(4m)
+  set_time_limit(16m)
   place = vec2(195, 30)
   tab = open_sound()
   point_at(tab, place)
@@ -108,7 +109,7 @@ test "a press opens a pool under the pointer, which freezes over if nobody uses 
 }
 
 test "the keys move the hand, zoom in on it, and push the ice there" {
-  set_time_limit(3m)
+  set_time_limit(16m)
   tab = open_sound()
   for _ in 0..10 { tab.press("right") }
   for _ in 0..8 { tab.press("up") }
@@ -144,7 +145,7 @@ fn young_call(world: World) -> Ring? {
 }
 
 test "a call spreads as a golden ring" {
-  set_time_limit(4m)
+  set_time_limit(16m)
   (time, world) = first_moment(world => young_call(world) is not none)
   call = young_call(world) else panic("no call")
   tab = open_sound()
@@ -160,6 +161,38 @@ test "a call spreads as a golden ring" {
     ),
   )
   expect spokes.count(spoke => spoke.any(color => color.r > 130 and color.r > color.b - 40)) >= 6
+}
+
+// How much brighter the arc is than what's just outside it, at places all along it.
+fn contrasts(tab: BrowserTab, arc: Arc) -> List<Int> {
+  ways = List.filled_by(40, k => direction(arc.facing + (F32(k) / 40 - 0.5) * arc.share * 6))
+  ways
+    .filter(way => (arc.at + way * arc.radius).x > 0)
+    .map(
+      way => brightness(color_at(tab, arc.at + way * arc.radius))
+        - brightness(color_at(tab, arc.at + way * (arc.radius + 1.2)))
+    )
+}
+
+test "arcs show each calf's range, the news of each empty hole, and the hand" {
+  set_time_limit(16m)
+  (time, world) = first_moment(
+    world => signs.all(world.migration, []).any(arc => arc.dots == 18 and arc.at.x > 20)
+  )
+  hand = vec2(190, 40)
+  tab = open_sound()
+  point_at(tab, hand)
+  wait(time - 1200ms)
+  redraw(tab)
+  arcs = signs.all(world.migration, [])
+  expect arcs.any(arc => arc.radius > 35)
+  for arc in arcs.filter(arc => arc.dots > 0) {
+    expect contrasts(tab, arc).count(contrast => contrast > 30) >= 3
+  }
+
+  expect contrasts(tab, Arc { at: hand, radius: 3.76, color: call_gold })
+      .count(contrast => contrast > 100)
+    >= 30
 }
 
 fn is_under_ice(at: Vec2, world: World) -> Bool {

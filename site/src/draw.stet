@@ -8,6 +8,7 @@ import ./picture/ice
 import ./picture/pools { Opening }
 import ./picture/scene { Scene }
 import ./picture/shore
+import ./picture/signs
 import ./picture/snow
 import ./picture/water
 import ./world { World }
@@ -21,6 +22,7 @@ pub fn draw(world: World, canvas: HTMLCanvasElement) {
   picture = layer(edit frame, scene, (edit pass) => {
     draw_ice(edit pass, world, scene, openings, depths)
     draw_surface(edit pass, world, scene, openings)
+    draw_signs(edit pass, world, scene)
     draw_air(edit pass, world, scene)
   })
 
@@ -111,6 +113,20 @@ fn draw_surface(edit pass: RenderPass, world: World, scene: Scene, openings: Tex
       openness = water.openness(at, Opening.of(openings.sample(scene.uv(at))))
       (try beluga.color_at(body, at, scene)) * ((1 - body.depth) * openness)
     },
+  )
+}
+
+fn draw_signs(edit pass: RenderPass, world: World, scene: Scene) {
+  var arcs = signs.all(world.migration, world.bodies)
+  if world.hand is some(hand) {
+    arcs += signs.hand(hand.at, hand.is_pushing, world.migration.strength.left, scene)
+  }
+
+  pass.draw_quads(
+    Buffer.of(arcs),
+    :add,
+    arc => arc.quad(scene),
+    (pixel, arc) => arc.color_at(pixel.position_2d(), scene),
   )
 }
 

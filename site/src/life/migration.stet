@@ -20,7 +20,7 @@ const ticks_between_pods = 25 * chart.ticks_per_second
 const cracks_per_tick = 0.035
 
 // The first shove parts the floes this far, and each tick of pushing adds a little more.
-const first_shove = 3200
+pub const first_shove = 3200
 const steady_push = 300
 
 // Holes that are closer together than this would be one hole.

@@ -64,6 +64,10 @@ pub fn Pod.range(self) -> Int { @search.strokes * chart.stride }
 
 pub fn Pod.is_nursing(self) -> Bool { @ticks < nursing_ticks }
 
+pub fn Pod.is_scouting(self, whale: Int) -> Bool {
+  @plan is :searching | :gathering(_) and @scouts.any(scout => scout.id == whale)
+}
+
 pub fn Pod.weakest(self, sound: Sound) -> Whale {
   sound.whale(@calf) else panic("a calf left the sound without its pod")
 }

@@ -7,12 +7,12 @@ const adult_skin = rgb(1.55, 1.65, 1.65)
 const calf_skin = rgb(0.4, 0.44, 0.56)
 
 pub fn quad(body: Body) -> Quad {
-  Quad.rectangle(body.at, vec2(1.25, 0.85) * body.length(), body.heading)
+  Quad.rectangle(body.at, vec2(1.25, 0.85) * body.length, body.heading)
 }
 
 // The place on a straight whale of length 1.0, whose nose is at x = 0.5.
 fn straightened(body: Body, at: Vec2) -> Vec2 {
-  local = (at - body.at).rotate(direction(-body.heading)) / body.length()
+  local = (at - body.at).rotate(direction(-body.heading)) / body.length
   behind = local.x - 0.12
   sway = sin(body.beat - 1 + local.x * 5) * min(behind, 0) * 0.035
   vec2(local.x, local.y - body.bend * 0.17 * behind * behind - sway)
@@ -44,7 +44,7 @@ fn fins(at: Vec2, beat: F32) -> F32 {
 // The color is premultiplied. A dark halo sets a white whale off against a bright pool.
 pub fn color_at(body: Body, at: Vec2, scene: Scene) -> Rgba? {
   local = straightened(body, at)
-  inside = max(trunk(local), fins(local, body.beat)) * body.length()
+  inside = max(trunk(local), fins(local, body.beat)) * body.length
   if inside < -0.5 { return none }
 
   height = sqrt(saturate(trunk(local) / girth(local.x)))

@@ -15,6 +15,7 @@ pub data Body {
   id: Int,
   pod: Int,
   youth: F32,
+  length: F32,
   at: Vec2,
   heading: F32 = 0,
   speed: F32 = 0,
@@ -23,16 +24,16 @@ pub data Body {
   depth: F32 = 1,
 }
 
-pub fn Body.length(self) -> F32 { mix(6.2 - random(@id) * 0.7, 3.3, @youth) }
-
 // A pod at the inlet swims in from beyond the edge of the picture.
 fn Body.new(whale: Whale) -> Body {
+  youth = saturate((F32(whale.effort) - 22) / 24)
   scatter = direction(F32(whale.id) * 2.4) * (2 + random(whale.id) * 4)
   approach = vec2(if whale.refuge() == migration.inlet { -26 } else { 0 }, 0)
   Body {
     id: whale.id,
     pod: whale.pod,
-    youth: saturate((F32(whale.effort) - 22) / 24),
+    youth,
+    length: mix(6.4 - random(whale.id) * 0.7, 3.5, youth),
     at: meters.of(whale.position()) + scatter + approach,
     beat: F32(whale.id),
   }

@@ -63,11 +63,11 @@ pub fn Effects.follow(edit self, bodies: [Body], time: F32) {
 
 fn Effects.blow(edit self, body: Body, time: F32) {
   @last_blows[body.id] = time + @random() * 0.8
-  at = body.at + direction(body.heading) * (body.length() * 0.34)
+  at = body.at + direction(body.heading) * (body.length * 0.34)
   @rings.push(Ring { at, born: time, life: 1.8, reach: 3.2, color: foam * 0.5 })
   for k in 0..5 {
     velocity = direction(@random() * 7) * 2.2
-    size = body.length() * (0.14 + @random() * 0.16)
+    size = body.length * (0.14 + @random() * 0.16)
     @puffs.push(Puff {
       at,
       velocity,

@@ -38,6 +38,9 @@ pub fn Scene.uv(self, at: Vec2) -> Vec2 { (at - @view.top_left) / @view.size }
 // How much of a pixel a shape covers, given how far inside its edge the pixel is.
 pub fn Scene.coverage(self, inside: F32) -> F32 { smoothstep(-@pixel * 0.7, @pixel * 0.7, inside) }
 
+// A thin line is the same share of any window, however far the view is zoomed.
+pub fn Scene.line_width(self) -> F32 { max(@view.size.y / 850, @pixel * 0.8) }
+
 // The northern lights, as they fall on the ice.
 pub fn Scene.aurora(self, at: Vec2) -> Rgb {
   if @night == 0 { return black }

@@ -1,0 +1,20 @@
+import shading { vec2 }
+
+test "a scout's two arcs show its spare air, and what it needs to get back" {
+  var migration = Migration(1)
+  for _ in 0..30 { migration.tick() }
+  scout = migration.sound.whale(migration.pods[0].scouts[0].id) else panic("no scout")
+  body = Body { id: scout.id, pod: scout.pod, youth: 0, length: 6, at: vec2(1, 2) }
+  [spare, needed] = gauges(migration, [body]) else panic("there should be two arcs")
+
+  // It has swum 25 strokes from a full breath, at 16 each, and has 3,340 to spend in all.
+  expect needed.color == amber and (needed.share - 400.0 / 3340).abs() < 0.02
+  expect (spare.share - 2540.0 / 3340).abs() < 0.02 and spare.at == body.at
+}
+
+test "fresh news is a solid ring, and stale news is dotted and fades" {
+  [fresh, stale, older] =
+    [0, 60, 600].map(age => rumor(vec2(0, 0), News { age, radius: 4000 })) else panic("no arcs")
+  expect fresh.dots == 0 and stale.dots > 0
+  expect fresh.color.r > stale.color.r > older.color.r > 0
+}
