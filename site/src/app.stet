@@ -2,12 +2,16 @@
 import browser
 import gpu
 import graphics
+import widgets/toasts
+import ./cards { Cards }
 import ./draw { draw }
 import ./input
+import ./report { Report }
 import ./world { World }
 
 var screen: HTMLCanvasElement? = none
 var has_gpu: Bool? = none
+var latest = Report {}
 
 // A browser may take its GPU away, as after a long sleep, and then have none for a while.
 task find_gpu {
@@ -45,28 +49,49 @@ task play {
     input.apply(edit world, seconds)
     world.run(seconds)
     draw(world, canvas)
+    tell(edit world)
+  }
+}
+
+fn tell(edit world: World) {
+  @latest = report.of(world.migration)
+  for event in world.take_events() {
+    if report.notice(event) is some(text) { toasts.show(text) }
   }
 }
 
 view Page() {
-  <main>
-    <canvas
-      role="img"
-      tabindex="0"
-      autofocus
-      aria-label="A frozen sound seen from above, where belugas swim from one breathing hole to the next."
-      on.mount={@screen = element}
-      on.pointerdown={input.press(event)}
-      on.pointermove={input.move(event)}
-      on.pointerup={input.lift(event)}
-      on.pointercancel={input.cancel(event)}
-      on.pointerleave={input.leave()}
-      on.blur={input.leave()}
-      on.wheel={input.turn_wheel(event)}
-      on.contextmenu={event.prevent_default()}
-      on.keydown={input.key_down(event)}
-      on.keyup={input.key_up(event)}
-    ></canvas>
-    if @has_gpu == false { <p>"This page needs WebGPU."</p> }
+  <main class="dark">
+    <Picture/>
+    <header class="masthead">
+      <hgroup>
+        <h1>"One Breath to the Next"</h1>
+        <p>"Press the ice to part the floes. A pod can reach any hole inside its dotted arc."</p>
+      </hgroup>
+      <p class="tally"><strong>"{@latest.whales_at_sea}"</strong>" reached open water"</p>
+    </header>
+    <Cards pods={@latest.pods}/>
+    if @has_gpu == false { <p class="no-gpu">"This page needs WebGPU."</p> }
+    <toasts.ToastList/>
   </main>
+}
+
+view Picture() {
+  <canvas
+    role="img"
+    tabindex="0"
+    autofocus
+    aria-label="A frozen sound seen from above, where belugas swim from one breathing hole to the next. The arrow keys move your hand, and Enter pushes the floes apart."
+    on.mount={@screen = element}
+    on.pointerdown={input.press(event)}
+    on.pointermove={input.move(event)}
+    on.pointerup={input.lift(event)}
+    on.pointercancel={input.cancel(event)}
+    on.pointerleave={input.leave()}
+    on.blur={input.leave()}
+    on.wheel={input.turn_wheel(event)}
+    on.contextmenu={event.prevent_default()}
+    on.keydown={input.key_down(event)}
+    on.keyup={input.key_up(event)}
+  ></canvas>
 }

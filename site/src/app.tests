@@ -201,6 +201,17 @@ fn is_under_ice(at: Vec2, world: World) -> Bool {
 
 fn brightness(color: TestColor) -> Int { color.r + color.g + color.b }
 
+test "each pod has a card, in order from west to east" {
+  set_time_limit(4m)
+  tab = open_sound()
+  pods = report.of(twin_after(1s).migration).pods
+  expect tab.texts(css(".pod strong")) == ["Ivory pod", "Lantern pod", "Aurora pod"]
+  expect tab.texts(css(".pod small")) == pods.map(pod => pod.range)
+  expect tab.texts(css(".pod .doing")) == pods.map(pod => pod.status)
+  expect tab.count(css(".lungs")) == pods.sum(pod => pod.lungs.size)
+  expect tab.texts(css(".tally strong")) == ["0"]
+}
+
 test "without a GPU, the page says what it needs" {
   tab = open_blank_tab()
   tab.visit("/")

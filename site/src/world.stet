@@ -25,6 +25,7 @@ pub type World {
   pub camera: Camera = Camera(),
   pub readonly hand: Hand? = none,
   push: Vec2? = none,
+  events: List<Event> = [],
   unspent: F32 = 0,
 }
 
@@ -34,8 +35,11 @@ const head_start: F32 = 24
 pub fn World.new(seed: Int) -> World {
   var world = World { migration: Migration(seed) }
   world.run(head_start)
+  world.events.clear()
   world
 }
+
+pub fn World.take_events(edit self) -> List<Event> { replace(edit @events, []) }
 
 pub fn World.place_of_pod(self, id: Int) -> Vec2? {
   pod = try @migration.pods.first_where(pod => pod.id == id)
@@ -78,7 +82,10 @@ fn World.step(edit self, seconds: F32) {
 fn World.tick(edit self) {
   if @push.take() is some(at) and @migration.push(at) { @effects.throw_chips(at, 2, F32(@time)) }
   @migration.tick()
-  for event in @migration.take_events() { @show(event) }
+  for event in @migration.take_events() {
+    @show(event)
+    @events.push(event)
+  }
 }
 
 fn World.show(edit self, event: Event) {

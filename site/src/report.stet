@@ -1,0 +1,75 @@
+// What the page says about the migration, in words and figures.
+import ./life/events { Event }
+import ./life/migration { Migration }
+import ./life/pod { Pod, is_crowded }
+import ./rules/chart { Point }
+import ./rules/sound { Sound }
+import ./rules/whale { Whale, full_lungs }
+
+pub data Report { whales_at_sea: Int = 0, pods: List<PodReport> = [] }
+pub data PodReport { key id: Int, name: Text, range: Text, status: Text, lungs: List<Lungs> }
+pub data Lungs { key id: Int, percent: Int, is_breathing: Bool, is_calf: Bool }
+
+// The pods are listed from west to east, as they are in the picture.
+pub fn of(migration: Migration) -> Report {
+  pods = migration.pods.sorted_by(pod => pod.home().x).map(pod => of_pod(pod, migration.sound))
+  Report { whales_at_sea: migration.whales_at_sea, pods }
+}
+
+fn of_pod(pod: Pod, sound: Sound) -> PodReport {
+  PodReport {
+    id: pod.id,
+    name: pod.name,
+    range: "{pod.calf_name} can swim {pod.range() / 100} m",
+    status: status(pod, sound),
+    lungs: pod.members.filter_map(id => sound.whale(id)).map(whale => lungs(whale, pod)),
+  }
+}
+
+fn lungs(whale: Whale, pod: Pod) -> Lungs {
+  Lungs {
+    id: whale.id,
+    percent: whale.air * 100 / full_lungs,
+    is_breathing: whale.doing == :breathing,
+    is_calf: whale.id == pod.calf,
+  }
+}
+
+fn status(pod: Pod, sound: Sound) -> Text {
+  match pod.plan {
+    :searching if pod.is_nursing() => "Resting while {pod.calf_name} nurses."
+    :searching => why_waiting(pod, sound)
+    :gathering(to) => "Gathering for a crossing of {distance(pod, to)}."
+    :crossing(to) if pod.weakest(sound).refuge() == to =>
+      "Crossing {distance(pod, to)} on one breath."
+    :crossing(to) => "Chancing it on news that's {age_of_news(to, sound)} old."
+    :retreating => "Turning back while there's air."
+    :leaving | :gone => "In open water at last."
+  }
+}
+
+fn why_waiting(pod: Pod, sound: Sound) -> Text {
+  nearest = pod.prospects(sound).map(((at, _)) => at).min_by(at => pod.home().distance_to(at))
+  at = nearest else return "Scouting. No hole is known ahead."
+  if pod.home().distance_to(at) > pod.range() {
+    return "The next hole is {distance(pod, at)} on: too far for {pod.calf_name}."
+  }
+
+  if is_crowded(at, sound) { return "Waiting for room at the next hole." }
+  "News that's {age_of_news(at, sound)} old isn't worth {distance(pod, at)}."
+}
+
+// This rounds up and a range rounds down, so a hole that's too far always reads as farther.
+fn distance(pod: Pod, to: Point) -> Text { "{pod.home().distance_to(to).ceil_div(100)} m" }
+
+fn age_of_news(at: Point, sound: Sound) -> Text {
+  "{(sound.news_of(at)?.age else 0) / chart.ticks_per_second} s"
+}
+
+pub fn notice(event: Event) -> Text? {
+  match event {
+    :reached_sea(pod, whales) => "All {whales} of the {pod} pod have reached open water."
+    :turned_back(pod) => "The news was too old, and the {pod} pod has turned back."
+    :called(_) | :cracked(_) | :broke_through(_) => none
+  }
+}

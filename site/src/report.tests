@@ -1,0 +1,59 @@
+import random
+import ./life/pod { Family }
+import ./rules/hole
+
+const home = Point { x: 3000, y: 6000 }
+const family = Family { name: "Test", calf_name: "Tiny", efforts: [16, 16, 20, 40] }
+
+// Everything that the card says in a minute, without repeats, when the pod hears a hole open.
+// Ice grows only while the pod is crossing.
+fn statuses(distance: Int, growth: hole.Radius) -> List<Text> {
+  ahead = Point.nearest(home.x + distance, home.y)
+  var sound = Sound(), rng = random.new(1), events = List<Event>(), said = List<Text>()
+  for at in [home, ahead] { sound.open(at, 6000) }
+  var pod = Pod(1, family, home, edit sound)
+  pod.hear_ice(ahead)
+  for _ in 0..600 {
+    pod.think(edit sound, edit rng, edit events)
+    chill = if pod.plan is :crossing(_) { growth } else { 0 }
+    sound.tick(_ => chill)
+    if not said.has(status(pod, sound)) { said.push(status(pod, sound)) }
+  }
+
+  said
+}
+
+test "a card follows a pod through a crossing" {
+  expect statuses(4450, 0) == [
+    "Resting while Tiny nurses.",
+    "Gathering for a crossing of 45 m.",
+    "Crossing 45 m on one breath.",
+    "Scouting. No hole is known ahead.",
+  ]
+}
+
+test "a card says when the news is stale, and when it proves wrong" {
+  said = statuses(3000, 0)
+  expect said.any(
+    text => text.starts_with("Chancing it on news that's ") and text.ends_with(" s old.")
+  )
+  expect statuses(3000, 500).has("Turning back while there's air.")
+}
+
+test "a card says when a hole is too far for the calf" {
+  expect statuses(4990, 0).has("The next hole is 50 m on: too far for Tiny.")
+}
+
+test "a card has the calf's range, and each whale's air" {
+  var sound = Sound()
+  sound.open(home, 2000)
+  pod = Pod(1, family, home, edit sound)
+  for _ in 0..50 { sound.tick(_ => 0) }
+  card = of_pod(pod, sound)
+  expect card.range == "Tiny can swim 49 m"
+  expect card.lungs.map(lungs => (lungs.percent, lungs.is_breathing, lungs.is_calf))
+    == [(100, true, false), (100, true, false), (98, false, false), (98, false, true)]
+}
+
+expect notice(:reached_sea("Halo", 7)) == "All 7 of the Halo pod have reached open water."
+expect notice(:called(home)) is none
