@@ -15,9 +15,10 @@ canvas { position: fixed; inset: 0; width: 100%; height: 100%; touch-action: non
 }
 .masthead hgroup { flex: 1; }
 .masthead h1 { margin: 0; font: italic 400 1.7rem/1.2 var(--font-heading); letter-spacing: 0.01em; }
-.masthead p { margin: 0.15rem 0 0; font-size: 0.9rem; color: #bcd6ee; }
+.masthead hgroup p { margin: 0.15rem 0 0; font-size: 0.9rem; color: #bcd6ee; }
 .masthead .tally { margin: 0; white-space: nowrap; }
 .tally strong { margin-inline-end: 0.4rem; font: 400 1.7rem/1.2 var(--font-heading); color: #fff; }
+.toolbar { display: flex; gap: 0.15rem; }
 .no-gpu { position: fixed; inset: 45% 1rem auto; text-align: center; color: #e8f4ff; }
 
 .cards {
@@ -41,6 +42,12 @@ canvas { position: fixed; inset: 0; width: 100%; height: 100%; touch-action: non
 .lungs span { width: 100%; background: currentColor; opacity: 0.55; transition: height 0.4s, opacity 0.4s; }
 .lungs.breathing span { background: #fff; opacity: 1; }
 .lungs.calf { height: 65%; }
+
+.guide { width: 38rem; pointer-events: auto; }
+.guide h2 { font: italic 400 1.4rem/1.3 var(--font-heading); }
+.guide p { margin-block: 0.75rem; }
+.guide dl:not(.shortcuts) { display: grid; grid-template-columns: max-content 1fr; gap: 0.4rem 1rem; font-size: 0.9rem; }
+.guide dd { margin: 0; }
 
 .toasts { --toasts-inset: 4.5rem 1rem auto auto; }
 

@@ -3,7 +3,9 @@ import browser
 import gpu
 import graphics
 import widgets/toasts
+import widgets/tooltips
 import ./cards { Cards }
+import ./controls
 import ./draw { draw }
 import ./input
 import ./report { Report }
@@ -47,7 +49,7 @@ task play {
     graphics.resize_to_display(canvas, most_pixels: 2_400_000)
     world.camera.resize(F32(max(canvas.width, 1)) / F32(max(canvas.height, 1)))
     input.apply(edit world, seconds)
-    world.run(seconds)
+    world.run(seconds * controls.pace)
     draw(world, canvas)
     tell(edit world)
   }
@@ -61,7 +63,7 @@ fn tell(edit world: World) {
 }
 
 view Page() {
-  <main class="dark">
+  <main class="dark" on.keydown={controls.press(event)}>
     <Picture/>
     <header class="masthead">
       <hgroup>
@@ -69,10 +71,12 @@ view Page() {
         <p>"Press the ice to part the floes. A pod can reach any hole inside its dotted arc."</p>
       </hgroup>
       <p class="tally"><strong>"{@latest.whales_at_sea}"</strong>" reached open water"</p>
+      <controls.Toolbar/>
     </header>
     <Cards pods={@latest.pods}/>
     if @has_gpu == false { <p class="no-gpu">"This page needs WebGPU."</p> }
     <toasts.ToastList/>
+    <tooltips.Tooltips/>
   </main>
 }
 

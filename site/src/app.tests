@@ -1,6 +1,7 @@
 import shading { Vec2, direction, vec2 }
-import test_tabs { BrowserTab, TestColor, css, open_blank_tab, wait }
+import test_tabs { BrowserTab, TestColor, becomes_true, css, open_blank_tab, wait }
 import ./picture/signs { Arc }
+import ./life/migration { Migration }
 import ./picture/effects { Ring, call_gold }
 
 with test_tabs
@@ -210,6 +211,71 @@ test "each pod has a card, in order from west to east" {
   expect tab.texts(css(".pod .doing")) == pods.map(pod => pod.status)
   expect tab.count(css(".lungs")) == pods.sum(pod => pod.lungs.size)
   expect tab.texts(css(".tally strong")) == ["0"]
+}
+
+test "pausing stops the pods, and so does the guide" {
+  set_time_limit(4m)
+  tab = open_sound()
+  before = tab.texts(css(".pod .doing"))
+  tab.click("Pause")
+  wait(8s)
+  expect tab.attribute("Pause", "aria-pressed") == "true"
+  tab.press("?")
+  expect tab.is_visible("Help the belugas east to open water")
+  tab.click("Back to the ice")
+  tab.press("p")
+  tab.click("Guide")
+  wait(8s)
+  tab.click("Back to the ice")
+  expect tab.texts(css(".pod .doing")) == before
+  wait(8s)
+  expect tab.texts(css(".pod .doing")) != before
+}
+
+test "a pod that reaches the sea is announced and counted" {
+  set_time_limit(16m)
+  var migration = Migration(1), notice: Text? = none
+  while migration.whales_at_sea == 0 {
+    migration.tick()
+    for event in migration.take_events() { notice = report.notice(event) }
+  }
+
+  tab = open_sound()
+  tab.set_frame_rate(4)
+  tab.click("Fast forward")
+  wait(Duration.from_ms((migration.ticks - 240) * 25) + 500ms)
+  expect tab.texts(css(".tally strong")) == ["{migration.whales_at_sea}"]
+  expect tab.is_visible(notice else panic("no notice"))
+}
+
+test "pressing a card follows that pod, until the view is pulled back" {
+  set_time_limit(16m)
+  tab = open_sound()
+  tab.click("Pause")
+  tab.click(css(".pod strong", text: "Aurora pod"))
+  wait(4s)
+  expect tab.texts(css(".pod[aria-pressed=true] strong")) == ["Aurora pod"]
+  redraw(tab)
+
+  // The pod's pool is 14 meters left of the middle, and more than twice its usual size.
+  row = List.filled_by(12, k => tab.color_at(css("canvas"), 245.0 + F64(k) * 7.0, 261.0))
+  expect row.count(color => is_pool(color)) >= 8
+  tab.click("See the whole sound")
+  expect tab.count(css(".pod[aria-pressed=true]")) == 0
+}
+
+test "the world carries on where it was after the GPU is lost" {
+  set_time_limit(4m)
+  tab = open_sound()
+  wait(6s)
+  before = tab.texts(css(".pod .doing"))
+  tab.lose_gpu()
+  wait(4s)
+  expect tab.is_visible("This page needs WebGPU.") and tab.texts(css(".pod .doing")) == before
+  expect becomes_true(6s, () => not tab.is_visible("This page needs WebGPU."))
+  wait(200ms)
+  expect tab.texts(css(".pod .doing")) == before
+  expect becomes_true(20s, () => tab.texts(css(".pod .doing")) != before)
 }
 
 test "without a GPU, the page says what it needs" {

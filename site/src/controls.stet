@@ -1,0 +1,93 @@
+// The buttons and their keys, and the guide to what's in the picture.
+import icons { Icon }
+import widgets/dialog
+import widgets/shortcuts { Command }
+import ./input
+
+type Choice = pause | hurry | pull_back | explain
+
+const commands: List<Command<Choice>> = [
+  Command { id: :pause, label: "Pause", keys: "p" },
+  Command { id: :hurry, label: "Fast forward", keys: "f" },
+  Command { id: :pull_back, label: "See the whole sound", keys: "w" },
+  Command { id: :explain, label: "Guide", keys: "?" },
+]
+
+var is_paused = false
+var is_hurrying = false
+var is_explaining = false
+var listener = shortcuts.Listener()
+
+// How many seconds pass in the world for each real one.
+pub live pace: F32 = if @is_paused or @is_explaining { 0 } else if @is_hurrying { 4 } else { 1 }
+
+pub fn press(key: KeyEvent) {
+  if @listener.press(key, commands) is some(choice) { choose(choice) }
+}
+
+fn choose(choice: Choice) {
+  match choice {
+    :pause => @is_paused = not @is_paused
+    :hurry => @is_hurrying = not @is_hurrying
+    :pull_back => input.watch(:everything)
+    :explain => @is_explaining = true
+  }
+}
+
+pub view Toolbar() {
+  <div class="toolbar">
+    <Tool choice={:pause} icon={icons.pause} is_on={@is_paused}/>
+    <Tool choice={:hurry} icon={icons.fast_forward} is_on={@is_hurrying}/>
+    <Tool choice={:pull_back} icon={icons.maximize}/>
+    <Tool choice={:explain} icon={icons.circle_question_mark}/>
+  </div>
+  if @is_explaining { <Guide/> }
+}
+
+view Tool(choice: Choice, icon: icons.Drawing, is_on: Bool? = none) {
+  command = commands.first_where(command => command.id == choice) else return
+
+  <button
+    class="ghost icon"
+    aria-label={command.label}
+    aria-pressed={is_on}
+    data-tip={command.label}
+    data-tip-keys={command.keys.upper_ascii()}
+    on.click={choose(choice)}
+  >
+    <Icon name={icon}/>
+  </button>
+}
+
+view Guide() {
+  <dialog.Dialog class="guide" aria-label="Guide" on.close={@is_explaining = false}>
+    <h2>"Help the belugas east to open water"</h2>
+    <p>
+      "Press the ice to open a hole, and hold to widen it. The ring round your hand is your strength. "
+      "Holes freeze unless whales keep using them, and the tide cracks a few of its own."
+    </p>
+    <dl>
+      <dt>"Dotted arc"</dt>
+      <dd>"As far as that pod's weakest calf can swim. The pod won't try for a hole beyond it."</dd>
+      <dt>"Ring on a scout"</dt>
+      <dd>"Its air. The amber part is for the way back, and when only that is left, it turns."</dd>
+      <dt>"Golden circle"</dt>
+      <dd>
+        "News of a hole, which turns dotted as it goes stale. "
+        "On stale news, a pod goes only as far as it could turn back from."
+      </dd>
+      <dt>"White whale"</dt>
+      <dd>
+        "Breathing. A hole admits one to four at once, and those with the least air go first."
+      </dd>
+    </dl>
+    <p>
+      "Scroll or pinch to zoom. Drag with Shift or two fingers to look around, or press a pod's card "
+      "to follow it. The arrow keys move your hand, and Enter pushes."
+    </p>
+    <shortcuts.Sheet commands={commands}/>
+    <footer>
+      <button class="primary" on.click={@is_explaining = false}>"Back to the ice"</button>
+    </footer>
+  </dialog.Dialog>
+}
