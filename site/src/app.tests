@@ -10,19 +10,25 @@ with test_tabs
 fn open_sound() -> BrowserTab {
   tab = open_blank_tab()
   tab.add_gpu()
-  tab.resize(756, 564)
   tab.set_frame_rate(10)
   tab.set_gpu_drawing(false)
+  tab.resize(189, 141)
   tab.visit("/?seed=1")
-  wait(1s)
+  skip(tab, 1s)
   tab
 }
 
-// Drawing in software is slow, so it's only turned on for the frames that are looked at.
+// Frames are slow in software, so time passes in a tiny window of the same shape, with no drawing.
+fn skip(tab: BrowserTab, time: Duration) {
+  tab.set_gpu_drawing(false)
+  tab.resize(189, 141)
+  wait(time)
+  tab.resize(756, 564)
+}
+
 fn redraw(tab: BrowserTab) {
   tab.set_gpu_drawing(true)
   wait(200ms)
-  tab.set_gpu_drawing(false)
 }
 
 fn color_at(tab: BrowserTab, at: Vec2) -> TestColor {
@@ -41,7 +47,7 @@ fn twin_after(time: Duration) -> World {
 }
 
 test "the first picture has pools, blue floes, two pale shores and the sea" {
-  set_time_limit(16m)
+  set_time_limit(20m)
   tab = open_sound()
   redraw(tab)
   world = twin_after(1200ms)
@@ -63,9 +69,9 @@ test "the first picture has pools, blue floes, two pale shores and the sea" {
 }
 
 test "a breathing whale is white, and a swimmer is a pale blue shape with a track behind it" {
-  set_time_limit(16m)
+  set_time_limit(20m)
   tab = open_sound()
-  wait(4s)
+  skip(tab, 4s)
   redraw(tab)
   world = twin_after(5200ms)
   breather =
@@ -91,35 +97,35 @@ fn point_at(tab: BrowserTab, at: Vec2) {
 }
 
 test "a press opens a pool under the pointer, which freezes over if nobody uses it" {
-  set_time_limit(16m)
+  set_time_limit(20m)
   place = vec2(195, 30)
   tab = open_sound()
   point_at(tab, place)
   tab.pointer_down()
   tab.pointer_up()
   point_at(tab, vec2(240, 0))
-  wait(2s)
+  skip(tab, 2s)
   redraw(tab)
   expect is_pool(color_at(tab, place)) and not is_pool(color_at(tab, place + vec2(-12, 0)))
 
   tab.set_frame_rate(4)
-  wait(45s)
+  skip(tab, 45s)
   tab.set_frame_rate(10)
   redraw(tab)
   expect not is_pool(color_at(tab, place))
 }
 
 test "the keys move the hand, zoom in on it, and push the ice there" {
-  set_time_limit(16m)
+  set_time_limit(20m)
   tab = open_sound()
   for _ in 0..10 { tab.press("right") }
   for _ in 0..8 { tab.press("up") }
   for _ in 0..3 { tab.press("+") }
   tab.key_down("enter")
-  wait(1500ms)
+  skip(tab, 1500ms)
   tab.key_up("enter")
   tab.press("down")
-  wait(1s)
+  skip(tab, 1s)
   redraw(tab)
 
   // The hand was at (567, 169). Unzoomed, the widest pool would end 45 pixels from there.
@@ -146,11 +152,11 @@ fn young_call(world: World) -> Ring? {
 }
 
 test "a call spreads as a golden ring" {
-  set_time_limit(16m)
+  set_time_limit(20m)
   (time, world) = first_moment(world => young_call(world) is not none)
   call = young_call(world) else panic("no call")
   tab = open_sound()
-  wait(time - 1200ms)
+  skip(tab, time - 1200ms)
   redraw(tab)
 
   // The ring is about ten meters out by now.
@@ -176,14 +182,14 @@ fn contrasts(tab: BrowserTab, arc: Arc) -> List<Int> {
 }
 
 test "arcs show each calf's range, the news of each empty hole, and the hand" {
-  set_time_limit(16m)
+  set_time_limit(20m)
   (time, world) = first_moment(
     world => signs.all(world.migration, []).any(arc => arc.dots == 18 and arc.at.x > 20)
   )
   hand = vec2(190, 40)
   tab = open_sound()
+  skip(tab, time - 1200ms)
   point_at(tab, hand)
-  wait(time - 1200ms)
   redraw(tab)
   arcs = signs.all(world.migration, [])
   expect arcs.any(arc => arc.radius > 35)
@@ -203,7 +209,7 @@ fn is_under_ice(at: Vec2, world: World) -> Bool {
 fn brightness(color: TestColor) -> Int { color.r + color.g + color.b }
 
 test "each pod has a card, in order from west to east" {
-  set_time_limit(4m)
+  set_time_limit(10m)
   tab = open_sound()
   pods = report.of(twin_after(1s).migration).pods
   expect tab.texts(css(".pod strong")) == ["Ivory pod", "Lantern pod", "Aurora pod"]
@@ -214,26 +220,26 @@ test "each pod has a card, in order from west to east" {
 }
 
 test "pausing stops the pods, and so does the guide" {
-  set_time_limit(4m)
+  set_time_limit(10m)
   tab = open_sound()
   before = tab.texts(css(".pod .doing"))
   tab.click("Pause")
-  wait(8s)
+  skip(tab, 8s)
   expect tab.attribute("Pause", "aria-pressed") == "true"
   tab.press("?")
   expect tab.is_visible("Help the belugas east to open water")
   tab.click("Back to the ice")
   tab.press("p")
   tab.click("Guide")
-  wait(8s)
+  skip(tab, 8s)
   tab.click("Back to the ice")
   expect tab.texts(css(".pod .doing")) == before
-  wait(8s)
+  skip(tab, 8s)
   expect tab.texts(css(".pod .doing")) != before
 }
 
 test "a pod that reaches the sea is announced and counted" {
-  set_time_limit(16m)
+  set_time_limit(20m)
   var migration = Migration(1), notice: Text? = none
   while migration.whales_at_sea == 0 {
     migration.tick()
@@ -243,17 +249,17 @@ test "a pod that reaches the sea is announced and counted" {
   tab = open_sound()
   tab.set_frame_rate(4)
   tab.click("Fast forward")
-  wait(Duration.from_ms((migration.ticks - 240) * 25) + 500ms)
+  skip(tab, Duration.from_ms((migration.ticks - 240) * 25) + 500ms)
   expect tab.texts(css(".tally strong")) == ["{migration.whales_at_sea}"]
   expect tab.is_visible(notice else panic("no notice"))
 }
 
 test "pressing a card follows that pod, until the view is pulled back" {
-  set_time_limit(16m)
+  set_time_limit(20m)
   tab = open_sound()
   tab.click("Pause")
   tab.click(css(".pod strong", text: "Aurora pod"))
-  wait(4s)
+  skip(tab, 4s)
   expect tab.texts(css(".pod[aria-pressed=true] strong")) == ["Aurora pod"]
   redraw(tab)
 
@@ -265,17 +271,18 @@ test "pressing a card follows that pod, until the view is pulled back" {
 }
 
 test "the world carries on where it was after the GPU is lost" {
-  set_time_limit(4m)
+  set_time_limit(10m)
   tab = open_sound()
-  wait(6s)
+  skip(tab, 6s)
   before = tab.texts(css(".pod .doing"))
   tab.lose_gpu()
-  wait(4s)
+  skip(tab, 4s)
   expect tab.is_visible("This page needs WebGPU.") and tab.texts(css(".pod .doing")) == before
   expect becomes_true(6s, () => not tab.is_visible("This page needs WebGPU."))
-  wait(200ms)
+  skip(tab, 200ms)
   expect tab.texts(css(".pod .doing")) == before
-  expect becomes_true(20s, () => tab.texts(css(".pod .doing")) != before)
+  skip(tab, 10s)
+  expect tab.texts(css(".pod .doing")) != before
 }
 
 test "without a GPU, the page says what it needs" {
