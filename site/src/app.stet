@@ -9,6 +9,7 @@ import ./controls
 import ./draw { draw }
 import ./input
 import ./report { Report }
+import ./voice
 import ./world { World }
 
 var screen: HTMLCanvasElement? = none
@@ -58,6 +59,7 @@ task play {
 fn tell(edit world: World) {
   @latest = report.of(world.migration)
   for event in world.take_events() {
+    voice.play(event)
     if report.notice(event) is some(text) { toasts.show(text) }
   }
 }

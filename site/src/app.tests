@@ -285,6 +285,17 @@ test "the world carries on where it was after the GPU is lost" {
   expect tab.texts(css(".pod .doing")) != before
 }
 
+test "sound is off until it's asked for, and the calls then play without a fault" {
+  set_time_limit(10m)
+  (time, _) = first_moment(world => world.time > 26.0 and young_call(world) is not none)
+  tab = open_sound()
+  expect tab.attribute("Listen", "aria-pressed") == "false"
+  tab.click("Listen")
+  skip(tab, time)
+  expect tab.attribute("Listen", "aria-pressed") == "true"
+  expect tab.browser_messages() == []
+}
+
 test "without a GPU, the page says what it needs" {
   tab = open_blank_tab()
   tab.visit("/")

@@ -3,13 +3,15 @@ import icons { Icon }
 import widgets/dialog
 import widgets/shortcuts { Command }
 import ./input
+import ./voice
 
-type Choice = pause | hurry | pull_back | explain
+type Choice = pause | hurry | pull_back | listen | explain
 
 const commands: List<Command<Choice>> = [
   Command { id: :pause, label: "Pause", keys: "p" },
   Command { id: :hurry, label: "Fast forward", keys: "f" },
   Command { id: :pull_back, label: "See the whole sound", keys: "w" },
+  Command { id: :listen, label: "Listen", keys: "l" },
   Command { id: :explain, label: "Guide", keys: "?" },
 ]
 
@@ -30,6 +32,7 @@ fn choose(choice: Choice) {
     :pause => @is_paused = not @is_paused
     :hurry => @is_hurrying = not @is_hurrying
     :pull_back => input.watch(:everything)
+    :listen => voice.toggle()
     :explain => @is_explaining = true
   }
 }
@@ -39,6 +42,7 @@ pub view Toolbar() {
     <Tool choice={:pause} icon={icons.pause} is_on={@is_paused}/>
     <Tool choice={:hurry} icon={icons.fast_forward} is_on={@is_hurrying}/>
     <Tool choice={:pull_back} icon={icons.maximize}/>
+    <Tool choice={:listen} icon={icons.volume_2} is_on={voice.is_on}/>
     <Tool choice={:explain} icon={icons.circle_question_mark}/>
   </div>
   if @is_explaining { <Guide/> }

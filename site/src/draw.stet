@@ -18,7 +18,8 @@ pub fn draw(world: World, canvas: HTMLCanvasElement) {
   view = world.camera.view()
   scene = Scene(F32(world.time), view, view.size.x / F32(frame.width))
   openings = layer(edit frame, scene, (edit pass) => draw_openings(edit pass, world))
-  depths = layer(edit frame, scene, (edit pass) => draw_depths(edit pass, world, scene), can_blur: true)
+  depths =
+    layer(edit frame, scene, (edit pass) => draw_depths(edit pass, world, scene), can_blur: true)
   picture = layer(edit frame, scene, (edit pass) => {
     draw_ice(edit pass, world, scene, openings, depths)
     draw_surface(edit pass, world, scene, openings)
@@ -30,7 +31,12 @@ pub fn draw(world: World, canvas: HTMLCanvasElement) {
 }
 
 // A layer that can be blurred has mipmaps, which serve as its blurred copies.
-fn layer(edit frame: Frame, scene: Scene, paint: fn(edit RenderPass), can_blur: Bool = false) -> Texture {
+fn layer(
+  edit frame: Frame,
+  scene: Scene,
+  paint: fn(edit RenderPass),
+  can_blur: Bool = false,
+) -> Texture {
   sampler = Sampler { repeats: false, mipmaps: can_blur, most_mipmaps: 6 }
   frame.render_to_texture(frame.width, frame.height, transparent, sampler: sampler, (edit pass) => {
     pass.camera = scene.view
