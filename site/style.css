@@ -19,6 +19,8 @@ canvas { position: fixed; inset: 0; width: 100%; height: 100%; touch-action: non
 .masthead .tally { margin: 0; white-space: nowrap; }
 .tally strong { margin-inline-end: 0.4rem; font: 400 1.7rem/1.2 var(--font-heading); color: #fff; }
 .toolbar { display: flex; gap: 0.15rem; }
+.toolbar button { color: #d5e9fb; }
+.toolbar button[aria-pressed="true"] { color: #04122b; background: #9fe4ff; }
 .no-gpu { position: fixed; inset: 45% 1rem auto; text-align: center; color: #e8f4ff; }
 
 .cards {
@@ -43,9 +45,11 @@ canvas { position: fixed; inset: 0; width: 100%; height: 100%; touch-action: non
 .lungs.breathing span { background: #fff; opacity: 1; }
 .lungs.calf { height: 65%; }
 
+.guide, .toast { border-color: #ffffff24; background: #071a3a; }
 .guide { width: 38rem; pointer-events: auto; }
 .guide h2 { font: italic 400 1.4rem/1.3 var(--font-heading); }
-.guide p { margin-block: 0.75rem; }
+.guide p { margin-block: 0.75rem; color: inherit; }
+.guide dt { color: #9fe4ff; }
 .guide dl:not(.shortcuts) { display: grid; grid-template-columns: max-content 1fr; gap: 0.4rem 1rem; font-size: 0.9rem; }
 .guide dd { margin: 0; }
 

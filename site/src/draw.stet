@@ -21,8 +21,9 @@ pub fn draw(world: World, canvas: HTMLCanvasElement) {
   depths =
     layer(edit frame, scene, (edit pass) => draw_depths(edit pass, world, scene), can_blur: true)
   picture = layer(edit frame, scene, (edit pass) => {
-    draw_ice(edit pass, world, scene, openings, depths)
+    draw_water(edit pass, scene, openings, depths)
     draw_surface(edit pass, world, scene, openings)
+    draw_ice(edit pass, world, scene, openings, depths)
     draw_signs(edit pass, world, scene)
     draw_air(edit pass, world, scene)
   })
@@ -73,7 +74,7 @@ fn draw_depths(edit pass: RenderPass, world: World, scene: Scene) {
   )
 }
 
-fn draw_ice(edit pass: RenderPass, world: World, scene: Scene, openings: Texture, depths: Texture) {
+fn draw_water(edit pass: RenderPass, scene: Scene, openings: Texture, depths: Texture) {
   pass.fill(pixel => {
     at = pixel.position_2d()
     water.color_at(
@@ -83,7 +84,23 @@ fn draw_ice(edit pass: RenderPass, world: World, scene: Scene, openings: Texture
       scene,
     )
   })
+}
 
+// A whale is drawn a second time as it rises, wherever there's open water for it to rise into.
+fn draw_surface(edit pass: RenderPass, world: World, scene: Scene, openings: Texture) {
+  pass.draw_quads(
+    Buffer.of(world.bodies.filter(body => body.depth < 1)),
+    :premultiplied,
+    body => beluga.quad(body),
+    (pixel, body) => {
+      at = pixel.position_2d()
+      openness = water.openness(at, Opening.of(openings.sample(scene.uv(at))))
+      (try beluga.color_at(body, at, scene)) * ((1 - body.depth) * openness)
+    },
+  )
+}
+
+fn draw_ice(edit pass: RenderPass, world: World, scene: Scene, openings: Texture, depths: Texture) {
   pass.draw_quads(
     Buffer.of(world.floes),
     :premultiplied,
@@ -100,20 +117,6 @@ fn draw_ice(edit pass: RenderPass, world: World, scene: Scene, openings: Texture
     :premultiplied,
     land => land.quad(),
     (pixel, _) => shore.color_at(pixel.position_2d(), scene),
-  )
-}
-
-// A whale is drawn a second time as it rises, wherever there's open water for it to rise into.
-fn draw_surface(edit pass: RenderPass, world: World, scene: Scene, openings: Texture) {
-  pass.draw_quads(
-    Buffer.of(world.bodies.filter(body => body.depth < 1)),
-    :premultiplied,
-    body => beluga.quad(body),
-    (pixel, body) => {
-      at = pixel.position_2d()
-      openness = water.openness(at, Opening.of(openings.sample(scene.uv(at))))
-      (try beluga.color_at(body, at, scene)) * ((1 - body.depth) * openness)
-    },
   )
 }
 

@@ -4,7 +4,7 @@ import ./bodies { Body }
 import ./scene { Scene }
 
 const adult_skin = rgb(1.55, 1.65, 1.65)
-const calf_skin = rgb(0.4, 0.44, 0.56)
+const calf_skin = rgb(0.2, 0.27, 0.42)
 
 pub fn quad(body: Body) -> Quad {
   Quad.rectangle(body.at, vec2(1.25, 0.85) * body.length, body.heading)
@@ -36,8 +36,13 @@ fn oval(at: Vec2, center: Vec2, angle: F32, radii: Vec2) -> F32 {
 // The flukes beat up and down, so from above they seem to shorten and lengthen.
 fn fins(at: Vec2, beat: F32) -> F32 {
   mirrored = vec2(at.x, at.y.abs())
-  flipper = oval(mirrored, vec2(0.18, 0.14), 2.2 + sin(beat * 0.5) * 0.2, vec2(0.075, 0.036))
-  fluke = oval(mirrored, vec2(-0.455, 0.062), 2.05, vec2(0.085, 0.038 + sin(beat) * 0.009))
+  flipper = oval(mirrored, vec2(0.17, 0.13), 2.3 + sin(beat * 0.5) * 0.2, vec2(0.085, 0.038))
+  fluke = oval(
+    mirrored,
+    vec2(-0.44 - mirrored.y * mirrored.y * 2.6, 0.05),
+    1.85,
+    vec2(0.085, 0.046 + sin(beat) * 0.009),
+  )
   max(flipper, fluke)
 }
 

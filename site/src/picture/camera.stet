@@ -6,7 +6,7 @@ const bounds_start: Vec2 = vec2(-6, -22)
 const bounds_size: Vec2 = vec2(252, 188)
 
 const home: Vec2 = vec2(120, 71)
-const narrowest_view: F32 = 36
+const narrowest_view: F32 = 48
 const following_view: F32 = 110
 
 // `zoom` is 1.0 when the view is as large as the bounds allow. `aspect` is width over height.

@@ -1,5 +1,7 @@
 // How a floe looks: clear blue ice, with a frosted rim, old fractures and drifts of snow.
-import shading { Rgb, Rgba, Vec2, direction, exp, noise, rgb, saturate, smoothstep, vec2 }
+import shading {
+  Rgb, Rgba, Vec2, direction, exp, floor, fract, noise, rgb, saturate, smoothstep, vec2,
+}
 import ../life/tide
 import ./floes { Floe }
 import ./pools { Opening }
@@ -57,10 +59,19 @@ fn surface(floe: Floe, on_sheet: Vec2, inside: F32, opening: Opening, scene: Sce
 
 // Hairline cracks and trapped bubbles.
 fn flaws(at: Vec2) -> F32 {
-  patch = noise(at * 0.25)
-  line = (noise(at * 0.11) + patch * 0.2 + noise(at * 1.3) * 0.025 - 0.6).abs()
-  bubbles = smoothstep(0.86, 0.97, noise(at * 3.1)) * smoothstep(0.5, 0.8, patch)
-  smoothstep(0.012, 0, line) * patch * 0.1 + smoothstep(0.08, 0, line) * 0.015 + bubbles * 0.22
+  (patch, grain) = (noise(at * 0.25), noise(at.rotate(vec2(2.2, 1.5))))
+  line = (noise(at * 0.11) + patch * 0.2 + grain * 0.012 - 0.6).abs()
+  smoothstep(0.008, 0, line) * patch * 0.13
+    + smoothstep(0.08, 0, line) * grain * 0.03
+    + bubble(at) * smoothstep(0.55, 0.85, patch) * 0.2
+}
+
+// Each square of ice has one bubble somewhere in it, and most are too small to see.
+fn bubble(at: Vec2) -> F32 {
+  square = at * 1.6
+  luck = noise(square.map(floor))
+  center = vec2(fract(luck * 37), fract(luck * 91)) * 0.5 + 0.25
+  smoothstep(0.04, -0.04, (square.map(fract) - center).length() - luck.powi(3) * 0.26 + 0.05)
 }
 
 // The wind combs snow into streaks. It lies deepest by the shores, and on the floes at sea.

@@ -1,5 +1,5 @@
 // The snowy headlands to the north and south of the sound.
-import shading { Quad, Rgba, Vec2, noise, rgb, saturate, sign, smoothstep, vec2 }
+import shading { Quad, Rgba, Vec2, direction, noise, rgb, saturate, smoothstep, vec2 }
 import ./scene { Scene, rough }
 
 pub data Shore { center: Vec2 }
@@ -10,29 +10,29 @@ pub fn Shore.quad(self) -> Quad { Quad.rectangle(@center, vec2(260, 48), 0) }
 
 // How far inland a place is. The land falls away at the sound's mouth.
 fn inland(at: Vec2) -> F32 {
-  (at.y - 67.5).abs() - 68 + rough(at * 0.035) * 15 - smoothstep(190, 250, at.x) * 12 - 6
+  (at.y - 67.5).abs() - 74 + rough(at * 0.035) * 15 - smoothstep(190, 250, at.x) * 12
 }
 
-fn height(at: Vec2, inside: F32) -> F32 {
-  ridges = 1 - (rough(at * 0.06) * 2 - 1).abs()
-  smoothstep(-4, 12, inside) * ridges * 9 + noise(at * vec2(0.3, 0.9)) * 0.12
+// The same wind that streaks the floes has carved the snow into long ridges.
+fn height(at: Vec2) -> F32 {
+  along_wind = at.rotate(direction(0.35))
+  noise(at * 0.06) * 9 + rough(along_wind * vec2(0.07, 0.3)) * 1.5
 }
 
+// The color is premultiplied, and takes in the land's shadow on the ice.
 pub fn color_at(at: Vec2, scene: Scene) -> Rgba? {
-  inside = inland(at) + noise(at * 0.7) * 0.9
+  crags = rough(at * 0.5)
+  inside = inland(at) + crags * 1.6 - 0.4
   if inside < -3 { return none }
-  slope = vec2(height(at + vec2(0.3, 0), inside), height(at + vec2(0, 0.3), inside))
-    - height(at, inside)
-    + vec2(0, sign(at.y - 67.5) * smoothstep(14, 0, inside) * 0.15)
-  sunward = saturate(0.35 - slope.dot(scene.sun) * 3)
 
-  // Rock shows along the waterline, and wherever it's too steep for snow to lie.
-  bareness = slope.length() * 0.7 + smoothstep(3, 0, inside) * 0.4 + rough(at * 0.8) * 0.55
-  ground = rgb(0.6, 0.7, 0.9).mix(rgb(0.03, 0.04, 0.08), smoothstep(0.66, 0.76, bareness))
-  color = ground * (
-    scene.skylight * rgb(0.1, 0.19, 0.38) + scene.sunlight * (sunward.powi(2) * 0.8)
-      + scene.aurora(at) * (0.05 + sunward * 0.2)
-  )
+  sunward = saturate(0.45 + (height(at) - height(at + scene.sun * 0.3)) * 2.2)
+  snow = scene.skylight * rgb(0.07, 0.16, 0.36)
+    + scene.sunlight * rgb(0.42, 0.5, 0.62) * sunward.powi(2)
+    + scene.aurora(at) * (sunward * 0.22)
+  rock = rgb(0.008, 0.018, 0.05).mix(snow * 0.35, smoothstep(0.4, 0.8, noise(at * 1.7)) * sunward)
+  bareness = smoothstep(5, 0, inside) * 0.45 + noise(at * 0.09) * 0.3 + crags * 0.5
   coverage = scene.coverage(inside)
-  (color * coverage).with_alpha(max(coverage, smoothstep(-3, 0, inside) * 0.5))
+  (snow.mix(rock, smoothstep(0.64, 0.7, bareness)) * coverage).with_alpha(
+    max(coverage, smoothstep(-3, 0, inside) * 0.5)
+  )
 }

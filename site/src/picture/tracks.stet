@@ -30,7 +30,7 @@ pub fn Tracks.follow(edit self, bodies: [Body], sound: Sound, time: F32) {
 }
 
 // A track spreads as it fades.
-fn Dash.width(self, time: F32) -> F32 { 0.2 + (time - @born) * 0.012 }
+fn Dash.width(self, time: F32) -> F32 { 0.16 + (time - @born) * 0.004 }
 
 pub fn Dash.quad(self, scene: Scene) -> Quad {
   Quad.stroke(@from, @to, @width(scene.time) * 2 + 1.3)
@@ -41,8 +41,8 @@ pub fn Dash.color_at(self, at: Vec2, scene: Scene) -> Rgba {
   span = @to - @from
   distance = (at - @from - span * saturate((at - @from).dot(span) / span.length_squared())).length()
   (age, width) = (scene.time - @born, @width(scene.time))
-  thread = exp(-(distance / width).powi(2)) * (0.6 + noise(at * 0.9 + scene.time * 0.3) * 0.7)
-  mist = smoothstep(width * 2 + 1.3, 0, distance).powi(2) * 0.2
-  strength = (exp(-age / 5) * 0.9 + 0.62 * smoothstep(lifetime, 0, age)) * smoothstep(0, 0.6, age)
+  thread = exp(-(distance / width).powi(2)) * (0.35 + noise(at * 0.5 + scene.time * 0.3) * 1.1)
+  mist = smoothstep(width * 2 + 1.3, 0, distance).powi(2) * 0.13
+  strength = (exp(-age / 6) * 0.9 + 0.7 * (1 - age / lifetime).powi(2)) * smoothstep(0, 0.6, age)
   (@color * ((thread + mist) * strength)).with_alpha(0)
 }

@@ -10,7 +10,7 @@ pub const tint = rgba(0.36, 0.78, 1, 1)
 
 // How far east of the ice's edge a place is.
 pub fn seaward(at: Vec2) -> F32 {
-  at.x - 214 - sin(at.y * 0.055 + 1) * 3 - noise(at * 0.12) * 4
+  at.x - 210 - sin(at.y * 0.055 + 1) * 3 - noise(at * 0.12) * 4
 }
 
 // How the small waves bend the view of what's under them.
@@ -20,15 +20,15 @@ pub fn refraction(at: Vec2, time: F32) -> Vec2 {
 
 // From 0.0 where a whale would be under ice to 1.0 where it can break the surface.
 pub fn openness(at: Vec2, opening: Opening) -> F32 {
-  in_pool = smoothstep(-2.2, -0.2, opening.cleared) * smoothstep(0, 1, opening.water)
-  max(in_pool, smoothstep(-2, 3, seaward(at)))
+  in_pool = smoothstep(0, 1, opening.water)
+  max(in_pool, smoothstep(-4, 0, seaward(at)))
 }
 
 // `below` is what's under the water here, premultiplied.
 pub fn color_at(at: Vec2, opening: Opening, below: Rgba, scene: Scene) -> Rgb {
   var color = new_ice(at, opening, scene)
   if at.x > 190 {
-    color = color.mix(sea(at, scene), smoothstep(-14, -3, seaward(at)))
+    color = color.mix(sea(at, scene), smoothstep(-9, -1, seaward(at)))
   }
 
   if opening.water > -1 {
@@ -55,7 +55,7 @@ fn ripples(at: Vec2, time: F32) -> F32 {
 // Between the floes, new ice is black. Over a pool it's pale, with frost that grows in rings.
 fn new_ice(at: Vec2, opening: Opening, scene: Scene) -> Rgb {
   crack = rgb(0.001, 0.006, 0.03) * scene.skylight
-    + pool_light * (opening.glow * (0.2 + opening.glow * 0.9))
+    + rgb(0.01, 0.42, 0.85) * (opening.glow * (0.25 + opening.glow * 1.1))
   if opening.cleared < -7 { return crack }
   frost = rough(at * 1.6) * 0.7 + sin(opening.cleared * 6 + noise(at * 0.8) * 5) * 0.12
   skin =
