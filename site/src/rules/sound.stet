@@ -42,11 +42,19 @@ pub fn Sound.add_whale(edit self, id: Int, pod: Int, effort: Effort, at: Point) 
 
 // A whale that's at the sea swims away. That's the only way to leave the sound.
 pub fn Sound.release(edit self, id: Int) -> Bool {
+  claim @whales.size == old @whales.size - Int(result)
+  claim if result {
+    any leaver in old @whales { leaver.id == id and @is_at_sea(leaver) }
+  }
+
   place = @whales.find_where(whale => whale.id == id) else return false
-  leaver = @whales[place]
-  if leaver.is_swimming() or @holes.get(leaver.refuge())?.kind != :sea { return false }
+  if not @is_at_sea(@whales[place]) { return false }
   _ = @whales.remove(place)
   true
+}
+
+fn Sound.is_at_sea(self, whale: Whale) -> Bool {
+  not whale.is_swimming() and @holes.get(whale.refuge())?.kind == :sea
 }
 
 // ## Orders
@@ -118,7 +126,13 @@ pub fn Sound.cross(edit self, pod: Int, to: Point) -> Bool {
 
 // `growth` says how much ice grows in this tick at each place.
 pub fn Sound.tick(edit self, growth: pure fn(Point) -> Radius) {
+  claim never panics
   claim @whales.size == old @whales.size
+  claim if old @until_turn == 1 {
+    @until_turn == line.turn_ticks and line.is_fair(@whales, @holes)
+  } else {
+    @until_turn == old @until_turn - 1
+  }
 
   move_whales(edit @whales, @holes, @until_turn)
   tend_holes(edit @holes, @whales, growth)

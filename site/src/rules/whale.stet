@@ -94,7 +94,7 @@ pub fn Whale.make_room(edit self) {
 
 // A whale that waits its turn hangs still, and uses just one unit of air in a tick.
 pub fn Whale.tick(edit self) {
-  require @doing != :waiting or @air > 1
+  proved require @doing != :waiting or @air > 1
   claim @refuge() == old @refuge()
   claim if old @is_swimming() {
     @air >= reserve
