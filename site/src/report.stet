@@ -1,7 +1,7 @@
 // What the page says about the migration, in words and figures.
 import ./life/events { Event }
 import ./life/migration { Migration }
-import ./life/pod { Pod, is_crowded }
+import ./life/pod { Pod }
 import ./rules/chart { Point }
 import ./rules/sound { Sound }
 import ./rules/whale { Whale, full_lungs }
@@ -55,7 +55,7 @@ fn why_waiting(pod: Pod, sound: Sound) -> Text {
     return "The next hole is {distance(pod, at)} on: too far for {pod.calf_name}."
   }
 
-  if is_crowded(at, sound) { return "Waiting for room at the next hole." }
+  if pod.finds_crowded(at, sound) { return "Waiting for room at the next hole." }
   "News that's {age_of_news(at, sound)} old isn't worth {distance(pod, at)}."
 }
 

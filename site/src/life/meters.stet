@@ -2,11 +2,9 @@
 import shading { Vec2, vec2 }
 import ../rules/chart { Point }
 
-pub const sound_size: Vec2 = vec2(F32(chart.width) / 100, F32(chart.height) / 100)
-
 // The water that whales and holes keep to, clear of both shores. The ice ends at its east side.
 pub const channel_start: Vec2 = vec2(6, 17)
-pub const channel_end: Vec2 = vec2(218, 118)
+pub const channel_end: Vec2 = vec2(207, 118)
 
 pub fn of(point: Point) -> Vec2 { vec2(F32(point.x), F32(point.y)) / 100 }
 

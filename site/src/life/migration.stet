@@ -43,8 +43,8 @@ pub type Migration {
 pub fn Migration.new(seed: Int) -> Migration {
   var sound = Sound()
   sound.open(inlet, hole.widest, kind: :inlet)
-  for k in 0..7 {
-    sound.open(Point { x: 22_400, y: 1800 + k * 1650 }, hole.widest, kind: :sea)
+  for k in 0..10 {
+    sound.open(Point { x: 21_900, y: 1800 + k * 1100 }, hole.widest, kind: :sea)
   }
 
   for (x, y) in [(4300, 4600), (7600, 5300), (10_600, 8500), (6900, 9300), (13_900, 6600)] {
@@ -94,11 +94,11 @@ pub fn Migration.tick(edit self) {
 }
 
 fn Migration.pass_time(edit self) {
-  closed = @sound.holes.keys().filter(at => line.places_at(@sound.holes, at) == 0)
+  closed = @sound.holes.keys().filter(at => not @is_open(at))
   seconds = @seconds()
   @sound.tick(at => tide.ice_growth(meters.of(at), seconds))
   for at in closed {
-    if line.places_at(@sound.holes, at) > 0 { @events.push(:broke_through(at)) }
+    if @is_open(at) { @events.push(:broke_through(at)) }
   }
 }
 
@@ -126,8 +126,14 @@ fn Migration.let_tide_crack_ice(edit self) {
   }
 }
 
-// The nearest hole, open or closed, that's too close for another to be made here.
+// The nearest hole that's too close for another to be made here. One that has frozen over only
+// counts if it's right at hand, or a push could go to a hole that can't be seen.
 fn Migration.hole_near(self, at: Point) -> Point? {
-  nearest = try @sound.holes.keys().min_by(hole => hole.distance_to(at))
-  if nearest.distance_to(at) < hole_spacing { nearest } else { none }
+  @sound.holes.keys()
+    .filter(
+      hole => hole.distance_to(at) < if @is_open(hole) { hole_spacing } else { hole_spacing / 3 }
+    )
+    .min_by(hole => hole.distance_to(at))
 }
+
+fn Migration.is_open(self, hole: Point) -> Bool { line.places_at(@sound.holes, hole) > 0 }

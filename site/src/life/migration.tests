@@ -106,3 +106,12 @@ fn is_together(pod: Pod, sound: Sound) -> Bool {
     whale.position().distance_to(calf.position()) <= 4 * chart.stride
   })
 }
+
+test "a push beside a hole that has frozen over makes a new one, right where it's aimed" {
+  (first, second) = (vec2(170, 20), vec2(178, 20))
+  var migration = Migration(1)
+  migration.push(first)
+  while radius_at(migration, first) > 0 { migration.tick() }
+  migration.push(second)
+  expect (radius_at(migration, first), radius_at(migration, second)) == (0, 3200)
+}

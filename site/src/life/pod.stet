@@ -27,7 +27,7 @@ pub type Pod {
 }
 
 // After each crossing the calf nurses, while the scouts' first finds grow stale.
-const nursing_ticks = 15 * chart.ticks_per_second
+const nursing_ticks = 12 * chart.ticks_per_second
 const last_breath_ticks = 4 * chart.ticks_per_second
 const leaving_ticks = 4 * chart.ticks_per_second
 
@@ -62,7 +62,8 @@ pub fn Pod.home(self) -> Point { @search.home }
 // How far the pod will plan to swim on fresh news.
 pub fn Pod.range(self) -> Int { @search.strokes * chart.stride }
 
-pub fn Pod.is_nursing(self) -> Bool { @ticks < nursing_ticks }
+// Some calves take longer than others, which keeps the pods from moving in step.
+pub fn Pod.is_nursing(self) -> Bool { @ticks < nursing_ticks + @id % 3 * 35 }
 
 pub fn Pod.is_scouting(self, whale: Int) -> Bool {
   @plan is :searching | :gathering(_) and @scouts.any(scout => scout.id == whale)
@@ -120,14 +121,14 @@ pub fn Pod.prospects(self, sound: Sound) -> List<(Point, News)> {
 
 fn Pod.choose(self, sound: Sound) -> Point? {
   reachable = @prospects(sound).filter(((at, news)) => {
-    crossing.strokes_needed(@home(), at, news) <= @search.strokes and not is_crowded(at, sound)
+    crossing.strokes_needed(@home(), at, news) <= @search.strokes and not @finds_crowded(at, sound)
   })
 
   reachable.max_by(((at, news)) => appeal(at, news)).map(((at, _)) => at)
 }
 
-pub fn is_crowded(at: Point, sound: Sound) -> Bool {
-  sound.whales.count(whale => whale.refuge() == at) > largest_crowd
+pub fn Pod.finds_crowded(self, at: Point, sound: Sound) -> Bool {
+  sound.whales.count(whale => whale.pod != @id and whale.refuge() == at) > largest_crowd
 }
 
 // A hole is better for being nearer the sea, and worse for each tick that its news has aged.

@@ -67,7 +67,7 @@ fn stale_trial(growth: hole.Radius) -> Trial {
   }
 
   for _ in 0..hole.fresh_ticks { trial.sound.tick(_ => growth) }
-  trial.pod.ticks = nursing_ticks
+  trial.pod.ticks = 2 * nursing_ticks
   trial.pod.gathered_for = last_breath_ticks
   trial.run(1)
   expect trial.pod.plan == :crossing(east_by(3500))
@@ -87,4 +87,12 @@ test "on stale news of a hole that has frozen, the whole pod turns back" {
   expect trial.pod.plan == :retreating and trial.events.last() == :turned_back("Test")
   trial.run(35)
   expect trial.pod.plan == :searching and trial.pod.weakest(trial.sound).is_at(home)
+}
+
+test "a pod shares a hole with eight others, but not with nine" {
+  others = each(8, 9)
+  var trial = Trial(east_by(4500))
+  for id in 0..others { expect trial.sound.add_whale(100 + id, 2, 16, east_by(4500)) }
+  trial.run(500)
+  expect trial.pod.home() == if others == 8 { east_by(4500) } else { home }
 }
