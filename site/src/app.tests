@@ -2,6 +2,9 @@ import shading { Vec2, direction, vec2 }
 import test_tabs { BrowserTab, TestColor, becomes_true, css, open_blank_tab, wait }
 import ./picture/signs { Arc }
 import ./life/migration { Migration }
+import ./picture/beluga
+import ./picture/bodies { Body }
+import ./picture/scene { Scene }
 import ./picture/effects { Ring, call_gold }
 
 with test_tabs
@@ -42,7 +45,7 @@ fn is_pool(color: TestColor) -> Bool {
 // The same world as the page's, which says where to look for what moves.
 fn twin_after(time: Duration) -> World {
   var world = World(1)
-  for _ in 0..time.ms() / 100 - 1 { world.run(0.1) }
+  for _ in 0..time.ms() / 100 { world.run(0.1) }
   world
 }
 
@@ -170,6 +173,63 @@ test "a call spreads as a golden ring" {
   expect spokes.count(spoke => spoke.any(color => color.r > 130 and color.r > color.b - 40)) >= 6
 }
 
+// A calf that's up, and isn't hidden by another whale or by its own blow.
+fn surfaced_calf(world: World) -> Body? {
+  world.bodies.first_where(body => {
+    body.youth > 0.7
+      and body.depth == 0
+      and is_over_water(body.at, world)
+      and world.bodies.count(other => (other.at - body.at).length() < 5) == 1
+      and world.effects.puffs.all(
+        puff => (puff.at - body.at).length() > 2.5 or F32(world.time) > puff.born + 1
+      )
+  })
+}
+
+fn is_over_water(at: Vec2, world: World) -> Bool {
+  world.pools.all().any(pool => (pool.at - at).length() < pool.radius * 0.6)
+}
+
+// A place where the mist of a blow is thick, and no whale is under it.
+fn mist(world: World) -> Vec2? {
+  scene = Scene(F32(world.time), world.camera.view(), 1)
+  young =
+    world.effects.puffs.filter(puff => puff.density < 1 and 0.2 < scene.time - puff.born < 0.5)
+  young
+    .map(puff => puff.quad(scene).center)
+    .first_where(
+      at => is_over_water(at, world)
+        and world.bodies.all(body => beluga.color_at(body, at, scene) is none)
+    )
+}
+
+test "a blow is a pale mist over the water" {
+  set_time_limit(20m)
+  (time, world) = first_moment(world => mist(world) is not none)
+  tab = open_sound()
+  skip(tab, time - 1200ms)
+  redraw(tab)
+  expect color_at(tab, mist(world) else panic("no mist")).r > 100
+}
+
+test "a calf is gray, and a closing hole is ringed with frost" {
+  set_time_limit(20m)
+  (time, world) = first_moment(world => world.time > 40.0 and surfaced_calf(world) is not none)
+  tab = open_sound()
+  skip(tab, time - 1200ms)
+  redraw(tab)
+  calf = color_at(tab, surfaced_calf(world)?.at else panic("no calf"))
+  expect 90 < calf.r < 190 and calf.g < calf.r + 45
+
+  // Frost is mottled, but on average it's paler than the floes, and grayer than a pool.
+  closing =
+    world.pools.all().max_by(pool => pool.spread * 0.6 - pool.radius * 1.7) else panic("no pools")
+  frost =
+    List.filled_by(8, k => color_at(tab, closing.at + direction(F32(k)) * closing.spread * 0.6))
+  (red, green) = (frost.sum(color => color.r) / 8, frost.sum(color => color.g) / 8)
+  expect red > 55 and green < red + 75
+}
+
 // How much brighter the arc is than what's just outside it, at places all along it.
 fn contrasts(tab: BrowserTab, arc: Arc) -> List<Int> {
   ways = List.filled_by(40, k => direction(arc.facing + (F32(k) / 40 - 0.5) * arc.share * 6))
@@ -181,17 +241,26 @@ fn contrasts(tab: BrowserTab, arc: Arc) -> List<Int> {
     )
 }
 
-test "arcs show each calf's range, the news of each empty hole, and the hand" {
+fn is_clear_gauge(arc: Arc, world: World) -> Bool {
+  arc.radius == 4.2 and arc.share > 0.3 and is_under_ice(arc.at, world)
+}
+
+test "arcs show each calf's range, the news of each empty hole, a scout's air and the hand" {
   set_time_limit(20m)
-  (time, world) = first_moment(
-    world => signs.all(world.migration, []).any(arc => arc.dots == 18 and arc.at.x > 20)
-  )
+  (time, world) = first_moment(world => {
+    arcs = signs.all(world.migration, world.bodies)
+    arcs.any(arc => arc.dots == 18 and arc.at.x > 20)
+      and arcs.any(arc => is_clear_gauge(arc, world))
+  })
+
   hand = vec2(190, 40)
   tab = open_sound()
   skip(tab, time - 1200ms)
   point_at(tab, hand)
   redraw(tab)
-  arcs = signs.all(world.migration, [])
+  arcs = signs.all(world.migration, world.bodies)
+  gauge = arcs.first_where(arc => is_clear_gauge(arc, world)) else panic("no gauge")
+  expect contrasts(tab, gauge).count(contrast => contrast > 60) >= 25
   expect arcs.any(arc => arc.radius > 35)
   for arc in arcs.filter(arc => arc.dots > 0) {
     expect contrasts(tab, arc).count(contrast => contrast > 30) >= 3

@@ -115,3 +115,17 @@ test "a push beside a hole that has frozen over makes a new one, right where it'
   migration.push(second)
   expect (radius_at(migration, first), radius_at(migration, second)) == (0, 3200)
 }
+
+test "no pod is stuck for long in gathering, crossing or turning back" {
+  set_time_limit(2m)
+  var migration = Migration(each(0..6)), busy_for = Map<Int, Int>()
+  for tick in 0..30 * minute {
+    if tick % 450 == 0 { help(edit migration) }
+    migration.tick()
+    for pod in migration.pods {
+      edit ticks = busy_for.get_or_insert(pod.id, 0)
+      ticks = if pod.plan == :searching { 0 } else { ticks + 1 }
+      expect ticks < minute
+    }
+  }
+}
