@@ -55,16 +55,20 @@ canvas { position: fixed; inset: 0; width: 100%; height: 100%; touch-action: non
 
 .toasts { --toasts-inset: 4.5rem 1rem auto auto; }
 
+@media (max-width: 1100px) {
+  .pod { padding: 0.4rem 0.55rem; gap: 0 0.3rem; }
+  .about strong { font-size: 0.95rem; }
+  .air { gap: 2px; height: 1rem; }
+  .lungs { width: 3px; }
+  .doing { font-size: 0.75rem; }
+  .about small { font-size: 0.7rem; }
+}
+
 @media (max-width: 720px) {
   .masthead { flex-wrap: wrap; gap: 0.2rem 1rem; justify-content: space-between; align-items: center; }
   .masthead hgroup { flex-basis: 100%; }
   .masthead h1, .tally strong { font-size: 1.35rem; }
   .cards { display: grid; grid-template-columns: 1fr 1fr; gap: 0.4rem; padding: 2rem 0.5rem 0.5rem; }
-  .pod { padding: 0.4rem 0.55rem; gap: 0 0.3rem; }
-  .about strong { font-size: 0.95rem; }
   .about small { display: none; }
-  .air { gap: 2px; height: 1rem; }
-  .lungs { width: 3px; }
-  .doing { font-size: 0.75rem; }
   .toasts { --toasts-inset: 8rem 0.5rem auto auto; }
 }

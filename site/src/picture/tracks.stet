@@ -43,6 +43,6 @@ pub fn Dash.color_at(self, at: Vec2, scene: Scene) -> Rgba {
   (age, width) = (scene.time - @born, @width(scene.time))
   thread = exp(-(distance / width).powi(2)) * (0.35 + noise(at * 0.5 + scene.time * 0.3) * 1.1)
   mist = smoothstep(width * 2 + 1.3, 0, distance).powi(2) * 0.13
-  strength = (exp(-age / 6) * 0.9 + 0.7 * (1 - age / lifetime).powi(2)) * smoothstep(0, 0.6, age)
+  strength = (exp(-age / 6) * 0.9 + 0.85 * (1 - age / lifetime).powi(2)) * smoothstep(0, 0.6, age)
   (@color * ((thread + mist) * strength)).with_alpha(0)
 }

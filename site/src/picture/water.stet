@@ -10,7 +10,7 @@ pub const tint = rgba(0.36, 0.78, 1, 1)
 
 // How far east of the ice's edge a place is.
 pub fn seaward(at: Vec2) -> F32 {
-  at.x - 210 - sin(at.y * 0.055 + 1) * 3 - noise(at * 0.12) * 4
+  at.x - 214 - sin(at.y * 0.055 + 1) * 3 - noise(at * 0.12) * 4
 }
 
 // How the small waves bend the view of what's under them.
