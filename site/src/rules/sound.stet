@@ -30,11 +30,15 @@ pub fn Sound.whale(self, id: Int) -> Whale? { @whales.first_where(whale => whale
 
 // Opens a hole, or widens the one that's there.
 pub fn Sound.open(edit self, at: Point, by: Radius, kind: Kind = :gap) {
+  claim identical(@whales, old @whales)
+
   if by > 0 { @holes.get_or_insert(at, Hole(kind, 0)).widen(by) }
 }
 
 // Returns false if the sound is full, or there's no open hole there.
 pub fn Sound.add_whale(edit self, id: Int, pod: Int, effort: Effort, at: Point) -> Bool {
+  claim @whales.size == old @whales.size + Int(result)
+
   if @whales.size == line.most_whales or line.places_at(@holes, at) == 0 { return false }
   @whales.push(Whale(id, pod, effort, at))
   true
@@ -61,17 +65,23 @@ fn Sound.is_at_sea(self, whale: Whale) -> Bool {
 
 // Sends a whale out from its refuge, or changes its course.
 pub fn Sound.steer(edit self, id: Int, goal: Point) {
+  claim @whales.size == old @whales.size
+
   place = @whales.find_where(whale => whale.id == id) else return
   @whales[place].venture(goal)
 }
 
 pub fn Sound.recall(edit self, id: Int) {
+  claim @whales.size == old @whales.size
+
   place = @whales.find_where(whale => whale.id == id) else return
   @whales[place].turn_back()
 }
 
 // Sends one whale to another hole, if the news of it is fresh and the whale has the air.
 pub fn Sound.send(edit self, id: Int, to: Point) -> Bool {
+  claim @whales.size == old @whales.size
+
   place = @whales.find_where(whale => whale.id == id) else return false
   if @news_of(to)?.is_fresh() != true or not @whales[place].can_reach(to) { return false }
   @whales[place].head_for(to)
