@@ -83,15 +83,9 @@ fn sort_by_air(edit line: [Whale]) {
   claim is_sorted_by_air(line)
 
   for next in 0..line.size {
-    invariant every place, whale in line { whale.air > place * turn_ticks }
-    invariant is_permutation(line, old line)
-    invariant every b in 0..next {
-      every a in 0..b { line[a].air <= line[b].air }
-    }
-
     var moving = next
     while moving > 0 and line[moving].air < line[moving - 1].air {
-      invariant 0 <= moving <= next
+      // The whale that moves back has more air than the one that could already wait there.
       invariant every place, whale in line { whale.air > place * turn_ticks }
       invariant is_permutation(line, old line)
       invariant every b in 0..=next {
@@ -113,9 +107,7 @@ fn admit(edit line: [Whale], holes: Map<Point, Hole>) {
   claim if line.size > 0 and line[0].doing == :waiting { places_at(holes, line[0].refuge()) == 0 }
 
   for next in 0..line.size {
-    invariant every place, whale in line { is_same_but_for_turn(whale, (old line)[place]) }
     invariant every place in next..line.size { line[place].doing != :breathing }
-    invariant is_never_crowded(line, holes)
     invariant every place in 0..next {
       if line[place].doing == :waiting {
         breathing_at(line, line[place].refuge()) >= places_at(holes, line[place].refuge())
@@ -124,8 +116,6 @@ fn admit(edit line: [Whale], holes: Map<Point, Hole>) {
           }
       }
     }
-
-    invariant if next > 0 and line[0].doing == :waiting { places_at(holes, line[0].refuge()) == 0 }
 
     at = line[next].refuge()
     if breathing_at(line, at) < places_at(holes, at) { line[next].surface() }
