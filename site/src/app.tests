@@ -1,3 +1,4 @@
+import math { tau }
 import shading { Vec2, direction, vec2 }
 import test_tabs { BrowserTab, TestColor, becomes_true, css, open_blank_tab, wait }
 import ./picture/signs { Arc }
@@ -66,7 +67,11 @@ test "the first picture has pools, blue floes, two pale shores and the sea" {
   blues = ice.map(color => color.b).sorted()
   expect blues[39] - blues[0] > 25
 
-  for y in [F32(-15), 155] { expect color_at(tab, vec2(100, y)).r > 50 }
+  // Snow on land is unbroken, where floes would have dark cracks between them.
+  for y in [F32(-15), 155] {
+    for k in 0..150 { expect color_at(tab, vec2(40 + F32(k), y)).b > 100 }
+  }
+
   sea = color_at(tab, vec2(240, 70))
   expect sea.b > 100 and sea.b > sea.r + 40
 }
@@ -232,7 +237,10 @@ test "a calf is gray, and a closing hole is ringed with frost" {
 
 // How much brighter the arc is than what's just outside it, at places all along it.
 fn contrasts(tab: BrowserTab, arc: Arc) -> List<Int> {
-  ways = List.filled_by(40, k => direction(arc.facing + (F32(k) / 40 - 0.5) * arc.share * 6))
+  // The places on a dotted arc are the middles of its dots.
+  step = if arc.dots > 0 { tau / arc.dots } else { arc.share * 6 / 40 }
+  count = (arc.share * 6 / step).round().to_int_clamped(0, 100)
+  ways = List.filled_by(count, k => direction(arc.facing + F32(k - count / 2) * step))
   ways
     .filter(way => (arc.at + way * arc.radius).x > 0)
     .map(
@@ -263,7 +271,8 @@ test "arcs show each calf's range, the news of each empty hole, a scout's air an
   expect contrasts(tab, gauge).count(contrast => contrast > 60) >= 25
   expect arcs.any(arc => arc.radius > 35)
   for arc in arcs.filter(arc => arc.dots > 0) {
-    expect contrasts(tab, arc).count(contrast => contrast > 30) >= 3
+    dots = contrasts(tab, arc)
+    expect dots.count(contrast => contrast > 30) > dots.size * 2 / 3
   }
 
   expect contrasts(tab, Arc { at: hand, radius: 3.76, color: call_gold })
