@@ -1,6 +1,7 @@
 import math { tau }
 import shading { Vec2, direction, vec2 }
 import test_tabs { BrowserTab, TestColor, becomes_true, css, open_blank_tab, wait }
+import ./helpers { is_pool, redraw, twin_after }
 import ./picture/signs { Arc }
 import ./life/migration { Migration }
 import ./picture/beluga
@@ -30,24 +31,8 @@ fn skip(tab: BrowserTab, time: Duration) {
   tab.resize(756, 564)
 }
 
-fn redraw(tab: BrowserTab) {
-  tab.set_gpu_drawing(true)
-  wait(200ms)
-}
-
 fn color_at(tab: BrowserTab, at: Vec2) -> TestColor {
   tab.color_at(css("canvas"), F64(at.x + 6) * 3, F64(at.y + 22) * 3)
-}
-
-fn is_pool(color: TestColor) -> Bool {
-  color.g > 115 and color.g > color.r + 30 and color.g > color.b - 45
-}
-
-// The same world as the page's, which says where to look for what moves.
-fn twin_after(time: Duration) -> World {
-  var world = World(1)
-  for _ in 0..time.ms() / 100 { world.run(0.1) }
-  world
 }
 
 test "the first picture has pools, blue floes, two pale shores and the sea" {
