@@ -115,7 +115,7 @@ fn draw_ice(edit pass: RenderPass, world: World, scene: Scene, openings: Texture
   pass.draw_quads(
     Buffer.of(shore.both),
     :premultiplied,
-    land => land.quad(),
+    land => land.quad(scene),
     (pixel, _) => shore.color_at(pixel.position_2d(), scene),
   )
 }

@@ -3,6 +3,7 @@ import math { tau }
 import shading { Vec2, direction, vec2 }
 import test_tabs { BrowserTab, TestColor, css, open_blank_tab, wait }
 import ./helpers { is_pool, redraw, twin_after }
+import ./life/meters
 import ./picture/camera { Camera }
 
 with test_tabs
@@ -21,9 +22,10 @@ fn Pane.open(self) -> BrowserTab {
   tab
 }
 
+// Time passes in a smaller window of the same shape. The browser has none under 100 pixels a side.
 fn Pane.skip(self, tab: BrowserTab, time: Duration) {
   tab.set_gpu_drawing(false)
-  tab.resize(@width / 5, @height / 5)
+  tab.resize(@width / 3, @height / 3)
   wait(time)
   tab.resize(@width, @height)
 }
@@ -46,10 +48,13 @@ fn ring(center: Vec2, radius: F32) -> List<Vec2> {
   List.filled_by(12, k => center + direction(F32(k) * tau / 12) * radius)
 }
 
+// Snow can be as bright as a pool, but it's much grayer.
+fn is_water(color: TestColor) -> Bool { is_pool(color) and color.g > color.r + 80 }
+
 // Whales hide some of the inlet's pool, and loose floes some of the bright water at the sea's edge.
 fn Pane.shows_both_ends(self, tab: BrowserTab) -> Bool {
   sea = List.filled_by(12, k => vec2(221, 18 + F32(k) * 9))
-  [ring(vec2(9, 69), 6), sea].all(end => end.count(at => is_pool(@color_at(tab, at))) >= 7)
+  [ring(vec2(9, 69), 6), sea].all(end => end.count(at => is_water(@color_at(tab, at))) >= 7)
 }
 
 fn is_snow(color: TestColor) -> Bool { color.r > 45 and color.r < color.b < color.r + 95 }
@@ -90,11 +95,16 @@ test "on half a desktop, W brings both ends back into view" {
 
 test "a wide window has both ends, and the northernmost and southernmost holes" {
   set_time_limit(20m)
-  wide = each(Pane { width: 3440, height: 1300 }, Pane { width: 844, height: 340 })
+  (wide, gap) = each((Pane { width: 3440, height: 1300 }, 1), (Pane { width: 844, height: 340 }, 0))
   tab = wide.open()
-  places = [vec2(20, 17), vec2(20, 118)]
-  for place in places {
-    (x, y) = wide.pixel_of(place)
+  wait(200ms)
+
+  // The cards lie over the southern ice, so both presses go in line with a gap between them,
+  // one that's clear of the tide's holes.
+  card = tab.bounding_boxes(css(".pod"))[gap]
+  x = card.x + card.width + 4.0
+  rows = [meters.channel_start, meters.channel_end].map(corner => wide.pixel_of(corner).1)
+  for y in rows {
     tab.point_at(css("canvas"), x, y)
     tab.pointer_down()
     tab.pointer_up()
@@ -104,7 +114,7 @@ test "a wide window has both ends, and the northernmost and southernmost holes" 
   wide.skip(tab, 1s)
   redraw(tab)
   expect wide.shows_both_ends(tab)
-  expect places.all(place => is_pool(wide.color_at(tab, place)))
+  expect rows.all(y => is_water(tab.color_at(css("canvas"), x, y)))
 }
 
 test "on a phone, zooming all the way in and then out ends with both ends in view" {
@@ -132,7 +142,7 @@ test "on a phone, a press a little west of the sea opens a round hole under the 
   // These rings are in pixels, so a stretched hole would miss one or the other.
   [inside, outside] = [F32(7), 24].map(
     radius => ring(vec2(F32(x), F32(y)), radius)
-      .count(at => is_pool(tab.color_at(css("canvas"), F64(at.x), F64(at.y))))
+      .count(at => is_water(tab.color_at(css("canvas"), F64(at.x), F64(at.y))))
   ) else panic("no rings")
   expect inside == 12 and outside == 0
 }
@@ -161,7 +171,7 @@ test "on a phone, a pod's card closes in on it, and a second press makes the vie
 
   // The inlet's pool is at the left edge, and reaches over twice as far as in the whole view.
   close_up = ring(vec2(62, 378), 25).map(at => tab.color_at(css("canvas"), F64(at.x), F64(at.y)))
-  expect close_up.count(color => is_pool(color)) >= 7 and not phone.shows_both_ends(tab)
+  expect close_up.count(color => is_water(color)) >= 7 and not phone.shows_both_ends(tab)
   tab.click(css(".pod strong", text: "Ivory pod"))
   phone.skip(tab, 5s)
   redraw(tab)

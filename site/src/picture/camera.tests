@@ -15,10 +15,16 @@ test "zooming keeps what's under the pointer there" (x: u8, y: u8) {
 test "the view never leaves its bounds, in any window" (aspect: u8, drags: List<(u8, u8, u8)>) {
   var camera = Camera()
   camera.resize(0.1 + share(aspect) * 4)
+
+  // The bounds reach farther only where the whole view does, and never farther west.
+  whole = camera.view()
+  (north, south_east) =
+    (min(whole.top_left.y, -22), camera.place_at(vec2(1, 1)).max(vec2(246, 166)))
   for (x, y, scale) in drags {
     camera.drag(vec2(0.5, 0.5), vec2(share(x), share(y)), share(scale) * 3)
     (start, end) = (camera.place_at(vec2(0, 0)), camera.place_at(vec2(1, 1)))
-    expect start.x >= -6 and start.y >= -22 and end.x < 246.01 and end.y < 166.01
+    expect start.x >= -6 and start.y >= north
+    expect end.x < south_east.x + 0.01 and end.y < south_east.y + 0.01
   }
 }
 
@@ -109,4 +115,49 @@ test "a press lands on the place that's drawn under the pointer, in any window a
   (camera, _) = camera_after(first, moves)
   drawn = camera.view().project(camera.place_at(pointer.uv()))
   expect (vec2(1 + drawn.x, 1 - drawn.y) / 2 - pointer.uv()).length() < 0.0001
+}
+
+test "in any window, zooming in keeps its place under the pointer, down to 48 meters" (
+  shape: Shape,
+  pointer: Spot,
+) {
+  var (camera, _) = camera_after(shape, [])
+  before = camera.place_at(pointer.uv())
+  for _ in 0..12 {
+    camera.drag(pointer.uv(), pointer.uv(), 1.25)
+    expect (camera.place_at(pointer.uv()) - before).length() < 0.01
+  }
+
+  expect (camera.view().size.x - 48).abs() < 0.01
+}
+
+test "a pod is followed from 110 meters across, or closer in an upright window" {
+  (aspect, width) = each((F32(3), F32(110)), (F32(1), F32(110)), (F32(0.5), F32(94)))
+  var camera = Camera()
+  camera.resize(aspect)
+  for _ in 0..600 { camera.close_in_on(vec2(100, 72), 1.0 / 60) }
+  expect (camera.view().size.x - width).abs() < 0.01
+  expect (camera.place_at(vec2(0.5, 0.5)) - vec2(100, 72)).length() < 0.01
+}
+
+test "a laptop's whole view can be panned to a shore, and zooming out brings it back" {
+  var camera = Camera()
+  camera.resize(1280.0 / 720)
+  whole = camera.view()
+  expect whole.top_left == vec2(-6, 0.125) and whole.size == vec2(252, 141.75)
+
+  camera.drag(vec2(0.5, 0.9), vec2(0.5, 0.1), 1)
+  camera.resize(1280.0 / 720)
+  expect camera.place_at(vec2(1, 1)) == vec2(246, 166)
+  camera.drag(vec2(0.5, 0.5), vec2(0.5, 0.5), 0.8)
+  expect camera.view() == whole
+}
+
+test "a drag that can't move a phone's whole view doesn't skew it once the phone is turned" {
+  moves: List<Move> = [
+    :drag(Spot { x: 0, y: 255 }, Spot { x: 0, y: 0 }, scale: 32),
+    :resize(Shape { width: 800, height: 400 }),
+  ]
+  (camera, shape) = camera_after(Shape { width: 400, height: 800 }, moves)
+  expect_whole_sound(camera, shape)
 }

@@ -2,11 +2,17 @@
 import shading { Quad, Rgba, Vec2, direction, noise, rgb, saturate, smoothstep, vec2 }
 import ./scene { Scene, rough }
 
-pub data Shore { center: Vec2 }
+// A shore's land all lies beyond the line y = `start`. `way` is -1.0 for north, or 1.0 for south.
+pub data Shore { start: F32, way: F32 }
 
-pub const both = [Shore { center: vec2(120, -5) }, Shore { center: vec2(120, 145) }]
+pub const both = [Shore { start: 19, way: -1 }, Shore { start: 121, way: 1 }]
 
-pub fn Shore.quad(self) -> Quad { Quad.rectangle(@center, vec2(260, 48), 0) }
+// The land goes on as far as the view does.
+pub fn Shore.quad(self, scene: Scene) -> Quad {
+  middle = scene.view.top_left + scene.view.size / 2
+  depth = (middle.y - @start).abs() + scene.view.size.y / 2
+  Quad.rectangle(vec2(middle.x, @start + @way * depth / 2), vec2(scene.view.size.x, depth), 0)
+}
 
 // How far inland a place is. The land falls away at the sound's mouth.
 fn inland(at: Vec2) -> F32 {
