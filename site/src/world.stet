@@ -72,7 +72,7 @@ fn World.step(edit self, seconds: F32) {
   }
 
   @pools.follow(@migration.sound, seconds)
-  bodies.follow(edit @bodies, @migration.sound, @pools, seconds)
+  bodies.follow(edit @bodies, @migration.sound, @pools, @camera.east_edge(), seconds)
   @tracks.follow(@bodies, @migration.sound, F32(@time))
   @effects.follow(@bodies, F32(@time))
   pools = @pools.all()

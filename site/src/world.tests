@@ -1,3 +1,8 @@
+import shading { vec2 }
+import ./picture/scene { Scene }
+import ./picture/shore
+import ./rules/sound { Sound }
+
 test "each body keeps near its whale, and one that has surfaced is over its hole" {
   set_time_limit(2m)
   var world = World(1)
@@ -29,4 +34,31 @@ test "a whale blows when it surfaces, and the mist clears" {
   expect not surfaced.is_empty() and not world.effects.puffs.is_empty()
   world.run(30)
   expect world.effects.puffs.all(puff => F64(puff.born) > world.time - 3.0)
+}
+
+test "whales that reach the sea swim right out of the picture" {
+  set_time_limit(2m)
+  var world = World(1)
+  world.camera.resize(each(F32(0.5), 1.8, 3))
+  east = world.camera.place_at(vec2(1, 1)).x
+  var gone = 0
+  while gone < 5 {
+    before = copy world.bodies
+    world.run(0.1)
+    expect world.time < 600.0
+    for body in before {
+      if world.bodies.any(other => other.id == body.id) { continue }
+      expect east + body.length < body.at.x < east + 20
+      gone += 1
+    }
+  }
+}
+
+test "whales that leave by either end of the sea never swim onto land" (id: u8) {
+  scene = Scene(0, Camera().view(), 1)
+  var leaving: List<Body> = [Body { id, pod: 0, youth: 0, length: 6, at: vec2(219, each(9, 126)) }]
+  while leaving.first() is some(body) {
+    expect shore.color_at(body.at, scene) is none
+    bodies.follow(edit leaving, Sound(), Pools(), 400, longest_step)
+  }
 }

@@ -39,9 +39,10 @@ fn Body.new(whale: Whale) -> Body {
   }
 }
 
-const out_of_sight: F32 = 255
+// A whale that has reached the sea swims on until it's this far past the most that can be seen.
+const out_of_sight: F32 = 9
 
-pub fn follow(edit bodies: List<Body>, sound: Sound, pools: Pools, seconds: F32) {
+pub fn follow(edit bodies: List<Body>, sound: Sound, pools: Pools, east_edge: F32, seconds: F32) {
   for whale in sound.whales {
     if not bodies.any(body => body.id == whale.id) { bodies.push(Body(whale)) }
   }
@@ -57,7 +58,7 @@ pub fn follow(edit bodies: List<Body>, sound: Sound, pools: Pools, seconds: F32)
     body.swim(velocity + body.elbow_room(places), depth, seconds)
   }
 
-  bodies.retain(body => body.at.x < out_of_sight)
+  bodies.retain(body => body.at.x < east_edge + out_of_sight)
 }
 
 // Adults spread out around the point that the rules move, and the young keep to its middle.

@@ -32,6 +32,8 @@ fn Camera.bounds(self) -> Camera2d {
   Camera2d { top_left: bounds_start - vec2(0, (size.y - bounds_size.y) / 2), size }
 }
 
+pub fn Camera.east_edge(self) -> F32 { bounds_start.x + @bounds().size.x }
+
 pub fn Camera.view(self) -> Camera2d {
   size = vec2(1, 1 / @aspect) * (@widest_view() / @zoom)
   bounds = @bounds()

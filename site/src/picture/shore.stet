@@ -14,9 +14,11 @@ pub fn Shore.quad(self, scene: Scene) -> Quad {
   Quad.rectangle(vec2(middle.x, @start + @way * depth / 2), vec2(scene.view.size.x, depth), 0)
 }
 
-// How far inland a place is. The land falls away at the sound's mouth.
+// How far inland a place is. The land falls away at the sound's mouth, and beyond that it opens out
+// faster than the whales that leave do.
 fn inland(at: Vec2) -> F32 {
-  (at.y - 67.5).abs() - 74 + rough(at * 0.035) * 15 - smoothstep(190, 250, at.x) * 12
+  mouth = smoothstep(190, 250, at.x) * 12 + max(at.x - 246, 0) * 0.25
+  (at.y - 67.5).abs() - 74 + rough(at * 0.035) * 15 - mouth
 }
 
 // The same wind that streaks the floes has carved the snow into long ridges.
