@@ -28,6 +28,8 @@ pub type Whale {
 }
   claim if @is_swimming() { @air >= reserve + @effort * @way.strokes_left }
   claim if not @is_swimming() { @way.strokes_left == 0 }
+  // However the strokes are counted, it's never farther from its refuge than it could swim.
+  claim @position().distance_to(@refuge()) <= @range()
 
 pub fn Whale.new(id: Int, pod: Int, effort: Effort, hole: Point) -> Whale {
   Whale { id, pod, effort, way: Way(hole, hole) }
@@ -55,7 +57,11 @@ pub fn Whale.can_swim(self, strokes: Int) -> Bool {
 }
 
 // How far the whale could swim on the air that it has.
-pub fn Whale.range(self) -> Int { max(@strokes_in_hand(), 0) * chart.stride }
+pub fn Whale.range(self) -> Int {
+  claim result * @effort <= max(@air - reserve, 0) * chart.stride
+
+  max(@strokes_in_hand(), 0) * chart.stride
+}
 
 // The strokes that a whale has soon after a turn at the surface. A pod plans by these, so that it
 // doesn't change its mind with every breath.
@@ -77,6 +83,7 @@ pub fn Whale.can_reach(self, hole: Point) -> Bool { @can_swim(@position().stroke
 // The whale gives up its refuge for another hole.
 pub fn Whale.head_for(edit self, hole: Point) {
   proved require @can_reach(hole)
+  claim @position() == old @position()
 
   @way = Way(@position(), hole)
   @doing = :homing
@@ -102,7 +109,9 @@ pub fn Whale.tick(edit self) {
     @air >= old @air - 1 and @doing == old @doing
   }
 
-  claim if @is_swimming() { @air == old @air - @effort }
+  // It moves by one stroke at most, and pays for that in air.
+  claim (old @position()).distance_to(@position()) <= chart.longest_stroke
+  claim if @is_swimming() or @position() != old @position() { @air == old @air - @effort }
 
   // It turns back only when one more stroke outward would leave too little for the way back.
   claim if old @doing is :venturing(goal) {
@@ -117,7 +126,11 @@ pub fn Whale.tick(edit self) {
   }
 }
 
-fn Whale.can_return_from(self, next: Point) -> Bool { @can_swim(1 + next.strokes_to(@refuge())) }
+fn Whale.can_return_from(self, next: Point) -> Bool {
+  claim result == (@air - @effort >= reserve + @effort * next.strokes_to(@refuge()))
+
+  @can_swim(1 + next.strokes_to(@refuge()))
+}
 
 fn Whale.swim_out(edit self, next: Point) {
   require @is_swimming()
