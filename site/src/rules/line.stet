@@ -50,6 +50,10 @@ pub fn take_turn(edit line: List<Whale>, holes: Map<Point, Hole>) {
     any before in old line { is_same_but_for_turn(whale, before) }
   }
 
+  claim every before in old line {
+    any whale in line { is_same_but_for_turn(whale, before) }
+  }
+
   make_room(edit line)
   sort_by_air(edit line)
   admit(edit line, holes)
@@ -57,7 +61,8 @@ pub fn take_turn(edit line: List<Whale>, holes: Map<Point, Hole>) {
 }
 
 pub spec fn is_same_but_for_turn(a: Whale, b: Whale) -> Bool {
-  a.air == b.air and a.refuge() == b.refuge() and a.is_swimming() == b.is_swimming()
+  (a.id, a.pod, a.effort, a.air, a.way) == (b.id, b.pod, b.effort, b.air, b.way)
+    and if a.is_swimming() or b.is_swimming() { a.doing == b.doing }
 }
 
 fn make_room(edit line: [Whale]) {

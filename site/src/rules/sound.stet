@@ -141,7 +141,16 @@ pub fn Sound.tick(edit self, growth: pure fn(Point) -> Radius) {
   claim if old @until_turn == 1 {
     @until_turn == line.turn_ticks and line.is_fair(@whales, @holes)
   } else {
-    @until_turn == old @until_turn - 1
+    @until_turn == old @until_turn - 1 and has_same_breathers(@whales, old @whales)
+  }
+
+  // Each whale has its tick, though the line may change its order.
+  claim every before in old @whales {
+    any whale in @whales { whale.is_a_tick_after(before) }
+  }
+
+  claim every whale in @whales {
+    any before in old @whales { whale.is_a_tick_after(before) }
   }
 
   move_whales(edit @whales, @holes, @until_turn)
@@ -150,6 +159,12 @@ pub fn Sound.tick(edit self, growth: pure fn(Point) -> Radius) {
   if @until_turn == 0 {
     line.take_turn(edit @whales, @holes)
     @until_turn = line.turn_ticks
+  }
+}
+
+spec fn has_same_breathers(now: [Whale], before: [Whale]) -> Bool {
+  now.size == before.size and every place, whale in now {
+    (whale.doing == :breathing) == (before[place].doing == :breathing)
   }
 }
 
@@ -167,6 +182,8 @@ fn move_whales(edit whales: [Whale], holes: Map<Point, Hole>, until_turn: Int) {
   proved require can_all_wait(whales, until_turn)
   proved require every whale in whales { can_count_on_refuge(whale, holes) }
   claim every place, whale in whales { whale.air > until_turn - 1 + place * line.turn_ticks }
+  claim every place, whale in whales { whale.is_a_tick_after((old whales)[place]) }
+  claim has_same_breathers(whales, old whales)
   claim every whale in whales { is_a_tick_ahead(whale, holes) }
   claim every at: Point { breathing_at(whales, at) == breathing_at(old whales, at) }
 

@@ -99,10 +99,31 @@ pub fn Whale.make_room(edit self) {
 
 // ## Time
 
+// All that a tick can do to a whale. It stays the same whale, with the same refuge. It never sets
+// out by itself, it pays for each stroke, and it gains air only at the surface.
+pub spec fn Whale.is_a_tick_after(self, before: Whale) -> Bool {
+  (@id, @pod, @effort, @refuge()) == (before.id, before.pod, before.effort, before.refuge())
+    and before.position().distance_to(@position()) <= chart.longest_stroke
+    and match before.doing {
+      :waiting => not @is_swimming() and @air == before.air - 1
+      :breathing => not @is_swimming() and @air == full_lungs
+      :venturing(goal) if @doing == before.doing =>
+        @position() == before.position().step_toward(goal) and @air == before.air - @effort
+      :venturing(_) | :homing => @is_nearer_home_than(before)
+    }
+}
+
+spec fn Whale.is_nearer_home_than(self, before: Whale) -> Bool {
+  if before.way.strokes_left == 0 { return not @is_swimming() and @air == before.air }
+  @way.strokes_left == before.way.strokes_left - 1
+    and @air == before.air - @effort
+    and if @way.strokes_left > 0 { @doing == :homing } else { not @is_swimming() }
+}
+
 // A whale that waits its turn hangs still, and uses just one unit of air in a tick.
 pub fn Whale.tick(edit self) {
   proved require @doing != :waiting or @air > 1
-  claim @refuge() == old @refuge()
+  claim @is_a_tick_after(old self)
   claim if old @is_swimming() {
     @air >= reserve
   } else {
