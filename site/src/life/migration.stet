@@ -83,6 +83,13 @@ pub fn Migration.push(edit self, place: Vec2) -> ignorable Bool {
 }
 
 pub fn Migration.tick(edit self) {
+  // Whatever the pods and the tide do, an open gap that no whale is at gets a little smaller.
+  claim every at, before in old @sound.holes {
+    if before.kind == :gap and before.is_open() and not @sound.is_in_use(at) {
+      before.radius - 100 <= @sound.radius_at(at) < before.radius
+    }
+  }
+
   @ticks += 1
   @strength.recover()
   for edit pod in @pods { pod.think(edit @sound, edit @rng, edit @events) }
@@ -116,6 +123,8 @@ fn Migration.add_pod(edit self, home: Point) {
 }
 
 fn Migration.let_tide_crack_ice(edit self) {
+  claim every at, hole in old @sound.holes { @sound.holes.get(at) == hole }
+
   if not @rng.chance(cracks_per_tick) { return }
   (across, down) = @rng.float32_pair()
   place = meters.channel_start + (meters.channel_end - meters.channel_start) * vec2(across, down)

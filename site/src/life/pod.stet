@@ -81,6 +81,8 @@ pub fn Pod.hear_ice(edit self, at: Point) {
 fn Pod.is_progress(self, at: Point) -> Bool { at.x >= @home().x + least_progress }
 
 pub fn Pod.think(edit self, edit sound: Sound, edit rng: Rng, edit events: List<Event>) {
+  claim identical(sound.holes, old sound.holes)
+
   @ticks += 1
   match @plan {
     :searching | :gathering(_) => @stay(edit sound, edit rng, edit events)

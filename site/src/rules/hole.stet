@@ -49,6 +49,7 @@ pub fn Hole.has_fresh_news(self) -> Bool { @news is some(news) and news.is_fresh
 // How many whales can breathe here at once.
 pub fn Hole.places(self) -> Int {
   claim (result > 0) == @is_open() and 0 <= result <= 4
+  claim (result - 1) * 2500 < @radius <= result * 2500
 
   min(@radius.ceil_div(2500), 4)
 }
@@ -77,7 +78,7 @@ pub fn Hole.keep_open(edit self) {
 // A tick passes with no whale at the hole, in which the ice grows inward by `growth`.
 pub fn Hole.freeze(edit self, growth: Radius) {
   claim @radius == if @kind == :gap { max(old @radius - growth, 0) } else { old @radius }
-  claim @closed_for <= old @closed_for + 1
+  claim @closed_for == if old @radius > 0 { 0 } else { min(old @closed_for + 1, memory_ticks) }
 
   if not @is_open() { @closed_for = min(@closed_for + 1, memory_ticks) }
   if @kind == :gap { @radius = max(@radius - growth, 0) }

@@ -24,9 +24,22 @@ spec fn can_count_on_refuge(whale: Whale, holes: Map<Point, Hole>) -> Bool {
   (refuge.closed_for - fresh_ticks) * least_effort <= full_lungs - whale.air
 }
 
+pub proof fn no_refuge_has_been_shut_for_26_seconds(sound: Sound) {
+  claim every whale in sound.whales {
+    sound.holes.get(whale.refuge()) is some(refuge)
+      and refuge.closed_for < 26 * chart.ticks_per_second
+  }
+}
+
 pub fn Sound.new() -> Sound { Sound {} }
 
 pub fn Sound.whale(self, id: Int) -> Whale? { @whales.first_where(whale => whale.id == id) }
+
+pub spec fn Sound.radius_at(self, at: Point) -> Int { @holes.get(at)?.radius else 0 }
+
+pub spec fn Sound.is_in_use(self, at: Point) -> Bool {
+  any whale in @whales { whale.is_at(at) }
+}
 
 // Opens a hole, or widens the one that's there.
 pub fn Sound.open(edit self, at: Point, by: Radius, kind: Kind = :gap) {
@@ -153,6 +166,13 @@ pub fn Sound.tick(edit self, growth: pure fn(Point) -> Radius) {
     any before in old @whales { whale.is_a_tick_after(before) }
   }
 
+  // Ice grows over each gap that no whale is at, and a tick makes no new hole.
+  claim every at, before in old @holes {
+    if not @is_in_use(at) { has_frozen(@holes.get(at), before, growth(at)) }
+  }
+
+  claim every at, hole in @holes { (old @holes).get(at)?.kind == hole.kind }
+
   move_whales(edit @whales, @holes, @until_turn)
   tend_holes(edit @holes, @whales, growth)
   @until_turn -= 1
@@ -160,6 +180,15 @@ pub fn Sound.tick(edit self, growth: pure fn(Point) -> Radius) {
     line.take_turn(edit @whales, @holes)
     @until_turn = line.turn_ticks
   }
+}
+
+// Once a hole has closed, its ice ages by each tick, until there's no trace of it.
+spec fn has_frozen(now: Hole?, before: Hole, growth: Radius) -> Bool {
+  after = now else return before.closed_for + 1 >= hole.memory_ticks
+  after.radius == (if before.kind == :gap { max(before.radius - growth, 0) } else { before.radius })
+    and if before.radius == 0 {
+      after.closed_for == min(before.closed_for + 1, hole.memory_ticks)
+    }
 }
 
 spec fn has_same_breathers(now: [Whale], before: [Whale]) -> Bool {
@@ -195,6 +224,13 @@ fn tend_holes(edit holes: Map<Point, Hole>, whales: [Whale], growth: pure fn(Poi
   proved require is_never_crowded(whales, holes)
   claim every whale in whales { can_count_on_refuge(whale, holes) }
   claim is_never_crowded(whales, holes)
+  claim every at, before in old holes {
+    if every whale in whales { not whale.is_at(at) } {
+      has_frozen(holes.get(at), before, growth(at))
+    }
+  }
+
+  claim every at, hole in holes { (old holes).get(at)?.kind == hole.kind }
 
   for at, edit hole in holes {
     invariant every key, before in old holes {
@@ -202,7 +238,7 @@ fn tend_holes(edit holes: Map<Point, Hole>, whales: [Whale], growth: pure fn(Poi
         and if _rest.has(key) {
           identical(now, before)
         } else {
-          is_tended(now, before, whales, key)
+          is_tended(now, before, whales, key, growth(key))
         }
     }
 
@@ -213,10 +249,15 @@ fn tend_holes(edit holes: Map<Point, Hole>, whales: [Whale], growth: pure fn(Poi
   holes.retain((_, hole) => not hole.is_gone())
 }
 
-spec fn is_tended(now: Hole, before: Hole, whales: [Whale], at: Point) -> Bool {
-  now.closed_for <= before.closed_for + 1 and every whale in whales {
-    if whale.is_at(at) { now.is_open() and now.places() >= before.places() }
-  }
+spec fn is_tended(now: Hole, before: Hole, whales: [Whale], at: Point, growth: Radius) -> Bool {
+  is_in_use = any whale in whales { whale.is_at(at) }
+  now.kind == before.kind
+    and now.closed_for <= before.closed_for + 1
+    and if is_in_use {
+      now.is_open() and now.places() >= before.places()
+    } else {
+      has_frozen(now, before, growth)
+    }
 }
 
 fn tend(edit hole: Hole, whales: [Whale], at: Point, growth: Radius) {
@@ -224,7 +265,7 @@ fn tend(edit hole: Hole, whales: [Whale], at: Point, growth: Radius) {
     if whale.is_at(at) { hole.closed_for <= thin_ice_ticks }
   }
 
-  claim is_tended(hole, old hole, whales, at)
+  claim is_tended(hole, old hole, whales, at, growth)
 
   if whales.any(whale => whale.is_at(at)) { hole.keep_open() } else { hole.freeze(growth) }
   if whales.any(whale => whale.position().distance_to(at) <= sight) { hole.report() }
