@@ -30,7 +30,7 @@ pub fn can_attempt(whale: Whale, to: Point, news: News) -> Bool {
 // Only fresh news makes a whale give up the refuge behind it.
 pub fn attempt(edit whale: Whale, to: Point, news: News) {
   proved require can_attempt(whale, to, news)
-  claim is_bound_for(whale, to)
+  claim is_bound_for(whale, to) and whale.is_same_but_for_course(old whale)
   claim whale.refuge() == if news.is_fresh() { to } else { old whale.refuge() }
 
   if news.is_fresh() { whale.head_for(to) } else { whale.venture(to) }

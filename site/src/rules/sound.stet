@@ -4,7 +4,7 @@ import ./chart { Point }
 import ./crossing { sight }
 import ./hole { Hole, Kind, News, Radius, fresh_ticks, thin_ice_ticks }
 import ./line { breathing_at, can_all_wait, is_never_crowded }
-import ./whale { Effort, Whale, full_lungs, least_effort }
+import ./whale { Effort, Whale, full_lungs, least_effort, reserve }
 
 pub type Sound {
   pub readonly holes: Map<Point, Hole> = Map(),
@@ -103,9 +103,30 @@ pub fn Sound.send(edit self, id: Int, to: Point) -> Bool {
 
 pub fn Sound.news_of(self, at: Point) -> News? { try @holes.get(at)?.news }
 
+spec fn is_stale(news: News) -> Bool { news.age > 5 * chart.ticks_per_second }
+
+// On stale news, a whale also needs the air to come within 12 meters of the hole, and go back.
+spec fn has_air_for_crossing(whale: Whale, to: Point, news: News) -> Bool {
+  (strokes, spare) = (whale.position().strokes_to(to), whale.air - reserve)
+  spare >= whale.effort * strokes
+    and if is_stale(news) { spare >= whale.effort * 2 * (strokes - 1200 / chart.stride) }
+}
+
 pub fn Sound.can_cross(self, pod: Int, to: Point) -> Bool {
+  claim result
+    == (@holes.get(to)?.news is some(heard) and every whale in @whales {
+      if whale.pod == pod { has_air_for_crossing(whale, to, heard) }
+    })
+
   news = @news_of(to) else return false
   @whales.all(whale => whale.pod != pod or crossing.can_attempt(whale, to, news))
+}
+
+// On stale news, the hole behind a whale stays its way back.
+spec fn has_set_out(now: Whale, before: Whale, to: Point, news: News) -> Bool {
+  now.is_same_but_for_course(before)
+    and crossing.is_bound_for(now, to)
+    and now.refuge() == if is_stale(news) { before.refuge() } else { to }
 }
 
 // The whole pod sets out, or none of it does.
@@ -117,7 +138,8 @@ pub fn Sound.cross(edit self, pod: Int, to: Point) -> Bool {
     every place, before in old @whales {
       if before.pod == pod {
         before.range() >= before.position().distance_to(to)
-          and crossing.is_bound_for(@whales[place], to)
+          and (old @news_of(to)) is some(heard)
+          and has_set_out(@whales[place], before, to, heard)
       } else {
         identical(@whales[place], before)
       }
@@ -130,7 +152,7 @@ pub fn Sound.cross(edit self, pod: Int, to: Point) -> Bool {
     invariant @whales.size == old @whales.size
     invariant every other, before in old @whales {
       if before.pod == pod and other < place {
-        crossing.is_bound_for(@whales[other], to)
+        has_set_out(@whales[other], before, to, news)
       } else {
         identical(@whales[other], before)
       }
@@ -166,12 +188,17 @@ pub fn Sound.tick(edit self, growth: pure fn(Point) -> Radius) {
     any before in old @whales { whale.is_a_tick_after(before) }
   }
 
-  // Ice grows over each gap that no whale is at, and a tick makes no new hole.
+  // Ice grows over each gap that no whale is at.
   claim every at, before in old @holes {
     if not @is_in_use(at) { has_frozen(@holes.get(at), before, growth(at)) }
   }
 
-  claim every at, hole in @holes { (old @holes).get(at)?.kind == hole.kind }
+  // It makes no new hole, and news grows older until a whale has the hole in sight.
+  claim every at, now in @holes {
+    (old @holes).get(at) is some(before)
+      and now.kind == before.kind
+      and is_news_honest(now, before, @whales, at)
+  }
 
   move_whales(edit @whales, @holes, @until_turn)
   tend_holes(edit @holes, @whales, growth)
@@ -189,6 +216,17 @@ spec fn has_frozen(now: Hole?, before: Hole, growth: Radius) -> Bool {
     and if before.radius == 0 {
       after.closed_for == min(before.closed_for + 1, hole.memory_ticks)
     }
+}
+
+spec fn is_news_honest(now: Hole, before: Hole, whales: [Whale], at: Point) -> Bool {
+  is_seen = any whale in whales { whale.position().distance_to(at) <= sight }
+  if is_seen {
+    return now.news == if now.is_open() { some(News { age: 0, radius: now.radius }) } else { none }
+  }
+
+  heard = before.news else return now.news is none
+  news = now.news else return heard.age == hole.memory_ticks
+  news.age == heard.age + 1 and news.radius == heard.radius
 }
 
 spec fn has_same_breathers(now: [Whale], before: [Whale]) -> Bool {
@@ -230,7 +268,11 @@ fn tend_holes(edit holes: Map<Point, Hole>, whales: [Whale], growth: pure fn(Poi
     }
   }
 
-  claim every at, hole in holes { (old holes).get(at)?.kind == hole.kind }
+  claim every at, now in holes {
+    (old holes).get(at) is some(before)
+      and now.kind == before.kind
+      and is_news_honest(now, before, whales, at)
+  }
 
   for at, edit hole in holes {
     invariant every key, before in old holes {
@@ -253,6 +295,7 @@ spec fn is_tended(now: Hole, before: Hole, whales: [Whale], at: Point, growth: R
   is_in_use = any whale in whales { whale.is_at(at) }
   now.kind == before.kind
     and now.closed_for <= before.closed_for + 1
+    and is_news_honest(now, before, whales, at)
     and if is_in_use {
       now.is_open() and now.places() >= before.places()
     } else {

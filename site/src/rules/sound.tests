@@ -100,6 +100,13 @@ test "on stale news, a pod goes only where it could turn back from" {
   expect sound.news_of(east_by(3660))?.age == 0 and sound.cross(1, east_by(3660))
 }
 
+test "a pod gives up the hole behind it on news that's five seconds old, and no older" {
+  (age, refuge) = each((50, east_by(3000)), (51, home))
+  var sound = pod_with_news(east_by(3000), age)
+  expect sound.news_of(east_by(3000))?.age == age and sound.cross(1, east_by(3000))
+  expect [0, 1, 2].all(id => sound.whale(id)?.refuge() == refuge)
+}
+
 test "no pod sets out for a hole that it hasn't heard of" {
   var sound = pod_with_news(east_by(4000), 50)
   sound.open(east_by(2000), 3000)

@@ -69,6 +69,12 @@ pub fn rested_strokes(effort: Effort) -> Int { (full_lungs - 20 - reserve) / eff
 
 // ## Orders
 
+// No order moves a whale, or gives it air.
+pub spec fn Whale.is_same_but_for_course(self, other: Whale) -> Bool {
+  (@id, @pod, @effort, @air) == (other.id, other.pod, other.effort, other.air)
+    and @position() == other.position()
+}
+
 // The whale sets out for the goal, or changes course, and keeps the refuge that it has.
 pub fn Whale.venture(edit self, goal: Point) {
   if @can_swim(0) { @doing = :venturing(goal) }
