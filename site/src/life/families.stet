@@ -22,6 +22,10 @@ const names: List<(Text, Text)> = [
 
 // Two scouts, some other adults, sometimes a yearling, and a calf.
 pub fn family(number: Int, edit rng: Rng) -> Family {
+  // Only the first two can go off by themselves, so the calf always has two adults with it.
+  claim 5 <= result.efforts.size <= largest
+  claim every k, effort in result.efforts { whale.can_scout(effort) == (k < 2) }
+
   (name, calf_name) = names[number % names.size]
   var efforts: List<Effort> = [16, 17]
   for _ in 0..rng.between(2, 4) { efforts.push(rng.between(18, 22)) }

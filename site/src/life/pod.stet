@@ -146,7 +146,7 @@ fn Pod.keep_crossing(edit self, to: Point, edit sound: Sound, edit events: List<
   news = sound.news_of(to)
   if news?.is_fresh() == true and sound.cross(@id, to) { return }
   if news is not none and @members.all(id => sound.whale(id)?.doing == :venturing(to)) { return }
-  for id in @members { sound.recall(id) }
+  sound.retreat(@id)
   @plan = :retreating
   events.push(:turned_back(@name))
 }

@@ -63,8 +63,7 @@ pub fn follow(edit bodies: List<Body>, sound: Sound, pools: Pools, east_edge: F3
 
 // Adults spread out around the point that the rules move, and the young keep to its middle.
 fn Body.keep_up_with(self, whale: Whale) -> Vec2 {
-  is_scout = whale.effort < 18
-  spread: F32 = if is_scout { 0.8 } else { 3.6 * (1 - @youth * 0.6) }
+  spread: F32 = if whale.is_scout() { 0.8 } else { 3.6 * (1 - @youth * 0.6) }
   (meters.of(whale.position()) + direction(F32(@id) * 2.4) * spread - @at) * 2.2
 }
 

@@ -76,26 +76,47 @@ fn Sound.is_at_sea(self, whale: Whale) -> Bool {
 
 // ## Orders
 
-// Sends a whale out from its refuge, or changes its course.
-pub fn Sound.steer(edit self, id: Int, goal: Point) {
-  claim @whales.size == old @whales.size
+// Only a scout takes an order by itself. Any other whale ignores it, and moves with its pod.
+fn Sound.place_of_scout(self, id: Int) -> Int? {
+  @whales.find_where(whale => whale.id == id and whale.is_scout())
+}
 
-  place = @whales.find_where(whale => whale.id == id) else return
+spec fn Sound.is_same_but_for_scout(self, before: Sound, id: Int) -> Bool {
+  identical(@holes, before.holes)
+    and @whales.size == before.whales.size
+    and every place, was in before.whales {
+      if was.id == id and was.is_scout() {
+        @whales[place].is_same_but_for_course(was) and @may_count_on(was, @whales[place].refuge())
+      } else {
+        identical(@whales[place], was)
+      }
+    }
+}
+
+spec fn Sound.may_count_on(self, whale: Whale, refuge: Point) -> Bool {
+  refuge == whale.refuge() or (@holes.get(refuge)?.news is some(news) and not is_stale(news))
+}
+
+// Sends a scout out from its refuge, or changes its course.
+pub fn Sound.steer(edit self, id: Int, goal: Point) {
+  claim @is_same_but_for_scout(old self, id)
+
+  place = @place_of_scout(id) else return
   @whales[place].venture(goal)
 }
 
 pub fn Sound.recall(edit self, id: Int) {
-  claim @whales.size == old @whales.size
+  claim @is_same_but_for_scout(old self, id)
 
-  place = @whales.find_where(whale => whale.id == id) else return
+  place = @place_of_scout(id) else return
   @whales[place].turn_back()
 }
 
-// Sends one whale to another hole, if the news of it is fresh and the whale has the air.
+// Sends a scout to another hole, if the news of it is fresh and the scout has the air.
 pub fn Sound.send(edit self, id: Int, to: Point) -> Bool {
-  claim @whales.size == old @whales.size
+  claim @is_same_but_for_scout(old self, id)
 
-  place = @whales.find_where(whale => whale.id == id) else return false
+  place = @place_of_scout(id) else return false
   if @news_of(to)?.is_fresh() != true or not @whales[place].can_reach(to) { return false }
   @whales[place].head_for(to)
   true
@@ -165,6 +186,28 @@ pub fn Sound.cross(edit self, pod: Int, to: Point) -> Bool {
   }
 
   true
+}
+
+// The whole pod turns back.
+pub fn Sound.retreat(edit self, pod: Int) {
+  claim @whales.size == old @whales.size
+  claim every place, before in old @whales { has_retreated(@whales[place], before, pod) }
+
+  turn_back(edit @whales, pod)
+}
+
+spec fn has_retreated(now: Whale, before: Whale, pod: Int) -> Bool {
+  if before.pod != pod or not before.is_swimming() { return identical(now, before) }
+  now.is_same_but_for_course(before) and now.way == before.way and now.doing == :homing
+}
+
+fn turn_back(edit whales: [Whale], pod: Int) {
+  claim every place, before in old whales { has_retreated(whales[place], before, pod) }
+  claim every at: Point { breathing_at(whales, at) == breathing_at(old whales, at) }
+
+  for edit whale in whales {
+    if whale.pod == pod { whale.turn_back() }
+  }
 }
 
 // ## Time

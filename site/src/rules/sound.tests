@@ -112,3 +112,25 @@ test "no pod sets out for a hole that it hasn't heard of" {
   sound.open(east_by(2000), 3000)
   expect not sound.cross(1, east_by(2000)) and not sound.send(0, east_by(2000))
 }
+
+test "a calf can't be sent or steered off by itself, though a scout can" {
+  (id, is_scout) = each((0, true), (1, false), (2, false))
+  var sound = pod_with_news(east_by(3000), 10)
+  if each(true, false) {
+    expect sound.send(id, east_by(3000)) == is_scout
+  } else {
+    sound.steer(id, east_by(3000))
+  }
+
+  run(edit sound, 10)
+  expect sound.whale(id)?.position() == if is_scout { east_by(600) } else { home }
+}
+
+test "a calf can't be called back from a crossing by itself, or left to cross alone" {
+  var sound = pod_with_news(east_by(3000), 200)
+  expect sound.cross(1, east_by(3000))
+  run(edit sound, 10)
+  sound.recall(each(1, 2))
+  run(edit sound, 10)
+  expect [1, 2].all(id => sound.whale(id)?.position() == east_by(1200))
+}

@@ -10,6 +10,9 @@ pub const reserve = 1000
 pub const least_effort = 16
 pub type Effort = Int where least_effort <= it <= 60
 
+// Only a whale that's at least this strong may leave its pod.
+const scout_effort = 17
+
 // No whale ever runs out.
 pub type Air = Int where 0 < it <= full_lungs
 
@@ -34,6 +37,10 @@ pub type Whale {
 pub fn Whale.new(id: Int, pod: Int, effort: Effort, hole: Point) -> Whale {
   Whale { id, pod, effort, way: Way(hole, hole) }
 }
+
+pub fn Whale.is_scout(self) -> Bool { can_scout(@effort) }
+
+pub fn can_scout(effort: Effort) -> Bool { effort <= scout_effort }
 
 pub fn Whale.position(self) -> Point { @way.position() }
 
