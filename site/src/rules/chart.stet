@@ -109,6 +109,11 @@ pub fn Way.position(self) -> Point {
   @to.part_way_to(@from, @strokes_left, @strokes)
 }
 
+pub spec fn Way.is_a_stroke_after(self, before: Way) -> Bool {
+  (@from, @to, @strokes) == (before.from, before.to, before.strokes)
+    and @strokes_left == before.strokes_left - 1
+}
+
 pub fn Way.advance(edit self) {
   require @strokes_left > 0
   claim (old @position()).distance_to(@position()) <= longest_stroke

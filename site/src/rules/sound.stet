@@ -1,6 +1,7 @@
 // The holes and the whales together. Other modules can only change a Sound through these methods,
 // so its claims hold whatever the pods, the tide or the player do.
-import ./chart { Point }
+import ./chart { Point, Way }
+import ./company
 import ./crossing { sight }
 import ./hole { Hole, Kind, News, Radius, fresh_ticks, thin_ice_ticks }
 import ./line { breathing_at, can_all_wait, is_never_crowded }
@@ -14,6 +15,7 @@ pub type Sound {
   claim @whales.size <= line.most_whales and 0 < @until_turn <= line.turn_ticks
   claim can_all_wait(@whales, @until_turn)
   claim is_never_crowded(@whales, @holes)
+  claim company.is_kept(@whales)
   claim every whale in @whales { can_count_on_refuge(whale, @holes) }
 
 // A whale that's at a hole has it open. A swimmer's refuge may close, but the swimmer would be out
@@ -28,6 +30,14 @@ pub proof fn no_refuge_has_been_shut_for_26_seconds(sound: Sound) {
   claim every whale in sound.whales {
     sound.holes.get(whale.refuge()) is some(refuge)
       and refuge.closed_for < 26 * chart.ticks_per_second
+  }
+}
+
+pub proof fn only_scouts_leave_their_pods(sound: Sound) {
+  claim every a in sound.whales {
+    every b in sound.whales {
+      if a.pod == b.pod and a.position() != b.position() { a.is_scout() or b.is_scout() }
+    }
   }
 }
 
@@ -48,12 +58,18 @@ pub fn Sound.open(edit self, at: Point, by: Radius, kind: Kind = :gap) {
   if by > 0 { @holes.get_or_insert(at, Hole(kind, 0)).widen(by) }
 }
 
-// Returns false if the sound is full, or there's no open hole there.
+// Returns false if the sound is full, there's no open hole there, or the whale's family is
+// elsewhere.
 pub fn Sound.add_whale(edit self, id: Int, pod: Int, effort: Effort, at: Point) -> Bool {
   claim @whales.size == old @whales.size + Int(result)
 
   if @whales.size == line.most_whales or line.places_at(@holes, at) == 0 { return false }
-  @whales.push(Whale(id, pod, effort, at))
+  newcomer = Whale(id, pod, effort, at)
+  if @whales.any(other => company.are_companions(newcomer, other) and not other.is_at(at)) {
+    return false
+  }
+
+  @whales.push(newcomer)
   true
 }
 
@@ -147,7 +163,11 @@ pub fn Sound.can_cross(self, pod: Int, to: Point) -> Bool {
 spec fn has_set_out(now: Whale, before: Whale, to: Point, news: News) -> Bool {
   now.is_same_but_for_course(before)
     and crossing.is_bound_for(now, to)
-    and now.refuge() == if is_stale(news) { before.refuge() } else { to }
+    and if is_stale(news) {
+      now.doing == :venturing(to) and now.way == before.way
+    } else {
+      now.doing == :homing and now.way == Way(before.position(), to)
+    }
 }
 
 // The whole pod sets out, or none of it does.
@@ -198,7 +218,7 @@ pub fn Sound.retreat(edit self, pod: Int) {
 
 spec fn has_retreated(now: Whale, before: Whale, pod: Int) -> Bool {
   if before.pod != pod or not before.is_swimming() { return identical(now, before) }
-  now.is_same_but_for_course(before) and now.way == before.way and now.doing == :homing
+  company.has_turned(now, before)
 }
 
 fn turn_back(edit whales: [Whale], pod: Int) {
@@ -289,15 +309,18 @@ spec fn is_a_tick_ahead(whale: Whale, holes: Map<Point, Hole>) -> Bool {
 
 fn move_whales(edit whales: [Whale], holes: Map<Point, Hole>, until_turn: Int) {
   proved require whales.size <= line.most_whales and 0 < until_turn <= line.turn_ticks
-  proved require can_all_wait(whales, until_turn)
+  proved require can_all_wait(whales, until_turn) and company.is_kept(whales)
   proved require every whale in whales { can_count_on_refuge(whale, holes) }
   claim every place, whale in whales { whale.air > until_turn - 1 + place * line.turn_ticks }
   claim every place, whale in whales { whale.is_a_tick_after((old whales)[place]) }
-  claim has_same_breathers(whales, old whales)
+  claim has_same_breathers(whales, old whales) and company.is_kept(whales)
   claim every whale in whales { is_a_tick_ahead(whale, holes) }
   claim every at: Point { breathing_at(whales, at) == breathing_at(old whales, at) }
 
+  company.turn_together(edit whales)
+  spec turned = whales
   for edit whale in whales { whale.tick() }
+  proof company.is_kept_by_a_tick(whales, turned)
 }
 
 fn tend_holes(edit holes: Map<Point, Hole>, whales: [Whale], growth: pure fn(Point) -> Radius) {

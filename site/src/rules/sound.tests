@@ -134,3 +134,23 @@ test "a calf can't be called back from a crossing by itself, or left to cross al
   run(edit sound, 10)
   expect [1, 2].all(id => sound.whale(id)?.position() == east_by(1200))
 }
+
+// The calf has air for 41 strokes out and 41 back, and the hole is 61 away.
+test "when a calf has to turn back, its family turns with it, though no order comes" {
+  var sound = pod_with_news(east_by(3660), 200)
+  expect sound.cross(1, east_by(3660))
+  run(edit sound, 41)
+  expect [1, 2].all(id => sound.whale(id)?.position() == east_by(41 * 60))
+  run(edit sound, 1)
+  expect [1, 2].all(id => sound.whale(id)?.position() == east_by(40 * 60))
+  run(edit sound, 40)
+  expect [1, 2].all(id => sound.whale(id)?.is_at(home) == true)
+}
+
+test "a calf can join a pod only at the hole where its family is" {
+  east = east_by(3000)
+  var sound = pod_with_news(east, 200)
+  expect not sound.add_whale(5, 1, 40, east) and sound.add_whale(5, 1, 40, home)
+  expect sound.cross(1, east)
+  expect not sound.add_whale(6, 1, 40, home) and sound.add_whale(6, 3, 40, home)
+}

@@ -121,14 +121,15 @@ pub spec fn Whale.is_a_tick_after(self, before: Whale) -> Bool {
       :waiting => not @is_swimming() and @air == before.air - 1
       :breathing => not @is_swimming() and @air == full_lungs
       :venturing(goal) if @doing == before.doing =>
-        @position() == before.position().step_toward(goal) and @air == before.air - @effort
-      :venturing(_) | :homing => @is_nearer_home_than(before)
+        @way == Way(before.position().step_toward(goal), @refuge()) and @air == before.air - @effort
+      :venturing(_) => (before.must_turn() or not @is_scout()) and @is_nearer_home_than(before)
+      :homing => @is_nearer_home_than(before)
     }
 }
 
 spec fn Whale.is_nearer_home_than(self, before: Whale) -> Bool {
   if before.way.strokes_left == 0 { return not @is_swimming() and @air == before.air }
-  @way.strokes_left == before.way.strokes_left - 1
+  @way.is_a_stroke_after(before.way)
     and @air == before.air - @effort
     and if @way.strokes_left > 0 { @doing == :homing } else { not @is_swimming() }
 }
@@ -158,6 +159,10 @@ pub fn Whale.tick(edit self) {
     :venturing(goal) => @swim_out(@position().step_toward(goal))
     :homing => @swim_home()
   }
+}
+
+pub fn Whale.must_turn(self) -> Bool {
+  @doing is :venturing(goal) and not @can_return_from(@position().step_toward(goal))
 }
 
 fn Whale.can_return_from(self, next: Point) -> Bool {
