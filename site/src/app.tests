@@ -1,7 +1,7 @@
 import math { tau }
 import shading { Vec2, direction, vec2 }
 import test_tabs { BrowserTab, TestColor, becomes_true, css, open_blank_tab, wait }
-import ./helpers { is_pool, redraw, twin_after }
+import ./helpers { is_pool, open_sound, redraw, skip, twin_after }
 import ./picture/signs { Arc }
 import ./life/migration { Migration }
 import ./picture/beluga
@@ -10,26 +10,6 @@ import ./picture/scene { Scene }
 import ./picture/effects { Ring, call_gold }
 
 with test_tabs
-
-// This window shows all that the camera can, from (-6, -22), at three pixels to the meter.
-fn open_sound() -> BrowserTab {
-  tab = open_blank_tab()
-  tab.add_gpu()
-  tab.set_frame_rate(10)
-  tab.set_gpu_drawing(false)
-  tab.resize(189, 141)
-  tab.visit("/?seed=1")
-  skip(tab, 1s)
-  tab
-}
-
-// Frames are slow in software, so time passes in a tiny window of the same shape, with no drawing.
-fn skip(tab: BrowserTab, time: Duration) {
-  tab.set_gpu_drawing(false)
-  tab.resize(189, 141)
-  wait(time)
-  tab.resize(756, 564)
-}
 
 fn color_at(tab: BrowserTab, at: Vec2) -> TestColor {
   tab.color_at(css("canvas"), F64(at.x + 6) * 3, F64(at.y + 22) * 3)

@@ -1,6 +1,26 @@
 // What the page's tests share.
-import test_tabs { BrowserTab, TestColor, wait }
+import test_tabs { BrowserTab, TestColor, open_blank_tab, wait }
 import ./world { World }
+
+// This window shows all that the camera can, from (-6, -22), at three pixels to the meter.
+pub fn open_sound() -> BrowserTab {
+  tab = open_blank_tab()
+  tab.add_gpu()
+  tab.set_frame_rate(10)
+  tab.set_gpu_drawing(false)
+  tab.resize(189, 141)
+  tab.visit("/?seed=1")
+  skip(tab, 1s)
+  tab
+}
+
+// Frames are slow in software, so time passes in a tiny window of the same shape, with no drawing.
+pub fn skip(tab: BrowserTab, time: Duration) {
+  tab.set_gpu_drawing(false)
+  tab.resize(189, 141)
+  wait(time)
+  tab.resize(756, 564)
+}
 
 pub fn redraw(tab: BrowserTab) {
   tab.set_gpu_drawing(true)

@@ -1,0 +1,138 @@
+// Pinching and panning move the view, and never push the ice. Places here are in pixels.
+import shading { Camera2d, direction }
+import test_tabs { BrowserTab, TestColor, css, wait }
+import ./helpers { is_pool, open_sound, redraw, twin_after }
+import ./picture/scene { Scene }
+import ./picture/snow
+
+with test_tabs
+
+// Two fingers start here, over ice that a push would open.
+const first: Vec2 = vec2(460, 205)
+const second: Vec2 = vec2(540, 235)
+const middle: Vec2 = vec2(500, 220)
+
+// A test moves one finger at a time, so a pan runs along the line between them.
+const pan: Vec2 = vec2(160, 60)
+
+fn touch(tab: BrowserTab, finger: Int, at: Vec2) {
+  tab.finger_down(css("canvas"), F64(at.x), F64(at.y), finger: finger)
+}
+
+fn slide(tab: BrowserTab, finger: Int, to: Vec2) {
+  tab.finger_move(css("canvas"), F64(to.x), F64(to.y), finger: finger)
+}
+
+fn point(tab: BrowserTab, at: Vec2) { tab.point_at(css("canvas"), F64(at.x), F64(at.y)) }
+
+fn color_at(tab: BrowserTab, at: Vec2) -> TestColor {
+  tab.color_at(css("canvas"), F64(at.x), F64(at.y))
+}
+
+// This takes a second. As a person's do, the fingers land and lift one after the other.
+fn drag_fingers(tab: BrowserTab, moved: fn(Vec2) -> Vec2) {
+  touch(tab, 1, first)
+  wait(100ms)
+  touch(tab, 2, second)
+  wait(300ms)
+
+  // They take turns in short moves, or one would get so far ahead that the zoom hit its limit.
+  for share in [F32(0.25), 0.5, 0.75, 1] {
+    slide(tab, 2, second.mix(moved(second), share))
+    slide(tab, 1, first.mix(moved(first), share))
+  }
+
+  for finger in [1, 2] {
+    wait(300ms)
+    tab.finger_up(finger: finger)
+  }
+}
+
+fn doubled(at: Vec2) -> Vec2 { middle + (at - middle) * 2 }
+
+// Whether the pools are drawn where `moved` takes them from the whole view. Whales and snowflakes
+// hide some of the water.
+fn shows_pools(tab: BrowserTab, world: World, moved: fn(Vec2) -> Vec2) -> Bool {
+  in_pixels = Scene(F32(world.time), Camera2d { top_left: vec2(0, 0), size: vec2(756, 564) }, 1)
+  flakes = snow.flakes.map(flake => snow.quad(flake, in_pixels).center)
+  spots = world.pools.all()
+    .filter(pool => pool.radius > 2)
+    .flat_map(pool => List.filled_by(6, k => pool.at + direction(F32(k)) * pool.radius * 0.45))
+    .filter(at => world.bodies.all(body => (body.at - at).length() > 3.5))
+    .map(at => moved((at + vec2(6, 22)) * 3))
+    .filter(at => 0 < at.x < 755 and 0 < at.y < 563)
+    .filter(at => flakes.all(flake => (flake - at).length() > 2))
+  expect spots.size >= 6
+  spots.all(at => is_pool(color_at(tab, at)))
+}
+
+// Any push leaves a gap for some seconds in the ring of strength, just left of its top.
+fn has_pushed(tab: BrowserTab) -> Bool {
+  hand = vec2(600, 330)
+  point(tab, hand)
+  redraw(tab)
+  [start, end] = [F32(-1.3), -1.84].map(
+    angle => color_at(tab, hand + direction(angle) * 11.3).r > 150
+  ) else panic("no ring")
+  expect start
+  not end
+}
+
+test "one finger pushes the ice, by a tap or a long press, and leaves the view alone" {
+  set_time_limit(20m)
+  held = each(0ms, 500ms)
+  tab = open_sound()
+  touch(tab, 1, first)
+  wait(held)
+  if held > 0ms { slide(tab, 1, second) }
+  tab.finger_up()
+  wait(1s - held)
+  expect has_pushed(tab) and is_pool(color_at(tab, first))
+  expect shows_pools(tab, twin_after(2200ms), at => at)
+}
+
+test "a pinch zooms about the fingers, and doesn't push the ice" {
+  set_time_limit(20m)
+  tab = open_sound()
+  drag_fingers(tab, doubled)
+  expect not has_pushed(tab)
+  world = twin_after(2200ms)
+  expect shows_pools(tab, world, doubled) and not shows_pools(tab, world, at => at)
+}
+
+test "two fingers pan, and don't push the ice" {
+  set_time_limit(20m)
+  tab = open_sound()
+  drag_fingers(tab, doubled)
+  drag_fingers(tab, at => at + pan)
+  expect not has_pushed(tab)
+  expect shows_pools(tab, twin_after(3200ms), at => doubled(at) + pan)
+}
+
+test "a drag pans with Shift, and pushes the ice without it" {
+  set_time_limit(20m)
+  has_shift = each(true, false)
+  tab = open_sound()
+  drag_fingers(tab, doubled)
+  if has_shift { tab.key_down("shift") }
+  point(tab, first)
+  tab.pointer_down()
+  wait(500ms)
+  point(tab, first + pan)
+  wait(500ms)
+  tab.pointer_up()
+  expect has_pushed(tab) == not has_shift
+  expect shows_pools(tab, twin_after(3200ms), at => doubled(at) + pan * F32(Int(has_shift)))
+}
+
+test "a touch that the browser cancels doesn't push the ice, and the next one does" {
+  set_time_limit(20m)
+  tab = open_sound()
+  touch(tab, 1, first)
+  tab.cancel_touch()
+  wait(500ms)
+  expect not has_pushed(tab)
+  touch(tab, 2, second)
+  tab.finger_up(finger: 2)
+  expect has_pushed(tab)
+}
