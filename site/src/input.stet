@@ -2,16 +2,14 @@
 // (0, 0) to (1, 1) across the window.
 import shading { Vec2, vec2 }
 import extra/gestures { Motion }
+import ./grip { Grip }
 import ./world { Hand, World }
 
-// A press only becomes a push after this long, since it may be the first finger of a pinch.
-const push_delay: F32 = 0.12
 const key_step: F32 = 0.25
 
 // What the camera is doing. Moving it by hand sets it free.
 pub type Watching = everything | pod(id: Int) | free
 
-type Grip = loose | pressing(seconds: F32) | panning
 data Drag { from: Vec2, to: Vec2, scale: F32 }
 
 pub var watching = Watching.everything
@@ -37,7 +35,7 @@ pub fn press(event: PointerEvent) {
   @pointers.press(event)
   @pointer = in_window(event.x, event.y, event)
   @grip = if @pointers.count() == 1 and event.button == 0 and not event.shift {
-    :pressing(0)
+    :landed
   } else {
     :panning
   }
@@ -55,7 +53,7 @@ pub fn lift(event: PointerEvent) {
 }
 
 fn let_go() {
-  if @grip is :pressing(seconds) and seconds < push_delay { @tap = @pointer }
+  if @grip.is_tap() { @tap = @pointer }
   @grip = :loose
 }
 
@@ -74,7 +72,7 @@ pub fn turn_wheel(event: PointerEvent) {
 // The keys move the same hand that the pointer does, and zoom about it.
 pub fn key_down(event: KeyEvent) {
   hand = @pointer else vec2(0.5, 0.5)
-  if event.key == "Enter" and @grip == :loose { (@pointer, @grip) = (hand, :pressing(0)) }
+  if event.key == "Enter" and @grip == :loose { (@pointer, @grip) = (hand, :landed) }
   motion = gestures.key(event, 1.0, 1.0) else return
   event.prevent_default()
   moved = hand - vec2(F32(motion.dx), F32(motion.dy)) * key_step
@@ -92,8 +90,8 @@ pub fn key_up(event: KeyEvent) {
 
 pub fn apply(edit world: World, seconds: F32) {
   aim_camera(edit world, seconds)
-  if @grip is :pressing(so_far) { @grip = :pressing(so_far + seconds) }
-  is_pushing = @grip is :pressing(so_far) and so_far >= push_delay
+  @grip = @grip.after_frame(seconds)
+  is_pushing = @grip.is_pushing()
   if @tap.take() is some(uv) { world.push_at(world.camera.place_at(uv)) }
   world.point(@pointer.map(uv => Hand { at: world.camera.place_at(uv), is_pushing }))
 }

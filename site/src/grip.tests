@@ -1,0 +1,17 @@
+test "a slow frame between a pinch's two fingers doesn't turn it into a push" {
+  expect not Grip.landed.after_frame(0.25).is_pushing()
+}
+
+test "a press is a tap for an eighth of a second, and then a push" {
+  var grip = Grip.landed
+  for frames in 0..20 {
+    expect (grip.is_tap(), grip.is_pushing()) == (frames <= 8, frames > 8)
+    grip = grip.after_frame(0.016)
+  }
+}
+
+test "a pan never pushes, however long it lasts" (frames: List<F32>) {
+  var grip = Grip.panning
+  for seconds in frames { grip = grip.after_frame(seconds) }
+  expect not grip.is_pushing() and not grip.is_tap()
+}
