@@ -54,6 +54,11 @@ pub spec fn Sound.is_in_use(self, at: Point) -> Bool {
 // Opens a hole, or widens the one that's there.
 pub fn Sound.open(edit self, at: Point, by: Radius, kind: Kind = :gap) {
   claim identical(@whales, old @whales)
+  claim @radius_at(at) == min(old @radius_at(at) + by, hole.widest)
+  claim every other: Point { other == at or @holes.get(other) == (old @holes).get(other) }
+
+  // The whales know nothing of it until one of them sees it.
+  claim @news_of(at) == old @news_of(at)
 
   if by > 0 { @holes.get_or_insert(at, Hole(kind, 0)).widen(by) }
 }
@@ -62,6 +67,7 @@ pub fn Sound.open(edit self, at: Point, by: Radius, kind: Kind = :gap) {
 // elsewhere.
 pub fn Sound.add_whale(edit self, id: Int, pod: Int, effort: Effort, at: Point) -> Bool {
   claim @whales.size == old @whales.size + Int(result)
+  claim every place, before in old @whales { identical(@whales[place], before) }
 
   if @whales.size == line.most_whales or line.places_at(@holes, at) == 0 { return false }
   newcomer = Whale(id, pod, effort, at)
@@ -77,7 +83,14 @@ pub fn Sound.add_whale(edit self, id: Int, pod: Int, effort: Effort, at: Point) 
 pub fn Sound.release(edit self, id: Int) -> Bool {
   claim @whales.size == old @whales.size - Int(result)
   claim if result {
-    any leaver in old @whales { leaver.id == id and @is_at_sea(leaver) }
+    any place, leaver in old @whales {
+      leaver.id == id
+        and @holes.get(leaver.position())?.kind == :sea
+        and not leaver.is_swimming()
+        and @whales == (old @whales)[..place] + (old @whales)[place + 1..]
+    }
+  } else {
+    identical(self, old self)
   }
 
   place = @whales.find_where(whale => whale.id == id) else return false
