@@ -61,11 +61,6 @@ fn Point.part_way_to(self, goal: Point, part: Distance, whole: Distance) -> Poin
   Point.nearest(@x + (Int(goal.x) - @x) * part / whole, @y + (Int(goal.y) - @y) * part / whole)
 }
 
-proof fn distance_is_least(a: Point, b: Point, length: Int) {
-  require length >= 0 and lengths.is_no_longer(a.x - b.x, a.y - b.y, length)
-  claim a.distance_to(b) <= length and b.distance_to(a) <= length
-}
-
 proof fn part_way_is_near(from: Point, goal: Point, part: Distance, whole: Distance, limit: Int) {
   require 0 < whole and part <= whole and from.distance_to(goal) * part <= limit * whole
 
@@ -80,7 +75,6 @@ proof fn part_way_is_near(from: Point, goal: Point, part: Distance, whole: Dista
     whole,
     limit,
   )
-  distance_is_least(end, from, limit)
 }
 
 // A straight swim, of which `strokes_left` are still to come.
@@ -134,5 +128,4 @@ proof fn stroke_is_short(from: Point, to: Point, left: Distance, strokes: Distan
   lengths.pieces_are_even(x, left, strokes)
   lengths.pieces_are_even(y, left, strokes)
   lengths.rounding_adds_little(x / strokes, y / strokes, stride, start.x - end.x, start.y - end.y)
-  distance_is_least(start, end, longest_stroke)
 }

@@ -50,23 +50,8 @@ pub proof fn is_kept_by_a_tick(now: [Whale], before: [Whale]) {
   }
 
   claim is_kept(now)
-
-  prove every i in 0..now.size {
-    every j in 0..now.size {
-      if are_companions(now[i], now[j]) { are_in_step(now[i], now[j]) }
-    }
-  } by {
-    stay_in_step(now[i], before[i], now[j], before[j])
-  }
 }
 
 spec fn holds_course(now: Whale, before: Whale) -> Bool {
   if before.doing is :venturing(_) and not before.is_scout() { now.doing == before.doing }
-}
-
-proof fn stay_in_step(a: Whale, a_before: Whale, b: Whale, b_before: Whale) {
-  require a.is_a_tick_after(a_before) and holds_course(a, a_before)
-  require b.is_a_tick_after(b_before) and holds_course(b, b_before)
-  require if are_companions(a_before, b_before) { are_in_step(a_before, b_before) }
-  claim if are_companions(a, b) { are_in_step(a, b) }
 }

@@ -2,7 +2,7 @@
 
 pub spec fn is_no_longer(x: Int, y: Int, length: Int) -> Bool { x * x + y * y <= length * length }
 
-pub proof fn squares_keep_order(a: Int, b: Int) {
+proof fn squares_keep_order(a: Int, b: Int) {
   require a.abs() <= b.abs()
   claim a * a <= b * b
 }
@@ -10,8 +10,6 @@ pub proof fn squares_keep_order(a: Int, b: Int) {
 proof fn rounding_shortens(x: Int, whole: Int) {
   require whole > 0
   claim (x / whole * whole) * (x / whole * whole) <= x * x
-
-  squares_keep_order(x / whole * whole, x)
 }
 
 // A share of a move is no longer than that share of its length.
@@ -22,13 +20,6 @@ pub proof fn share_is_short(x: Int, y: Int, length: Int, part: Int, whole: Int, 
   rounding_shortens(x * part, whole)
   rounding_shortens(y * part, whole)
   squares_keep_order(length * part, limit * whole)
-  scale_does_not_matter(x, y, length, part)
-  scale_does_not_matter(x * part / whole, y * part / whole, limit, whole)
-}
-
-proof fn scale_does_not_matter(x: Int, y: Int, length: Int, scale: Int) {
-  claim is_no_longer(x * scale, y * scale, length * scale)
-    == (scale == 0 or is_no_longer(x, y, length))
 }
 
 // Each of the `whole` pieces of a move is at most one more than an even share.
@@ -44,7 +35,4 @@ pub proof fn rounding_adds_little(x: Int, y: Int, length: Int, rough_x: Int, rou
   claim is_no_longer(rough_x, rough_y, length + 2)
 
   prove x.abs() <= length and y.abs() <= length
-
-  squares_keep_order(rough_x, x.abs() + 1)
-  squares_keep_order(rough_y, y.abs() + 1)
 }
