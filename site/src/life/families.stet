@@ -22,7 +22,7 @@ const names: List<(Text, Text)> = [
 
 // Two scouts, some other adults, sometimes a yearling, and a calf.
 pub fn family(number: Int, edit rng: Rng) -> Family {
-  // Only the first two can go off by themselves, so the calf always has two adults with it.
+  // Only the first two can go off by themselves, so the calf always has two others with it.
   claim 5 <= result.efforts.size <= largest
   claim every k, effort in result.efforts { whale.can_scout(effort) == (k < 2) }
 
