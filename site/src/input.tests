@@ -136,3 +136,16 @@ test "a touch that the browser cancels doesn't push the ice, and the next one do
   tab.finger_up(finger: 2)
   expect has_pushed(tab)
 }
+
+test "two taps between one frame and the next both push the ice" {
+  set_time_limit(20m)
+  tab = open_sound()
+  for at in [first, second] {
+    touch(tab, 1, at)
+    tab.finger_up()
+  }
+
+  wait(1s)
+  redraw(tab)
+  expect [first, second].map(at => is_pool(color_at(tab, at))) == [true, true]
+}

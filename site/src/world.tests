@@ -62,3 +62,19 @@ test "whales that leave by either end of the sea never swim onto land" (id: u8) 
     bodies.follow(edit leaving, Sound(), Pools(), 400, longest_step)
   }
 }
+
+fn radius_at(world: World, place: Vec2) -> Int {
+  world.migration.sound.holes.get(meters.to_point(place))?.radius else 0
+}
+
+test "three presses during a pause open three holes when it ends" {
+  places = [vec2(170, 25), vec2(185, 25), vec2(200, 25)]
+  var world = World(1)
+  for place in places {
+    world.push_at(place)
+    world.run(0)
+  }
+
+  world.run(0.2)
+  expect places.map(place => radius_at(world, place) > 3000) == [true, true, true]
+}
