@@ -78,3 +78,39 @@ test "three presses during a pause open three holes when it ends" {
   world.run(0.2)
   expect places.map(place => radius_at(world, place) > 3000) == [true, true, true]
 }
+
+// A press is a tap or a hold, and lasts for one frame, in which no time passes if it's paused.
+type Frame = paused | lasting(milliseconds: u8)
+data Press { is_held: Bool, frame: Frame }
+
+test "every press opens its hole, however the frames and pauses fall" (presses: [Press; 4]) {
+  places = List.filled_by(4, k => vec2(60 + F32(k) * 30, 20))
+  var world = World { migration: Migration(1), floes: [] }
+  for k, press in presses {
+    if not press.is_held { world.push_at(places[k]) }
+    world.point(Hand { at: places[k], is_pushing: press.is_held })
+    world.run(if press.frame is :lasting(milliseconds) { F32(milliseconds) / 1000 } else { 0 })
+    world.point(none)
+  }
+
+  world.run(0.15)
+  expect places.all(place => radius_at(world, place) > 3000)
+}
+
+// On a slow machine that's hurrying, one frame can be a whole second.
+test "a hold pushes once in each tick, however long the frames are" {
+  frames = each(1, 4, 7, 60)
+  place = vec2(170, 25)
+  var world = World { migration: Migration(1), floes: [] }, expected = Migration(1)
+  for _ in 0..frames {
+    world.point(Hand { at: place, is_pushing: true })
+    world.run(1.05 / F32(frames))
+  }
+
+  for _ in 0..10 {
+    expected.push(place)
+    expected.tick()
+  }
+
+  expect world.migration.sound.holes == expected.sound.holes
+}
