@@ -16,7 +16,7 @@ pub var watching = Watching.everything
 var pointers = gestures.Pointers.new()
 var grip = Grip.loose
 var pointer: Vec2? = none
-var tap: Vec2? = none
+var taps: List<Vec2> = []
 var drags: List<Drag> = []
 
 pub fn watch(subject: Watching) { @watching = subject }
@@ -53,7 +53,7 @@ pub fn lift(event: PointerEvent) {
 }
 
 fn let_go() {
-  if @grip.is_tap() { @tap = @pointer }
+  if @grip.is_tap() and @pointer is some(uv) { @taps.push(uv) }
   @grip = :loose
 }
 
@@ -92,7 +92,7 @@ pub fn apply(edit world: World, seconds: F32) {
   aim_camera(edit world, seconds)
   @grip = @grip.after_frame(seconds)
   is_pushing = @grip.is_pushing()
-  if @tap.take() is some(uv) { world.push_at(world.camera.place_at(uv)) }
+  for uv in replace(edit @taps, []) { world.push_at(world.camera.place_at(uv)) }
   world.point(@pointer.map(uv => Hand { at: world.camera.place_at(uv), is_pushing }))
 }
 

@@ -13,7 +13,7 @@ import ./picture/tracks { Tracks }
 // The player's pointer, in meters.
 pub data Hand { at: Vec2, is_pushing: Bool }
 
-// `unspent` is the time since the rules last ticked, and `push` is one that they've yet to see.
+// `unspent` is the time since the rules last ticked, and they've yet to see the `presses`.
 pub type World {
   pub readonly migration: Migration,
   pub readonly pools: Pools = Pools(),
@@ -24,7 +24,7 @@ pub type World {
   pub readonly time: F64 = 0.0,
   pub camera: Camera = Camera(),
   pub readonly hand: Hand? = none,
-  push: Vec2? = none,
+  presses: List<Vec2> = [],
   events: List<Event> = [],
   unspent: F32 = 0,
 }
@@ -47,12 +47,12 @@ pub fn World.place_of_pod(self, id: Int) -> Vec2? {
 }
 
 pub fn World.point(edit self, hand: Hand?) {
-  if hand is some(now) and now.is_pushing { @push_at(now.at) }
+  if hand is some(now) and now.is_pushing and @hand?.is_pushing != true { @push_at(now.at) }
   @hand = hand
 }
 
-// A push can be over between two ticks, so it's kept for the next.
-pub fn World.push_at(edit self, at: Vec2) { @push = at }
+// A press can be over between two ticks, or during a pause, so each is kept for the next tick.
+pub fn World.push_at(edit self, at: Vec2) { @presses.push(at) }
 
 // Springs and steering stay steady only if their steps are short.
 const longest_step: F32 = 0.05
@@ -80,7 +80,11 @@ fn World.step(edit self, seconds: F32) {
 }
 
 fn World.tick(edit self) {
-  if @push.take() is some(at) and @migration.push(at) { @effects.throw_chips(at, 2, F32(@time)) }
+  if @presses.is_empty() and @hand is some(hand) and hand.is_pushing { @push_at(hand.at) }
+  for at in replace(edit @presses, []) {
+    if @migration.push(at) { @effects.throw_chips(at, 2, F32(@time)) }
+  }
+
   @migration.tick()
   for event in @migration.take_events() {
     @show(event)
