@@ -96,3 +96,44 @@ test "a pod shares a hole with eight others, but not with nine" {
   trial.run(500)
   expect trial.pod.home() == if others == 8 { east_by(4500) } else { home }
 }
+
+// The pod has been searching for a while, with no hole but its own.
+fn searching_trial(ticks: Int) -> Trial {
+  var sound = Sound()
+  sound.open(home, 6000)
+  pod = Pod(1, family, home, edit sound)
+  var trial = Trial { sound, pod, rng: random.new(1) }
+  trial.run(ticks)
+  trial
+}
+
+fn Trial.crack(edit self, at: Point) {
+  @sound.open(at, 3200)
+  @pod.hear_ice(at)
+}
+
+// Whether, within this time, the scouts see every hole or the pod moves on.
+fn Trial.looks_at_all(edit self, holes: [Point], ticks: Int) -> Bool {
+  var unseen: List<Point> = copy holes
+  for _ in 0..ticks {
+    @run(1)
+    unseen.retain(at => @sound.news_of(at) is none)
+    if unseen.is_empty() or @pod.home() != home { return true }
+  }
+
+  false
+}
+
+test "a scout that has no air to spare doesn't keep the other from coming to look" {
+  at = Point { x: 4200, y: 10_200 }
+  var trial = searching_trial(100)
+  trial.crack(at)
+  expect trial.looks_at_all([at], 400)
+}
+
+test "a hole that's out of reach doesn't make the scouts forget a nearer one" {
+  (near, far) = (Point { x: 4500, y: 1900 }, Point { x: 7500, y: 10_100 })
+  var trial = searching_trial(200)
+  for at in [near, far] { trial.crack(at) }
+  expect trial.looks_at_all([near], 400)
+}
