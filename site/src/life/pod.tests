@@ -1,3 +1,6 @@
+import shading { direction }
+import ./meters
+
 const home = Point { x: 3000, y: 6000 }
 
 // The calf can swim 83 strokes, which is 49.8 meters.
@@ -136,4 +139,42 @@ test "a hole that's out of reach doesn't make the scouts forget a nearer one" {
   var trial = searching_trial(200)
   for at in [near, far] { trial.crack(at) }
   expect trial.looks_at_all([near], 400)
+}
+
+// A hole from 15 to 60 meters ahead, which is opened some ticks after the one before.
+data Crack { bearing: i8, distance: u8, delay: u8 }
+
+fn Crack.place(self) -> Point {
+  way = direction(F32(@bearing) / 100) * (15 + F32(@distance) * 45 / 255)
+  meters.to_point(meters.in_channel(meters.of(home) + way))
+}
+
+// Runs one tick. No scout may set out at random while there's a hole that neither is looking at.
+fn Trial.search(edit self, edit unseen: List<Point>) {
+  before = copy @pod.scouts
+  @run(1)
+  unseen.retain(at => @sound.news_of(at) is none and @pod.home() == home)
+  for k, scout in @pod.scouts {
+    if before[k].is_home() and scout.errand is :exploring(_, _) {
+      expect unseen.all(at => (before + @pod.scouts).any(other => other.errand == :checking(at)))
+    }
+  }
+}
+
+test "a pod's scouts look at each hole that it hears before anywhere else, until it moves on" (
+  start: u8,
+  first: Crack,
+  more: List<Crack>,
+) {
+  var trial = searching_trial(Int(start) * 2), unseen = List<Point>()
+  for crack in [first] + more[..min(more.size, 2)] {
+    for _ in 0..crack.delay / 8 { trial.search(edit unseen) }
+    if trial.pod.plan != :searching or not trial.pod.is_progress(crack.place()) { continue }
+    trial.crack(crack.place())
+    unseen.push(crack.place())
+  }
+
+  // A dive can take twenty seconds, and the scouts may have just begun one.
+  for _ in 0..200 + 200 * unseen.size { trial.search(edit unseen) }
+  expect unseen == []
 }
