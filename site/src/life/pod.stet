@@ -75,7 +75,7 @@ pub fn Pod.weakest(self, sound: Sound) -> Whale {
 
 // Breaking ice is loud, and a scout will go to look if it's ahead and not too far.
 pub fn Pod.hear_ice(edit self, at: Point) {
-  if @is_progress(at) and @home().distance_to(at) < 7000 { @search.lead = at }
+  if @is_progress(at) and @home().distance_to(at) < 7000 { @search.leads.push(at) }
 }
 
 fn Pod.is_progress(self, at: Point) -> Bool { at.x >= @home().x + least_progress }

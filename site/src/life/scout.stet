@@ -21,11 +21,11 @@ pub type Errand =
 pub type Scout { pub readonly id: Int, pub readonly errand: Errand }
 
 // What the scouts of one pod share, until it moves on. `strokes` is how many the calf can swim,
-// `lead` is a place that's worth a look, and `choice` is the hole that the pod has settled on.
+// `leads` are places that are worth a look, and `choice` is the hole that the pod has settled on.
 pub data Search {
   home: Point,
   strokes: Int,
-  lead: Point? = none,
+  leads: List<Point> = [],
   visited: List<Point> = [],
   choice: Point? = none,
 }
@@ -33,6 +33,22 @@ pub data Search {
 // Whether the pod could reach this hole only on fresh news, so that a scout has to stay and call.
 fn Search.needs_caller(self, hole: Point) -> Bool {
   @home.strokes_to(hole) <= @strokes < crossing.strokes_to_try(@home, hole)
+}
+
+// The newest lead that the scout has the air for. One that's just setting out tries any, so that a
+// lead beyond its air is tried once and then given up.
+fn Search.take_lead(edit self, scout: Whale) -> Point? {
+  place = try @leads.find_last_where(lead => {
+    there_and_back = scout.position().strokes_to(lead) + lead.strokes_to(@home)
+    scout.is_at(@home) or scout.can_swim(there_and_back)
+  })
+
+  @leads.remove(place)
+}
+
+// A scout that breaks off on its way to a lead leaves that for the next dive.
+fn Search.hand_back(edit self, errand: Errand) {
+  if errand is :checking(lead) { @leads.push(lead) }
 }
 
 // A hole is only of interest if it's at least this much nearer to the sea than home is.
@@ -74,7 +90,7 @@ pub fn Scout.think(
 }
 
 fn rest(me: Whale, ticks: Int, search: Search, edit rng: Rng) -> Errand {
-  is_eager = ticks <= 0 or search.lead is not none
+  is_eager = ticks <= 0 or not search.leads.is_empty()
   if search.choice is not none or not is_eager or me.air < rested_air {
     return :resting(max(ticks - 1, 0))
   }
@@ -92,13 +108,18 @@ fn Scout.look_around(
   edit events: List<Event>,
 ) -> Errand {
   if discovery(me, sound, search) is some(hole) and sound.send(@id, hole) {
+    search.hand_back(@errand)
+    search.leads.retain(lead => lead != hole)
     search.visited.push(hole)
     events.push(:called(me.position()))
     return :visiting(hole, line.turn_ticks / 2)
   }
 
-  is_at_lead = @errand == :checking(me.position())
-  if me.doing is :venturing(_) and search.choice is none and not is_at_lead { return @errand }
+  if me.doing is :venturing(_) and @errand != :checking(me.position()) {
+    if search.choice is none { return @errand }
+    search.hand_back(@errand)
+  }
+
   sound.recall(@id)
   :returning
 }
@@ -139,7 +160,10 @@ fn Scout.call(
 }
 
 fn Scout.steer(edit self, me: Whale, edit sound: Sound, edit search: Search) {
-  if @errand is :exploring(_, _) and search.lead.take() is some(lead) { @errand = :checking(lead) }
+  if @errand is :exploring(_, _) and search.take_lead(me) is some(lead) {
+    @errand = :checking(lead)
+  }
+
   match @errand {
     :exploring(heading, curl) => {
       ahead = meters.of(me.position()) + direction(heading) * 8

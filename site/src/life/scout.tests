@@ -34,7 +34,7 @@ test "a scout follows a lead, calls from the hole that it finds, and comes home"
   found = Point { x: 5500, y: 4000 }
   var outing = Outing(1)
   outing.sound.open(found, 4000)
-  outing.search.lead = found
+  outing.search.leads.push(found)
   track = outing.dive()
   expect track.has(found) and track.last() == home
   expect outing.events.size == 2 and outing.events[1] == :called(found)
@@ -45,7 +45,7 @@ test "a scout gives up on a lead that's beyond its air" {
   far = Point { x: 15_000, y: 6000 }
   var outing = Outing(1)
   outing.sound.open(far, 9000)
-  outing.search.lead = far
+  outing.search.leads.push(far)
   expect outing.dive().map(at => Int(at.x)).max() == home.x + 104 * chart.stride
   expect outing.sound.news_of(far) is none
 }
@@ -54,7 +54,7 @@ test "a scout stays at a hole that the pod could reach only on fresh news, and k
   found = Point { x: 7500, y: 6000 }
   var outing = Outing(1)
   outing.sound.open(found, 4000)
-  outing.search.lead = found
+  outing.search.leads.push(found)
   expect outing.dive().count(at => at == found) > patience_ticks
   expect outing.events.count(event => event == :called(found)) == 13
 }
