@@ -178,3 +178,21 @@ test "a pod's scouts look at each hole that it hears before anywhere else, until
   for _ in 0..200 + 200 * unseen.size { trial.search(edit unseen) }
   expect unseen == []
 }
+
+test "a pod doesn't dither between two holes that are side by side" {
+  var trial = searching_trial(200)
+  for at in [east_by(3700), east_by(4900)] { trial.crack(at) }
+  trial.run(900)
+  expect trial.pod.home() != home
+}
+
+test "a pod whose scout calls from the sea goes there" {
+  var trial = searching_trial(200)
+  for k in -2..=2 {
+    trial.sound.open(Point { x: 7500, y: 6000 + k * 1100 }, 9000, kind: :sea)
+  }
+
+  while not trial.events.any(event => event is :called(_)) { trial.run(1) }
+  trial.run(450)
+  expect trial.pod.plan == :gone
+}
