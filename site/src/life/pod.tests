@@ -196,3 +196,22 @@ test "a pod whose scout calls from the sea goes there" {
   trial.run(450)
   expect trial.pod.plan == :gone
 }
+
+// Nothing freezes here, so the pod has no reason to change its mind.
+test "a pod that starts to gather sets out, however the holes ahead of it lie" (
+  start: u8,
+  cracks: [Crack; 5],
+) {
+  var trial = searching_trial(Int(start) * 2), gathered_for = 0
+  for crack in cracks { trial.crack(crack.place()) }
+  for _ in 0..1200 {
+    trial.run(1)
+    if trial.pod.plan is :crossing(_) { return }
+    if trial.pod.plan is :gathering(_) { gathered_for += 1 } else { expect gathered_for == 0 }
+    expect gathered_for < 400
+  }
+
+  expect cracks.all(crack => {
+    home.distance_to(crack.place()) > trial.pod.range() or not trial.pod.is_progress(crack.place())
+  })
+}
