@@ -56,6 +56,10 @@ fn why_waiting(pod: Pod, sound: Sound) -> Text {
   }
 
   if pod.finds_crowded(at, sound) { return "Waiting for room at the next hole." }
+  if sound.news_of(at)?.is_fresh() == true {
+    return "A hole has been sighted, {distance(pod, at)} on."
+  }
+
   "News that's {age_of_news(at, sound)} old isn't worth {distance(pod, at)}."
 }
 

@@ -106,7 +106,7 @@ fn Pod.stay(edit self, edit sound: Sound, edit rng: Rng, edit events: List<Event
 }
 
 fn Pod.is_gathered(self, to: Point) -> Bool {
-  @scouts.all(scout => scout.is_home() or scout.is_calling_from(to))
+  @scouts.all(scout => scout.is_home() or scout.is_calling_about(to))
 }
 
 // The holes ahead that the pod has heard of.
@@ -123,10 +123,20 @@ pub fn Pod.prospects(self, sound: Sound) -> List<(Point, News)> {
 
 fn Pod.choose(self, sound: Sound) -> Point? {
   reachable = @prospects(sound).filter(((at, news)) => {
-    crossing.strokes_needed(@home(), at, news) <= @search.strokes and not @finds_crowded(at, sound)
+    @strokes_to_plan(at, news, sound) <= @search.strokes and not @finds_crowded(at, sound)
   })
 
   reachable.max_by(((at, news)) => appeal(at, news)).map(((at, _)) => at)
+}
+
+// A glimpse of a hole will be stale by the time that the pod has gathered. So it plans on fresh
+// news only if a whale is staying in sight of the hole, or is on its way to.
+fn Pod.strokes_to_plan(self, at: Point, news: News, sound: Sound) -> Int {
+  if sound.whales.any(whale => whale.refuge().distance_to(at) <= crossing.sight) {
+    crossing.strokes_needed(@home(), at, news)
+  } else {
+    crossing.strokes_to_try(@home(), at)
+  }
 }
 
 pub fn Pod.finds_crowded(self, at: Point, sound: Sound) -> Bool {

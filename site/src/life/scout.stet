@@ -62,8 +62,8 @@ pub fn Scout.new(id: Int, rest_ticks: Int) -> Scout { Scout { id, errand: :resti
 
 pub fn Scout.is_home(self) -> Bool { @errand is :resting(_) }
 
-pub fn Scout.is_calling_from(self, at: Point) -> Bool {
-  @errand is :calling(hole, _) and hole == at
+pub fn Scout.is_calling_about(self, at: Point) -> Bool {
+  @errand is :calling(hole, _) and hole.distance_to(at) <= sight
 }
 
 pub fn Scout.think(
@@ -135,7 +135,8 @@ fn discovery(me: Whale, sound: Sound, search: Search) -> Point? {
   none
 }
 
-// The scout keeps the hole open and the news of it fresh, until the pod comes or chooses another.
+// The scout keeps its hole open, and the news fresh of all that it can see, until the pod comes or
+// chooses a hole that it isn't needed for.
 fn Scout.call(
   self,
   hole: Point,
@@ -145,7 +146,7 @@ fn Scout.call(
   edit events: List<Event>,
 ) -> Errand {
   is_wanted = if search.choice is some(choice) {
-    choice == hole and search.needs_caller(hole)
+    @is_calling_about(choice) and search.needs_caller(choice)
   } else {
     patience > 0
   }
