@@ -57,3 +57,8 @@ test "a card has the calf's range, and each whale's air" {
 
 expect notice(:reached_sea("Halo", 7)) == "All 7 of the Halo pod have reached open water."
 expect notice(:called(home)) is none
+
+test "a crossing at the very end of the calf's range doesn't read as beyond it" {
+  expect statuses(4950, 0)[1..3]
+    == ["Gathering for a crossing of 49 m.", "Crossing 49 m on one breath."]
+}
