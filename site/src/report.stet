@@ -63,8 +63,18 @@ fn why_waiting(pod: Pod, sound: Sound) -> Text {
   "News that's {age_of_news(at, sound)} old isn't worth {distance(pod, at)}."
 }
 
-// This rounds up and a range rounds down, so a hole that's too far always reads as farther.
-fn distance(pod: Pod, to: Point) -> Text { "{pod.home().distance_to(to).ceil_div(100)} m" }
+fn distance(pod: Pod, to: Point) -> Text {
+  "{whole_meters(pod.home().distance_to(to), pod.range())} m"
+}
+
+// A distance reads as farther than the range on the card just when it is.
+fn whole_meters(distance: Int, range: Int) -> Int {
+  claim if distance >= 0 and range >= 0 {
+    (result > range / 100) == (distance > range) and (result * 100 - distance).abs() < 100
+  }
+
+  distance.ceil_div(100)
+}
 
 fn age_of_news(at: Point, sound: Sound) -> Text {
   "{(sound.news_of(at)?.age else 0) / chart.ticks_per_second} s"
