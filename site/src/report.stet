@@ -73,7 +73,8 @@ fn whole_meters(distance: Int, range: Int) -> Int {
     (result > range / 100) == (distance > range) and (result * 100 - distance).abs() < 100
   }
 
-  distance.ceil_div(100)
+  rounded_up = distance.ceil_div(100)
+  if distance > range { rounded_up } else { min(rounded_up, range / 100) }
 }
 
 fn age_of_news(at: Point, sound: Sound) -> Text {
