@@ -62,3 +62,7 @@ test "a crossing at the very end of the calf's range doesn't read as beyond it" 
   expect statuses(4950, 0)[1..3]
     == ["Gathering for a crossing of 49 m.", "Crossing 49 m on one breath."]
 }
+
+test "a pod that has just seen its hole, open or frozen, isn't said to be chancing it" {
+  expect not statuses(3000, each(0, 500)).has("Chancing it on news that's 0 s old.")
+}
