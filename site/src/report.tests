@@ -66,3 +66,22 @@ test "a crossing at the very end of the calf's range doesn't read as beyond it" 
 test "a pod that has just seen its hole, open or frozen, isn't said to be chancing it" {
   expect not statuses(3000, each(0, 500)).has("Chancing it on news that's 0 s old.")
 }
+
+// The number of seconds in "news that's 12 s old".
+fn quoted_age(text: Str) -> Int? { try text.cut_text("that's ").1?.cut(' ').0.to_int() }
+
+test "any news whose age is on a card is stale, and is really that old" {
+  set_time_limit(2m)
+  var migration = Migration(each(0..4)), quotes = 0
+  for _ in 0..6000 {
+    migration.tick()
+    for pod in migration.pods {
+      seconds = quoted_age(status(pod, migration.sound)) else continue
+      quotes += 1
+      expect pod.prospects(migration.sound)
+        .any(((_, news)) => { not news.is_fresh() and news.age / 10 == seconds })
+    }
+  }
+
+  expect quotes > 100
+}
