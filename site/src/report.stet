@@ -3,6 +3,7 @@ import ./life/events { Event }
 import ./life/migration { Migration }
 import ./life/pod { Pod }
 import ./rules/chart { Point }
+import ./rules/hole { News }
 import ./rules/sound { Sound }
 import ./rules/whale { Whale, full_lungs }
 
@@ -40,27 +41,34 @@ fn status(pod: Pod, sound: Sound) -> Text {
     :searching if pod.is_nursing() => "Resting while {pod.calf_name} nurses."
     :searching => why_waiting(pod, sound)
     :gathering(to) => "Gathering for a crossing of {distance(pod, to)}."
-    :crossing(to) if pod.weakest(sound).refuge() == to =>
-      "Crossing {distance(pod, to)} on one breath."
-    :crossing(to) => "Chancing it on news that's {age_of_news(to, sound)} old."
-    :retreating => "Turning back while there's air."
+    :crossing(to) => how_crossing(pod, to, sound)
+    :retreating => turning_back
     :leaving | :gone => "In open water at last."
   }
 }
 
+const turning_back = "Turning back while there's air."
+
+// A pod acts on its news in the next tick, so this goes by the news as well as the plan.
+fn how_crossing(pod: Pod, to: Point, sound: Sound) -> Text {
+  if pod.weakest(sound).refuge() != to {
+    news = sound.news_of(to) else return turning_back
+    if not news.is_fresh() { return "Chancing it on news that's {age(news)} old." }
+  }
+
+  "Crossing {distance(pod, to)} on one breath."
+}
+
 fn why_waiting(pod: Pod, sound: Sound) -> Text {
-  nearest = pod.prospects(sound).map(((at, _)) => at).min_by(at => pod.home().distance_to(at))
-  at = nearest else return "Scouting. No hole is known ahead."
+  nearest = pod.prospects(sound).min_by(((at, _)) => pod.home().distance_to(at))
+  (at, news) = nearest else return "Scouting. No hole is known ahead."
   if pod.home().distance_to(at) > pod.range() {
     return "The next hole is {distance(pod, at)} on: too far for {pod.calf_name}."
   }
 
   if pod.finds_crowded(at, sound) { return "Waiting for room at the next hole." }
-  if sound.news_of(at)?.is_fresh() == true {
-    return "A hole has been sighted, {distance(pod, at)} on."
-  }
-
-  "News that's {age_of_news(at, sound)} old isn't worth {distance(pod, at)}."
+  if news.is_fresh() { return "A hole has been sighted, {distance(pod, at)} on." }
+  "News that's {age(news)} old isn't worth {distance(pod, at)}."
 }
 
 fn distance(pod: Pod, to: Point) -> Text {
@@ -77,9 +85,7 @@ fn whole_meters(distance: Int, range: Int) -> Int {
   if distance > range { rounded_up } else { min(rounded_up, range / 100) }
 }
 
-fn age_of_news(at: Point, sound: Sound) -> Text {
-  "{(sound.news_of(at)?.age else 0) / chart.ticks_per_second} s"
-}
+fn age(news: News) -> Text { "{news.age / chart.ticks_per_second} s" }
 
 pub fn notice(event: Event) -> Text? {
   match event {

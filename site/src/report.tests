@@ -40,6 +40,14 @@ test "a card says when the news is stale, and when it proves wrong" {
   expect statuses(3000, 500).has("Turning back while there's air.")
 }
 
+test "a card says when a hole has just been sighted" {
+  var sound = Sound()
+  for at in [home, Point { ..home, x: home.x + 1200 }] { sound.open(at, 6000) }
+  pod = Pod(1, family, home, edit sound)
+  sound.tick(_ => 0)
+  expect why_waiting(pod, sound) == "A hole has been sighted, 12 m on."
+}
+
 test "a card says when a hole is too far for the calf" {
   expect statuses(4990, 0).has("The next hole is 50 m on: too far for Tiny.")
 }
