@@ -129,3 +129,12 @@ test "no pod is stuck for long in gathering, crossing or turning back" {
     }
   }
 }
+
+test "a push beside a hole that's too small to see makes a new one, right where it's aimed" {
+  (first, second) = (vec2(170, 20), vec2(180, 20))
+  var migration = Migration(1)
+  migration.push(first)
+  while radius_at(migration, first) > 100 { migration.tick() }
+  migration.push(second)
+  expect radius_at(migration, second) == 3200
+}
