@@ -1,4 +1,5 @@
 import shading { vec2 }
+import ./picture/pools { Opening, Pool }
 import ./picture/scene { Scene }
 import ./picture/shore
 import ./rules/sound { Sound }
@@ -113,4 +114,9 @@ test "a hold pushes once in each tick, however long the frames are" {
   }
 
   expect world.migration.sound.holes == expected.sound.holes
+}
+
+test "the picture has water in the smallest hole that a push takes to be in view" (x: u8, y: u8) {
+  pool = Pool { at: vec2(F32(x), F32(y)), radius: F32(migration.least_visible) / 1000 }
+  expect Opening.of(pool.map_at(pool.at + vec2(0.5, 0))).water > 0
 }

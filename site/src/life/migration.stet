@@ -26,6 +26,9 @@ const steady_push = 300
 // Holes that are closer together than this would be one hole.
 const hole_spacing = 1100
 
+// The picture may show no water in a hole whose radius is less than this.
+pub const least_visible = 500
+
 // `inlet_empty_for` is in ticks. `events` holds what has happened since they were last taken.
 pub type Migration {
   pub readonly sound: Sound,
@@ -67,7 +70,18 @@ pub fn Migration.take_events(edit self) -> List<Event> { replace(edit @events, [
 // Returns whether the ice moved.
 pub fn Migration.push(edit self, place: Vec2) -> ignorable Bool {
   if (meters.in_channel(place) - place).length() > 6 { return false }
-  aim = meters.to_point(meters.in_channel(place))
+  @push_at(meters.to_point(meters.in_channel(place)))
+}
+
+fn Migration.push_at(edit self, aim: Point) -> Bool {
+  // The player sees what a push has done: it widens a hole that shows, or opens one at hand.
+  claim every at: Point {
+    (before, now) = (old @sound.radius_at(at), @sound.radius_at(at))
+    now == before
+      or (before >= least_visible and at.distance_to(aim) < 1100)
+      or (now >= first_shove and at.distance_to(aim) < 400)
+  }
+
   at = @hole_near(aim) else aim
   radius = @sound.holes.get(at)?.radius else 0
   shove = if radius == 0 { first_shove } else { min(steady_push, hole.widest - radius) }
