@@ -83,12 +83,12 @@ fn Migration.push_at(edit self, aim: Point) -> Bool {
   }
 
   at = @hole_near(aim) else aim
-  radius = @sound.holes.get(at)?.radius else 0
-  shove = if radius == 0 { first_shove } else { min(steady_push, hole.widest - radius) }
+  is_new = not @is_visible(at)
+  shove = if is_new { first_shove } else { min(steady_push, hole.widest - @radius_of(at)) }
   if shove == 0 or not @strength.spend(shove) { return false }
 
   @sound.open(at, shove)
-  if radius == 0 {
+  if is_new {
     @events.push(:cracked(at))
     for edit pod in @pods { pod.hear_ice(at) }
   }
@@ -149,14 +149,18 @@ fn Migration.let_tide_crack_ice(edit self) {
   }
 }
 
-// The nearest hole that's too close for another to be made here. One that has frozen over only
-// counts if it's right at hand, or a push could go to a hole that can't be seen.
+// The nearest hole that's too close for another to be made here. One that has frozen over, or
+// nearly, only counts if it's right at hand, or a push could go to a hole that can't be seen.
 fn Migration.hole_near(self, at: Point) -> Point? {
   @sound.holes.keys()
     .filter(
-      hole => hole.distance_to(at) < if @is_open(hole) { hole_spacing } else { hole_spacing / 3 }
+      hole => hole.distance_to(at) < if @is_visible(hole) { hole_spacing } else { hole_spacing / 3 }
     )
     .min_by(hole => hole.distance_to(at))
 }
+
+fn Migration.radius_of(self, hole: Point) -> Radius { @sound.holes.get(hole)?.radius else 0 }
+
+fn Migration.is_visible(self, hole: Point) -> Bool { @radius_of(hole) >= least_visible }
 
 fn Migration.is_open(self, hole: Point) -> Bool { line.places_at(@sound.holes, hole) > 0 }
