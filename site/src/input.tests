@@ -149,3 +149,15 @@ test "two taps between one frame and the next both push the ice" {
   redraw(tab)
   expect [first, second].map(at => is_pool(color_at(tab, at))) == [true, true]
 }
+
+test "closing the guide with a long press of Enter doesn't push the ice" {
+  set_time_limit(20m)
+  tab = open_sound()
+  tab.press("?")
+  tab.focus("Back to the ice")
+  tab.key_down("enter")
+  wait(100ms)
+  tab.key_repeat("enter")
+  tab.key_up("enter")
+  expect tab.is_focused(css("canvas")) and not has_pushed(tab)
+}
