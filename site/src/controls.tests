@@ -1,4 +1,4 @@
-import test_tabs { open_tab }
+import test_tabs { BrowserTab, css, open_tab }
 
 with test_tabs
 
@@ -8,4 +8,20 @@ test "holding P down pauses, and doesn't start again" {
   tab.key_repeat("p")
   tab.key_up("p")
   expect tab.attribute("Pause", "aria-pressed") == "true"
+}
+
+fn buttons_pressed(tab: BrowserTab) -> List<Text?> {
+  commands.map(
+    command => tab.attribute(css("button[aria-label='{command.label}']"), "aria-pressed")
+  )
+}
+
+test "every command's key does the same when it's held as when it's tapped" {
+  (key, repeats) = (commands[each(0..commands.size)].keys, each(1, 2, 3))
+  (tapped, held) = (open_tab("/"), open_tab("/"))
+  tapped.press(key)
+  held.key_down(key)
+  for _ in 0..repeats { held.key_repeat(key) }
+  held.key_up(key)
+  expect buttons_pressed(held) == buttons_pressed(tapped) and held.screen() == tapped.screen()
 }
