@@ -24,7 +24,7 @@ var listener = shortcuts.Listener()
 pub live pace: F32 = if @is_paused or @is_explaining { 0 } else if @is_hurrying { 4 } else { 1 }
 
 pub fn press(key: KeyEvent) {
-  if @listener.press(key, commands) is some(choice) { choose(choice) }
+  if @listener.press(key, commands) is some(choice) and not key.repeat { choose(choice) }
 }
 
 fn choose(choice: Choice) {

@@ -72,7 +72,10 @@ pub fn turn_wheel(event: PointerEvent) {
 // The keys move the same hand that the pointer does, and zoom about it.
 pub fn key_down(event: KeyEvent) {
   hand = @pointer else vec2(0.5, 0.5)
-  if event.key == "Enter" and @grip == :loose { (@pointer, @grip) = (hand, :landed) }
+  if event.key == "Enter" and not event.repeat and @grip == :loose {
+    (@pointer, @grip) = (hand, :landed)
+  }
+
   motion = gestures.key(event, 1.0, 1.0) else return
   event.prevent_default()
   moved = hand - vec2(F32(motion.dx), F32(motion.dy)) * key_step
