@@ -262,6 +262,15 @@ test "each pod has a card, in order from west to east" {
   expect tab.texts(css(".tally strong")) == ["0"]
 }
 
+test "an address names its migration, whatever else has been added to it" {
+  set_time_limit(10m)
+  tab = open_sound()
+  tab.visit(each("/?seed=7&utm_source=mail", "/?from=chat&seed=7"))
+  skip(tab, 1s)
+  pods = report.of(twin_after(1s, seed: 7).migration).pods
+  expect tab.texts(css(".pod small")) == pods.map(pod => pod.range)
+}
+
 test "pausing stops the pods, and so does the guide" {
   set_time_limit(10m)
   tab = open_sound()
