@@ -31,7 +31,7 @@ task find_gpu {
 
 // Each visit has its own migration, unless the address names one, as in /?seed=7.
 fn seed() -> Int {
-  window.location.search.strip_prefix("?seed=")?.to_int() else Random.below(1_000_000)
+  URLSearchParams(window.location.search).get("seed")?.to_int() else Random.below(1_000_000)
 }
 
 // The world keeps nothing on the GPU, so it just waits while there's none.
