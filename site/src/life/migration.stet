@@ -100,7 +100,7 @@ pub fn Migration.tick(edit self) {
   // Whatever the pods and the tide do, an open gap that no whale is at gets a little smaller.
   claim every at, before in old @sound.holes {
     if before.kind == :gap and before.is_open() and not @sound.is_in_use(at) {
-      before.radius - 100 <= @sound.radius_at(at) < before.radius
+      before.radius - 20 <= @sound.radius_at(at) <= max(before.radius - 4, 0)
     }
   }
 

@@ -17,7 +17,7 @@ pub fn drift(at: Vec2, seconds: F32) -> Vec2 { wave * (sin(phase(at, seconds)) *
 
 // How far ice grows into an unused hole in one tick.
 pub fn ice_growth(at: Vec2, seconds: F32) -> Radius {
-  claim 1 <= result <= 100
+  claim 4 <= result <= 20
 
-  (12 + pressure(at, seconds) * 8).to_int_clamped(1, 100)
+  (12 + pressure(at, seconds) * 8).to_int_clamped(4, 20)
 }
