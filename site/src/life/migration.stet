@@ -41,6 +41,18 @@ pub type Migration {
   events: List<Event> = [],
   rng: Rng,
 }
+  claim has_only_gaps_in_the_ice(@sound)
+
+// Nothing can make a hole in the ice that never freezes, or that whales could leave the sound by.
+spec fn has_only_gaps_in_the_ice(sound: Sound) -> Bool {
+  every at, hole in sound.holes {
+    match hole.kind {
+      :gap => true
+      :inlet => at == inlet
+      :sea => at.x >= 21_900
+    }
+  }
+}
 
 // It opens with the migration under way: one pod at the inlet, and two that are farther on.
 pub fn Migration.new(seed: Int) -> Migration {

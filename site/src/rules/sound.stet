@@ -55,6 +55,7 @@ pub spec fn Sound.is_in_use(self, at: Point) -> Bool {
 pub fn Sound.open(edit self, at: Point, by: Radius, kind: Kind = :gap) {
   claim identical(@whales, old @whales)
   claim @radius_at(at) == min(old @radius_at(at) + by, hole.widest)
+  claim if @holes.get(at) is some(now) { now.kind == ((old @holes).get(at)?.kind else kind) }
   claim every other: Point { other == at or @holes.get(other) == (old @holes).get(other) }
 
   // The whales know nothing of it until one of them sees it.
