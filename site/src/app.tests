@@ -65,6 +65,29 @@ test "a breathing whale is white, and a swimmer is a pale blue shape with a trac
   expect dashes.size > 50 and on_track > beside_track + dashes.size * 60
 }
 
+fn ice_brightness(tab: BrowserTab) -> Int {
+  List.filled_by(40, k => brightness(color_at(tab, vec2(20 + F32(k) * 4, 9)))).sorted()[20]
+}
+
+test "at night the ice is darker but not black, and the inlet's pool still shines" {
+  set_time_limit(20m)
+  tab = open_sound()
+  redraw(tab)
+  by_day = ice_brightness(tab)
+
+  // Midnight is two minutes after the page opens.
+  tab.set_frame_rate(4)
+  tab.click("Fast forward")
+  skip(tab, 30s)
+  tab.click("Pause")
+  tab.set_frame_rate(10)
+  skip(tab, 500ms)
+  redraw(tab)
+  expect by_day / 3 < ice_brightness(tab) < by_day * 9 / 10
+  inlet = List.filled_by(12, k => color_at(tab, vec2(9, 69) + direction(F32(k) / 2) * 6))
+  expect inlet.count(color => is_pool(color)) >= 7
+}
+
 fn point_at(tab: BrowserTab, at: Vec2) {
   tab.point_at(css("canvas"), F64(at.x + 6) * 3, F64(at.y + 22) * 3)
 }
