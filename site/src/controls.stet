@@ -87,7 +87,7 @@ view Guide() {
     </dl>
     <p>
       "Scroll or pinch to zoom. Drag with Shift or two fingers to look around, or press a pod's card "
-      "to follow it. The arrow keys move your hand, and Enter pushes."
+      "to follow it. The arrow keys move your hand, Enter pushes, and + and - zoom."
     </p>
     <shortcuts.Sheet commands={commands}/>
     <footer>
