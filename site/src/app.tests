@@ -83,7 +83,7 @@ test "at night the ice is darker but not black, and the inlet's pool still shine
   tab.set_frame_rate(10)
   skip(tab, 500ms)
   redraw(tab)
-  expect by_day / 3 < ice_brightness(tab) < by_day * 9 / 10
+  expect by_day / 3 < ice_brightness(tab) < by_day * 8 / 10
   inlet = List.filled_by(12, k => color_at(tab, vec2(9, 69) + direction(F32(k) / 2) * 6))
   expect inlet.count(color => is_pool(color)) >= 7
 }
