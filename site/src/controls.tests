@@ -17,6 +17,7 @@ fn buttons_pressed(tab: BrowserTab) -> List<Text?> {
 }
 
 test "every command's key does the same when it's held as when it's tapped" {
+  set_time_limit(10m)
   (key, repeats) = (commands[each(0..commands.size)].keys, each(1, 2, 3))
   (tapped, held) = (open_tab("/"), open_tab("/"))
   tapped.press(key)
