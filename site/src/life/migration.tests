@@ -138,3 +138,40 @@ test "a push beside a hole that's too small to see makes a new one, right where 
   migration.push(second)
   expect radius_at(migration, second) == 3200
 }
+
+// Opens or widens a hole somewhere near a pod, and returns its place if it's a new one.
+fn push_at_random(edit migration: Migration, edit rng: Rng) -> Point? {
+  pod = try migration.pods.get(rng.below(most_pods))
+  (across, down) = rng.float32_pair()
+  migration.push(meters.of(pod.home()) + vec2(across * 120, down * 80 - 40))
+  if migration.take_events() is [:cracked(at)] { at } else { none }
+}
+
+// The ticks in which a pod came into the sound, and last settled at a hole.
+data Stay { came: Int, settled: Int }
+
+test "scouts are sent only to holes that the player opened lately, while their pod was about" {
+  set_time_limit(2m)
+  var migration = Migration(each(0..4)), rng = random.new(1)
+  var opened = Map<Point, Int>(), stays = Map<Int, Stay>(), recalled = Set<Point>()
+  for tick in 0..15 * minute {
+    if tick % 30 == 0 and push_at_random(edit migration, edit rng) is some(at) { opened[at] = tick }
+    before = copy migration.pods
+    migration.tick()
+    _ = migration.take_events()
+    for pod in migration.pods {
+      edit stay = stays.get_or_insert(pod.id, Stay { came: tick, settled: tick })
+      was = before.first_where(other => other.id == pod.id) else continue
+      if was.plan is :crossing(_) | :retreating { stay.settled = tick }
+      for scout in pod.scouts {
+        :checking(lead) = scout.errand else continue
+        at_tick = opened.get(lead) else panic("the player didn't open this hole")
+        expect at_tick > stay.came or stay.came == 0
+        expect at_tick > stay.settled - 300
+        if at_tick < stay.settled { recalled.add(lead) }
+      }
+    }
+  }
+
+  expect recalled.size > 20
+}

@@ -12,7 +12,11 @@ import ./scout { Scout, Search, least_progress }
 // A pod that's gathering has chosen its next hole, and is waiting for its scouts and its breath.
 pub type Plan = searching | gathering(to: Point) | crossing(to: Point) | retreating | leaving | gone
 
+// The pod heard the player open a hole here, `age` ticks ago.
+data Noise { at: Point, age: Int = 0 }
+
 // `calf` is the whale with the shortest range. `ticks` counts from the last change of home.
+// `noises` are all the recent ones, however far off, from the oldest to the newest.
 pub type Pod {
   pub readonly id: Int,
   pub readonly name: Text,
@@ -22,6 +26,7 @@ pub type Pod {
   pub readonly scouts: List<Scout>,
   pub readonly plan: Plan = :searching,
   search: Search,
+  noises: List<Noise> = [],
   ticks: Int = 0,
   gathered_for: Int = 0,
 }
@@ -30,6 +35,7 @@ pub type Pod {
 const nursing_ticks = 12 * chart.ticks_per_second
 const last_breath_ticks = 4 * chart.ticks_per_second
 const leaving_ticks = 4 * chart.ticks_per_second
+const noise_memory_ticks = 30 * chart.ticks_per_second
 
 // A pod will share a hole with one other, but it won't join a bigger crowd than this.
 const largest_crowd = 8
@@ -73,9 +79,15 @@ pub fn Pod.weakest(self, sound: Sound) -> Whale {
   sound.whale(@calf) else panic("a calf left the sound without its pod")
 }
 
-// Breaking ice is loud, and a scout will go to look if it's ahead and not too far.
+// Breaking ice is loud. The pod remembers it, since it may be worth a look from the next stop.
 pub fn Pod.hear_ice(edit self, at: Point) {
-  if @is_progress(at) and @home().distance_to(at) < 7000 { @search.leads.push(at) }
+  @noises.retain(noise => noise.at != at)
+  @noises.push(Noise { at })
+  if @is_worth_a_look(at) { @search.leads.push(at) }
+}
+
+fn Pod.is_worth_a_look(self, at: Point) -> Bool {
+  @is_progress(at) and @home().distance_to(at) < 7000
 }
 
 fn Pod.is_progress(self, at: Point) -> Bool { at.x >= @home().x + least_progress }
@@ -84,6 +96,8 @@ pub fn Pod.think(edit self, edit sound: Sound, edit rng: Rng, edit events: List<
   claim identical(sound.holes, old sound.holes)
 
   @ticks += 1
+  for edit noise in @noises { noise.age += 1 }
+  @noises.retain(noise => noise.age <= noise_memory_ticks)
   match @plan {
     :searching | :gathering(_) => @stay(edit sound, edit rng, edit events)
     :crossing(to) => @keep_crossing(to, edit sound, edit events)
@@ -168,6 +182,7 @@ fn Pod.is_all_at(self, at: Point, sound: Sound) -> Bool {
 fn Pod.settle(edit self, home: Point, sound: Sound) {
   @plan = if sound.holes.get(home)?.kind == :sea { :leaving } else { :searching }
   @search = Search { home, strokes: @search.strokes }
+  @search.leads = @noises.map(noise => noise.at).filter(at => @is_worth_a_look(at))
   @scouts = scouts_of(@members)
   @ticks = 0
 }

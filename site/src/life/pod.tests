@@ -215,3 +215,138 @@ test "a pod that starts to gather sets out, however the holes ahead of it lie" (
     home.distance_to(crack.place()) > trial.pod.range() or not trial.pod.is_progress(crack.place())
   })
 }
+
+// ## What a pod remembers
+
+fn place(east: Int, south: Int) -> Point { Point.nearest(east * 100, south * 100) }
+
+const next_stop = place(75, 60)
+
+// The pod crosses to `next_stop`, and has just settled there. The player has opened each of the
+// holes, that many ticks ago.
+fn arrival(holes: [(Point, Int)]) -> Trial {
+  var trial = searching_trial(400)
+  trial.crack(next_stop)
+  var rehearsal = copy trial, ticks = 0
+  while rehearsal.pod.home() != next_stop {
+    rehearsal.run(1)
+    ticks += 1
+  }
+
+  expect holes.all(((_, age)) => 0 < age <= ticks)
+  for ticks_left in reverse 1..=ticks {
+    expect trial.pod.home() == home
+    for (at, age) in holes {
+      if age == ticks_left { trial.crack(at) }
+    }
+
+    trial.run(1)
+  }
+
+  expect trial.pod.home() == next_stop
+  trial
+}
+
+// Where each dive that begins in this time is bound. It's none for a search at random.
+fn Trial.dives(edit self, ticks: Int) -> List<Point?> {
+  var goals = List<Point?>()
+  for _ in 0..ticks {
+    before = copy @pod.scouts
+    @run(1)
+    for k, scout in @pod.scouts {
+      if before[k].is_home() and not scout.is_home() {
+        goals.push(if scout.errand is :checking(lead) { some(lead) } else { none })
+      }
+    }
+  }
+
+  goals
+}
+
+// Runs until a scout dives, and returns each place that it passes before it next reaches a hole.
+fn Trial.first_track(edit self) -> List<Point> {
+  while @pod.scouts.all(scout => scout.is_home()) { @run(1) }
+  id = @pod.scouts.first_where(scout => not scout.is_home())?.id else panic("no scout is out")
+  var track = List<Point>()
+  loop {
+    scout = @sound.whale(id) else panic("the scout is missing")
+    track.push(scout.position())
+    if not scout.is_swimming() { return track }
+    @run(1)
+  }
+}
+
+test "a hole that's opened a second before the pod settles is its next stop" {
+  ahead = place(115, 60)
+  var trial = arrival([(ahead, 10)])
+  expect trial.pod.range() / 100 == 49
+  track = trial.first_track()
+  expect track.last() == ahead and track.size == next_stop.strokes_to(ahead)
+  expect track.all(at => at.y == ahead.y)
+  for _ in 0..600 {
+    if trial.pod.home() == next_stop { trial.run(1) }
+  }
+
+  expect trial.pod.home() == ahead
+}
+
+test "scouts go to the holes that their pod remembers, newest first" {
+  var trial = arrival([(place(110, 40), 200), (place(110, 80), 50)])
+  expect trial.dives(100) == [some(place(110, 80)), some(place(110, 40))]
+}
+
+test "no scout is sent to a hole that's too old, too little ahead or too far" {
+  var trial = arrival([(place(115, 60), 310), (place(78, 100), 10), (place(150, 60), 10)])
+  dives = trial.dives(300)
+  expect dives.size >= 2 and dives.all(goal => goal is none)
+}
+
+test "a pod recalls a hole from 30 seconds ago, 6 meters ahead or under 70 meters off" {
+  (at, age, is_recalled) = each(
+    (place(115, 60), 300, true),
+    (place(115, 60), 301, false),
+    (Point { x: 8100, y: 9000 }, 10, true),
+    (Point { x: 8099, y: 9000 }, 10, false),
+    (Point { x: 14_499, y: 6000 }, 10, true),
+    (Point { x: 14_500, y: 6000 }, 10, false),
+  )
+  var trial = arrival([(at, age)])
+  expect trial.dives(100).has(at) == is_recalled
+}
+
+test "a hole that was opened twice is recalled once, as of the later time" {
+  (twice, once) = (place(110, 40), place(110, 80))
+  var trial = arrival([(twice, 250), (once, 200), (twice, 20)])
+  expect trial.pod.search.leads == [once, twice]
+}
+
+test "a scout comes back from a remembered hole that has frozen, and the pod stays" {
+  ahead = place(115, 60)
+  var trial = arrival([(ahead, 10)])
+  trial.run(1, growth: 3200)
+  expect line.places_at(trial.sound.holes, ahead) == 0
+  track = trial.first_track()
+  expect track.has(ahead) and track.last() == next_stop
+  for _ in 0..1200 {
+    trial.run(1)
+    expect trial.pod.plan == :searching and trial.sound.news_of(ahead) is none
+  }
+}
+
+test "a scout turns back in time from a remembered hole that's beyond its air" {
+  far = place(144, 60)
+  var trial = arrival([(far, 10)])
+  trial.run(1, growth: 3200)
+  track = trial.first_track()
+  expect track.any(at => at.distance_to(far) < 1400) and not track.has(far)
+  expect track.last() == next_stop
+}
+
+test "a pod that has turned back recalls what it heard on the way" {
+  aside = place(60, 90)
+  var trial = stale_trial(200)
+  trial.crack(aside)
+  while trial.pod.plan != :searching { trial.run(1) }
+  expect trial.events.has(:turned_back("Test")) and trial.pod.home() == home
+  expect trial.dives(100).first() == some(some(aside))
+}
