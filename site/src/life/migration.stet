@@ -94,6 +94,9 @@ fn Migration.push_at(edit self, aim: Point) -> Bool {
       or (now >= first_shove and at.distance_to(aim) < 400)
   }
 
+  // Hearing a hole open isn't news of it.
+  claim every at: Point { @sound.news_of(at) == old @sound.news_of(at) }
+
   at = @hole_near(aim) else aim
   is_new = not @is_visible(at)
   shove = if is_new { first_shove } else { min(steady_push, hole.widest - @radius_of(at)) }

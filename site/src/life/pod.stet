@@ -30,6 +30,7 @@ pub type Pod {
   ticks: Int = 0,
   gathered_for: Int = 0,
 }
+  claim every noise in @noises { 0 <= noise.age <= 30 * chart.ticks_per_second }
 
 // After each crossing the calf nurses, while the scouts' first finds grow stale.
 const nursing_ticks = 12 * chart.ticks_per_second
@@ -180,6 +181,13 @@ fn Pod.is_all_at(self, at: Point, sound: Sound) -> Bool {
 }
 
 fn Pod.settle(edit self, home: Point, sound: Sound) {
+  // Its leads are just the holes that it remembers, 6 meters or more ahead and under 70 meters off.
+  claim every at: Point {
+    is_remembered = any noise in old @noises { noise.at == at }
+    @search.leads.has(at)
+      == (is_remembered and at.x - home.x >= 600 and home.distance_to(at) < 7000)
+  }
+
   @plan = if sound.holes.get(home)?.kind == :sea { :leaving } else { :searching }
   @search = Search { home, strokes: @search.strokes }
   @search.leads = @noises.map(noise => noise.at).filter(at => @is_worth_a_look(at))
