@@ -295,8 +295,9 @@ spec fn has_frozen(now: Hole?, before: Hole, growth: Radius) -> Bool {
     }
 }
 
+// A whale sees whether a hole is open from 14 meters, and no farther.
 spec fn is_news_honest(now: Hole, before: Hole, whales: [Whale], at: Point) -> Bool {
-  is_seen = any whale in whales { whale.position().distance_to(at) <= sight }
+  is_seen = any whale in whales { whale.position().distance_to(at) <= 1400 }
   if is_seen {
     return now.news == if now.is_open() { some(News { age: 0, radius: now.radius }) } else { none }
   }

@@ -154,3 +154,17 @@ test "a calf can join a pod only at the hole where its family is" {
   expect sound.cross(1, east)
   expect not sound.add_whale(6, 1, 40, home) and sound.add_whale(6, 3, 40, home)
 }
+
+test "a whale sees that a hole is open from 14 meters, and from no farther" {
+  (distance, is_seen) = each((1390, true), (1400, true), (1401, false), (1410, false))
+  var sound = Sound()
+  sound.open(home, 3000)
+  sound.open(east_by(distance), 3000)
+  expect sound.add_whale(1, 1, 16, home) and sound.news_of(east_by(distance)) is none
+
+  // Nothing freezes, and the whale stays for two minutes.
+  for _ in 0..1200 {
+    sound.tick(_ => 0)
+    expect (sound.news_of(east_by(distance)) is not none) == is_seen
+  }
+}
