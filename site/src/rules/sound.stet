@@ -250,8 +250,10 @@ fn turn_back(edit whales: [Whale], pod: Int) {
 pub fn Sound.tick(edit self, growth: pure fn(Point) -> Radius) {
   claim never panics
   claim @whales.size == old @whales.size
+
+  // Places are given out every three seconds.
   claim if old @until_turn == 1 {
-    @until_turn == line.turn_ticks and line.is_fair(@whales, @holes)
+    @until_turn == 3 * chart.ticks_per_second and line.is_fair(@whales, @holes)
   } else {
     @until_turn == old @until_turn - 1 and has_same_breathers(@whales, old @whales)
   }

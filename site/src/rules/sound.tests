@@ -168,3 +168,21 @@ test "a whale sees that a hole is open from 14 meters, and from no farther" {
     expect (sound.news_of(east_by(distance)) is not none) == is_seen
   }
 }
+
+fn breathers(sound: Sound) -> List<Int> {
+  sound.whales.filter(whale => whale.doing == :breathing).map(whale => whale.id).sorted()
+}
+
+test "places are given out every three seconds, and at no other time" {
+  var sound = Sound(), changes = List<Int>()
+  sound.open(home, each(2000, 6400, hole.widest))
+  for id in 0..5 { expect sound.add_whale(id, 1, 16, home) }
+  for tick in 1..=120 {
+    before = breathers(sound)
+    run(edit sound, 1)
+    expect line.places_at(sound.holes, home) < 5
+    if breathers(sound) != before { changes.push(tick) }
+  }
+
+  expect changes == [30, 60, 90, 120]
+}
