@@ -72,7 +72,10 @@ view Guide() {
     </p>
     <dl>
       <dt>"Dotted arc"</dt>
-      <dd>"As far as that pod's weakest calf can swim. The pod won't try for a hole beyond it."</dd>
+      <dd>
+        "As far as that pod's weakest calf can swim. The pod won't try for a hole beyond it. "
+        "It goes only to the sea, or to a hole at least 6 m nearer the sea."
+      </dd>
       <dt>"Ring on a scout"</dt>
       <dd>"Its air. The amber part is for the way back, and when only that is left, it turns."</dd>
       <dt>"Golden circle"</dt>

@@ -26,3 +26,11 @@ test "every command's key does the same when it's held as when it's tapped" {
   held.key_up(key)
   expect buttons_pressed(held) == buttons_pressed(tapped) and held.screen() == tapped.screen()
 }
+
+test "under the dotted arc, the guide says which holes a pod will go to" {
+  tab = open_tab("/")
+  tab.click("Guide")
+  expect tab.texts(css(".guide dt"))[0] == "Dotted arc"
+  expect tab.texts(css(".guide dd"))[0]
+    .ends_with("It goes only to the sea, or to a hole at least 6 m nearer the sea.")
+}

@@ -50,6 +50,17 @@ test "a pod doesn't go back toward the inlet" {
   expect trial.sound.news_of(east_by(-1000)) is not none and trial.pod.home() == home
 }
 
+test "a pod goes only to the sea, or to a hole at least 6 meters nearer the sea" {
+  (gain, kind, goes) =
+    each<(Int, hole.Kind, Bool)>((600, :gap, true), (599, :gap, false), (0, :sea, true))
+
+  // It's in sight from home, so the pod has news of it either way.
+  at = Point { x: home.x + gain, y: home.y + 1200 }
+  var trial = Trial(at, kind: kind)
+  trial.run(600)
+  expect (trial.pod.home() == at) == goes
+}
+
 test "a pod that reaches the sea leaves the sound" {
   var trial = Trial(east_by(3000), kind: :sea)
   trial.run(400)
