@@ -35,7 +35,7 @@ pub fn press(event: PointerEvent) {
   @pointers.press(event)
   @pointer = in_window(event.x, event.y, event)
   @grip = if @pointers.count() == 1 and event.button == 0 and not event.shift {
-    :landed
+    :landed(if event.touch { :finger } else { :button })
   } else {
     :panning
   }
@@ -73,7 +73,7 @@ pub fn turn_wheel(event: PointerEvent) {
 pub fn key_down(event: KeyEvent) {
   hand = @pointer else vec2(0.5, 0.5)
   if event.key == "Enter" and not event.repeat and @grip == :loose {
-    (@pointer, @grip) = (hand, :landed)
+    (@pointer, @grip) = (hand, :landed(:button))
   }
 
   motion = gestures.key(event, 1.0, 1.0) else return

@@ -35,7 +35,10 @@ fn drag_fingers(tab: BrowserTab, moved: fn(Vec2) -> Vec2) {
   wait(100ms)
   touch(tab, 2, second)
   wait(300ms)
+  move_and_lift(tab, moved)
+}
 
+fn move_and_lift(tab: BrowserTab, moved: fn(Vec2) -> Vec2) {
   // They take turns in short moves, or one would get so far ahead that the zoom hit its limit.
   for share in [F32(0.25), 0.5, 0.75, 1] {
     slide(tab, 2, second.mix(moved(second), share))
@@ -98,6 +101,41 @@ test "a pinch zooms about the fingers, and doesn't push the ice" {
   expect not has_pushed(tab)
   world = twin_after(2200ms)
   expect shows_pools(tab, world, doubled) and not shows_pools(tab, world, at => at)
+}
+
+// Time passes at 60 frames a second, which are too slow to draw.
+fn wait_smoothly(tab: BrowserTab, time: Duration) {
+  tab.set_frame_rate(60)
+  wait(time)
+  tab.set_frame_rate(10)
+}
+
+test "a slow pinch zooms, and doesn't push the ice" {
+  set_time_limit(20m)
+  lag = each(200ms, 249ms)
+  tab = open_sound()
+  touch(tab, 1, first)
+  wait_smoothly(tab, lag)
+  touch(tab, 2, second)
+  wait(400ms - lag)
+  move_and_lift(tab, doubled)
+  expect not has_pushed(tab) and not is_pool(color_at(tab, doubled(first)))
+  expect shows_pools(tab, twin_after(2200ms), doubled)
+}
+
+test "a lone finger opens a hole if it's lifted after 200 ms, and widens it if it's held" {
+  set_time_limit(20m)
+  held = each(200ms, 1s)
+  tab = open_sound()
+  touch(tab, 1, first)
+  wait_smoothly(tab, held)
+  tab.finger_up()
+  wait(2s - held)
+  expect has_pushed(tab) and is_pool(color_at(tab, first))
+
+  // A new hole's radius is under 10 pixels, and a second's hold takes it to over 15.
+  rim = List.filled_by(12, k => color_at(tab, first + direction(F32(k) / 2) * 12))
+  expect (rim.count(color => is_pool(color)) > 6) == (held == 1s)
 }
 
 test "two fingers pan, and don't push the ice" {
