@@ -1,4 +1,5 @@
 import shading { vec2 }
+import ./grip { Grip }
 import ./picture/pools { Opening, Pool }
 import ./picture/scene { Scene }
 import ./picture/shore
@@ -96,6 +97,19 @@ test "every press opens its hole, however the frames and pauses fall" (presses: 
 
   world.run(0.15)
   expect places.all(place => radius_at(world, place) > 3000)
+}
+
+test "at 60 frames a second, a mouse's button has opened its hole by 200 ms, whenever it lands" {
+  (place, frame) = (vec2(170, 25), F32(1) / 60)
+  var world = World { migration: Migration(1), floes: [] }, grip = Grip.landed(:button)
+  for _ in 0..each(0..6) { world.run(frame) }
+  for _ in 0..12 {
+    grip = grip.after_frame(frame)
+    world.point(Hand { at: place, is_pushing: grip.is_pushing() })
+    world.run(frame)
+  }
+
+  expect radius_at(world, place) > 3000
 }
 
 // On a slow machine that's hurrying, one frame can be a whole second.
