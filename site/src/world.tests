@@ -85,18 +85,37 @@ test "three presses during a pause open three holes when it ends" {
 type Frame = paused | lasting(milliseconds: u8)
 data Press { is_held: Bool, frame: Frame }
 
+fn Frame.seconds(self) -> F32 {
+  if self is :lasting(milliseconds) { F32(milliseconds) / 1000 } else { 0 }
+}
+
 test "every press opens its hole, however the frames and pauses fall" (presses: [Press; 4]) {
   places = List.filled_by(4, k => vec2(60 + F32(k) * 30, 20))
   var world = World { migration: Migration(1), floes: [] }
   for k, press in presses {
     if not press.is_held { world.push_at(places[k]) }
     world.point(Hand { at: places[k], is_pushing: press.is_held })
-    world.run(if press.frame is :lasting(milliseconds) { F32(milliseconds) / 1000 } else { 0 })
+    world.run(press.frame.seconds())
     world.point(none)
   }
 
   world.run(0.15)
   expect places.all(place => radius_at(world, place) > 3000)
+}
+
+test "a press cracks the ice in the first frame that isn't paused, however near a tick is" (
+  milliseconds_before: u8,
+  press: Press,
+) {
+  place = vec2(170, 25)
+  var world = World { migration: Migration(1), floes: [] }
+  world.run(F32(milliseconds_before) / 1000)
+  if not press.is_held { world.push_at(place) }
+  world.point(Hand { at: place, is_pushing: press.is_held })
+  world.run(press.frame.seconds())
+  has_run = press.frame.seconds() > 0
+  expect (radius_at(world, place) > 3000) == has_run
+  expect world.take_events().has(:cracked(meters.to_point(place))) == has_run
 }
 
 test "at 60 frames a second, a mouse's button has opened its hole by 200 ms, whenever it lands" {
