@@ -138,6 +138,20 @@ test "a lone finger opens a hole if it's lifted after 200 ms, and widens it if i
   expect (rim.count(color => is_pool(color)) > 6) == (held == 1s)
 }
 
+test "a mouse's button has pushed the ice by 200 ms, when a finger has yet to" {
+  set_time_limit(20m)
+  is_finger = each(false, true)
+  tab = open_sound()
+  point(tab, first)
+  if is_finger { touch(tab, 1, first) } else { tab.pointer_down() }
+  wait_smoothly(tab, 200ms)
+
+  // In a pause, letting go can't push.
+  tab.press("p")
+  if is_finger { tab.finger_up() } else { tab.pointer_up() }
+  expect has_pushed(tab) == not is_finger
+}
+
 test "two fingers pan, and don't push the ice" {
   set_time_limit(20m)
   tab = open_sound()

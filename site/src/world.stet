@@ -14,6 +14,7 @@ import ./picture/tracks { Tracks }
 pub data Hand { at: Vec2, is_pushing: Bool }
 
 // `unspent` is the time since the rules last ticked, and they've yet to see the `presses`.
+// `has_pushed` is whether they've seen one since that tick.
 pub type World {
   pub readonly migration: Migration,
   pub readonly pools: Pools = Pools(),
@@ -25,6 +26,7 @@ pub type World {
   pub camera: Camera = Camera(),
   pub readonly hand: Hand? = none,
   presses: List<Vec2> = [],
+  has_pushed: Bool = false,
   events: List<Event> = [],
   unspent: F32 = 0,
 }
@@ -51,7 +53,7 @@ pub fn World.point(edit self, hand: Hand?) {
   @hand = hand
 }
 
-// A press can be over between two ticks, or during a pause, so each is kept for the next tick.
+// A press can come during a pause, so each is kept for the next step.
 pub fn World.push_at(edit self, at: Vec2) { @presses.push(at) }
 
 // Springs and steering stay steady only if their steps are short.
@@ -66,9 +68,15 @@ pub fn World.run(edit self, seconds: F32) {
 fn World.step(edit self, seconds: F32) {
   @time += seconds
   @unspent += seconds
+  for at in replace(edit @presses, []) { @push_now(at) }
   while @unspent >= meters.seconds(1) {
     @unspent -= meters.seconds(1)
     @tick()
+  }
+
+  for event in @migration.take_events() {
+    @show(event)
+    @events.push(event)
   }
 
   @pools.follow(@migration.sound, seconds)
@@ -80,16 +88,14 @@ fn World.step(edit self, seconds: F32) {
 }
 
 fn World.tick(edit self) {
-  if @presses.is_empty() and @hand is some(hand) and hand.is_pushing { @push_at(hand.at) }
-  for at in replace(edit @presses, []) {
-    if @migration.push(at) { @effects.throw_chips(at, 2, F32(@time)) }
-  }
-
+  if not @has_pushed and @hand is some(hand) and hand.is_pushing { @push_now(hand.at) }
   @migration.tick()
-  for event in @migration.take_events() {
-    @show(event)
-    @events.push(event)
-  }
+  @has_pushed = false
+}
+
+fn World.push_now(edit self, at: Vec2) {
+  if @migration.push(at) { @effects.throw_chips(at, 2, F32(@time)) }
+  @has_pushed = true
 }
 
 fn World.show(edit self, event: Event) {
