@@ -1,5 +1,6 @@
 // Collects what the player does between frames, and hands it to the world. Places here run from
 // (0, 0) to (1, 1) across the window.
+import browser
 import shading { Vec2, vec2 }
 import extra/gestures { Motion }
 import ./grip { Grip }
@@ -39,6 +40,15 @@ pub fn press(event: PointerEvent) {
   } else {
     :panning
   }
+}
+
+// A finger on a card or a button isn't among the `pointers`, but one on the ice is then not alone.
+pub fn press_anywhere(event: PointerEvent) {
+  if event.touch and @grip.is_tap() and not is_first_finger(event) { @grip = :loose }
+}
+
+fn is_first_finger(event: PointerEvent) -> Bool {
+  browser.event_of(event.handle)?.as<browser.PointerEvent>()?.is_primary != false
 }
 
 pub fn move(event: PointerEvent) {

@@ -123,6 +123,25 @@ test "a slow pinch zooms, and doesn't push the ice" {
   expect shows_pools(tab, twin_after(2200ms), doubled)
 }
 
+test "a pinch that has one finger on a card doesn't push the ice" {
+  set_time_limit(20m)
+  fingers = each([1, 2], [2, 1])
+  tab = open_sound()
+  for finger in fingers {
+    if finger == 1 {
+      touch(tab, 1, first)
+    } else {
+      tab.finger_down(css(".pod strong", text: "Ivory pod"), 5.0, 5.0, finger: 2)
+    }
+
+    wait(200ms)
+  }
+
+  wait(500ms)
+  for finger in fingers { tab.finger_up(finger: finger) }
+  expect not has_pushed(tab)
+}
+
 test "a lone finger opens a hole if it's lifted after 200 ms, and widens it if it's held" {
   set_time_limit(20m)
   held = each(200ms, 1s)
