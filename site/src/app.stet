@@ -65,7 +65,11 @@ fn tell(edit world: World) {
 }
 
 view Page() {
-  <main class="dark" on.keydown={controls.press(event)} on.pointerdown={input.press_anywhere(event)}>
+  <main
+    class="dark"
+    on.keydown={controls.press(event)}
+    on.pointerdown={input.press_anywhere(event)}
+  >
     <Picture/>
     <header class="masthead">
       <hgroup>

@@ -377,3 +377,23 @@ test "without a GPU, the page says what it needs" {
   wait(1s)
   expect tab.is_visible("This page needs WebGPU.")
 }
+
+test "the picture has a ring when Tab comes back to it, until the focus leaves" {
+  set_time_limit(10m)
+  tab = open_sound()
+  expect tab.is_focused(css("canvas")) and not tab.is_visible(css(".focus-ring"))
+  tab.press("tab")
+  expect tab.is_focused("Pause")
+  tab.press("shift+tab")
+  expect tab.is_focused(css("canvas")) and tab.is_visible(css(".focus-ring"))
+
+  // The window is 756 by 564.
+  ring = tab.bounding_box(css(".focus-ring"))
+  margins = [ring.x, ring.y, 756.0 - ring.x - ring.width, 564.0 - ring.y - ring.height]
+  expect margins.all(margin => 0.0 <= margin <= 4.0)
+
+  tab.press("tab")
+  expect not tab.is_visible(css(".focus-ring"))
+  tab.click(css("canvas"))
+  expect tab.is_focused(css("canvas")) and not tab.is_visible(css(".focus-ring"))
+}
