@@ -1,6 +1,6 @@
 import math { tau }
 import shading { Vec2, direction, vec2 }
-import test_tabs { BrowserTab, TestColor, becomes_true, css, open_blank_tab, wait }
+import test_tabs { BrowserTab, TestColor, becomes_true, css, open_blank_tab, open_tab, wait }
 import ./helpers { is_pool, open_sound, redraw, skip, twin_after }
 import ./picture/signs { Arc }
 import ./life/migration { Migration }
@@ -396,4 +396,37 @@ test "the picture has a ring when Tab comes back to it, until the focus leaves" 
   expect not tab.is_visible(css(".focus-ring"))
   tab.click(css("canvas"))
   expect tab.is_focused(css("canvas")) and not tab.is_visible(css(".focus-ring"))
+}
+
+type Step = tab | shift_tab | arrow | enter | click_ice | click_pause
+
+fn take_step(tab: BrowserTab, step: Step) {
+  match step {
+    :tab => tab.press("tab")
+    :shift_tab => tab.press("shift+tab")
+    :arrow => tab.press("right")
+    :enter => if tab.is_focused(css("canvas")) { tab.press("enter") }
+    :click_ice => tab.click(css("canvas"))
+    :click_pause => tab.click("Pause")
+  }
+}
+
+test "whatever Tab reaches shows that it has the focus, and only Tab rings the picture" (
+  steps: [Step; 12],
+) {
+  set_time_limit(20m)
+  tab = open_tab("/")
+  var came_by_tab = false
+  for step in steps {
+    take_step(tab, step)
+    is_tab = step is :tab | :shift_tab
+    is_on_picture = tab.is_focused(css("canvas"))
+    came_by_tab = is_on_picture and (is_tab or came_by_tab)
+    expect tab.is_visible(css(".focus-ring")) == came_by_tab
+
+    // The look draws a button's ring.
+    if is_tab and not is_on_picture {
+      expect tab.count(css(":focus")) == tab.count(css("button:focus-visible"))
+    }
+  }
 }
