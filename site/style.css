@@ -5,6 +5,9 @@
 html, body { margin: 0; height: 100%; overflow: hidden; background: #04122b; }
 canvas { position: fixed; inset: 0; width: 100%; height: 100%; touch-action: none; cursor: crosshair; outline: none; }
 
+/* The picture's own outline would be under the shading of the masthead and the cards. The dark lines set this off from snow. */
+.focus-ring { position: fixed; inset: 2px; border: 3px solid #9fe4ff; box-shadow: 0 0 0 2px #04122b, inset 0 0 0 2px #04122b; pointer-events: none; }
+
 /* What's laid over the picture lets the pointer through to the ice, except on its controls. */
 .masthead, .cards { position: fixed; inset-inline: 0; display: flex; margin: 0; pointer-events: none; color: #e8f4ff; }
 .masthead button, .cards button { pointer-events: auto; }

@@ -7,6 +7,7 @@ import widgets/tooltips
 import ./cards { Cards }
 import ./controls
 import ./draw { draw }
+import ./focus
 import ./input
 import ./report { Report }
 import ./voice
@@ -67,8 +68,14 @@ fn tell(edit world: World) {
 view Page() {
   <main
     class="dark"
-    on.keydown={controls.press(event)}
-    on.pointerdown={input.press_anywhere(event)}
+    on.keydown={
+      focus.notice_key(event)
+      controls.press(event)
+    }
+    on.pointerdown={
+      focus.notice_pointer()
+      input.press_anywhere(event)
+    }
   >
     <Picture/>
     <header class="masthead">
@@ -80,6 +87,7 @@ view Page() {
       <controls.Toolbar/>
     </header>
     <Cards pods={@latest.pods}/>
+    <focus.Ring/>
     if @has_gpu == false { <p class="no-gpu">"This page needs WebGPU."</p> }
     <toasts.ToastList/>
     <tooltips.Tooltips/>
@@ -98,10 +106,17 @@ view Picture() {
     on.pointerup={input.lift(event)}
     on.pointercancel={input.cancel(event)}
     on.pointerleave={input.leave()}
-    on.blur={input.leave()}
+    on.focus={focus.enter_picture()}
+    on.blur={
+      focus.leave_picture()
+      input.leave()
+    }
     on.wheel={input.turn_wheel(event)}
     on.contextmenu={event.prevent_default()}
     on.keydown={input.key_down(event)}
-    on.keyup={input.key_up(event)}
+    on.keyup={
+      focus.release_on_picture(event)
+      input.key_up(event)
+    }
   ></canvas>
 }

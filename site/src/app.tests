@@ -1,4 +1,5 @@
 import math { tau }
+import random
 import shading { Vec2, direction, vec2 }
 import test_tabs { BrowserTab, TestColor, becomes_true, css, open_blank_tab, open_tab, wait }
 import ./helpers { is_pool, open_sound, redraw, skip, twin_after }
@@ -384,8 +385,9 @@ test "the picture has a ring when Tab comes back to it, until the focus leaves" 
   expect tab.is_focused(css("canvas")) and not tab.is_visible(css(".focus-ring"))
   tab.press("tab")
   expect tab.is_focused("Pause")
-  tab.press("shift+tab")
+  for key in ["shift", "tab"] { tab.key_down(key) }
   expect tab.is_focused(css("canvas")) and tab.is_visible(css(".focus-ring"))
+  for key in ["shift", "tab"] { tab.key_up(key) }
 
   // The window is 756 by 564.
   ring = tab.bounding_box(css(".focus-ring"))
@@ -398,7 +400,17 @@ test "the picture has a ring when Tab comes back to it, until the focus leaves" 
   expect tab.is_focused(css("canvas")) and not tab.is_visible(css(".focus-ring"))
 }
 
-type Step = tab | shift_tab | arrow | enter | click_ice | click_pause
+test "a finger doesn't ring the picture, but the release of a Tab from elsewhere does" {
+  set_time_limit(10m)
+  tab = open_tab("/")
+  tab.key_down("tab")
+  tab.tap(css("canvas"))
+  expect tab.is_focused(css("canvas")) and not tab.is_visible(css(".focus-ring"))
+  tab.key_up("tab")
+  expect tab.is_visible(css(".focus-ring"))
+}
+
+type Step = tab | shift_tab | arrow | enter | click_ice | click_pause | read_guide
 
 fn take_step(tab: BrowserTab, step: Step) {
   match step {
@@ -408,20 +420,24 @@ fn take_step(tab: BrowserTab, step: Step) {
     :enter => if tab.is_focused(css("canvas")) { tab.press("enter") }
     :click_ice => tab.click(css("canvas"))
     :click_pause => tab.click("Pause")
+    :read_guide => {
+      tab.press("?")
+      tab.click("Back to the ice")
+    }
   }
 }
 
-test "whatever Tab reaches shows that it has the focus, and only Tab rings the picture" (
-  steps: [Step; 12],
-) {
+test "whatever Tab reaches shows that it has the focus, and only Tab rings the picture" {
   set_time_limit(20m)
   tab = open_tab("/")
-  var came_by_tab = false
-  for step in steps {
+  var rng = random.new(each(0..4)), came_by_tab = false, rings = 0
+  for _ in 0..150 {
+    step = Step.all[rng.below(Step.all.size)]
     take_step(tab, step)
     is_tab = step is :tab | :shift_tab
     is_on_picture = tab.is_focused(css("canvas"))
-    came_by_tab = is_on_picture and (is_tab or came_by_tab)
+    came_by_tab = is_on_picture and (is_tab or (came_by_tab and step != :read_guide))
+    rings += Int(came_by_tab)
     expect tab.is_visible(css(".focus-ring")) == came_by_tab
 
     // The look draws a button's ring.
@@ -429,4 +445,6 @@ test "whatever Tab reaches shows that it has the focus, and only Tab rings the p
       expect tab.count(css(":focus")) == tab.count(css("button:focus-visible"))
     }
   }
+
+  expect rings >= 5
 }

@@ -2,6 +2,7 @@
 import icons { Icon }
 import widgets/dialog
 import widgets/shortcuts { Command }
+import ./focus
 import ./input
 import ./voice
 
@@ -64,7 +65,8 @@ view Tool(choice: Choice, icon: icons.Drawing, is_on: Bool? = none) {
 }
 
 view Guide() {
-  <dialog.Dialog class="guide" aria-label="Guide" on.close={@is_explaining = false}>
+  // The page doesn't hear a press in a dialog, which gives the focus back when it closes.
+  <dialog.Dialog class="guide" aria-label="Guide" on.pointerdown={focus.notice_pointer()} on.close={@is_explaining = false}>
     <h2>"Help the belugas east to open water"</h2>
     <p>
       "Press the ice to open a hole, and hold to widen it. The ring round your hand is your strength. "
