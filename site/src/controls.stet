@@ -66,7 +66,12 @@ view Tool(choice: Choice, icon: icons.Drawing, is_on: Bool? = none) {
 
 view Guide() {
   // The page doesn't hear a press in a dialog, which gives the focus back when it closes.
-  <dialog.Dialog class="guide" aria-label="Guide" on.pointerdown={focus.notice_pointer()} on.close={@is_explaining = false}>
+  <dialog.Dialog
+    class="guide"
+    aria-label="Guide"
+    on.pointerdown={focus.notice_pointer()}
+    on.close={@is_explaining = false}
+  >
     <h2>"Help the belugas east to open water"</h2>
     <p>
       "Press the ice to open a hole, and hold to widen it. The ring round your hand is your strength. "
