@@ -95,7 +95,9 @@ fn point_at(tab: BrowserTab, at: Vec2) {
 
 test "a press opens a pool under the pointer, which freezes over if nobody uses it" {
   set_time_limit(20m)
-  place = vec2(195, 30)
+
+  // This is over 70 meters from the leading pod's next stop, so no scout comes to look.
+  place = vec2(200, 25)
   tab = open_sound()
   point_at(tab, place)
   tab.pointer_down()
