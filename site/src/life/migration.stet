@@ -10,6 +10,7 @@ import ./events { Event }
 import ./families
 import ./meters
 import ./pod { Pod }
+import ./season { Season }
 import ./strength { Strength }
 import ./tide
 
@@ -29,9 +30,13 @@ const hole_spacing = 1100
 // The picture may show no water in a hole whose radius is less than this.
 pub const least_visible = 500
 
-// `inlet_empty_for` is in ticks. `events` holds what has happened since they were last taken.
+pub type Mode = season | endless
+
+// An endless migration has no `season`. `inlet_empty_for` is in ticks. `events` holds what has
+// happened since they were last taken.
 pub type Migration {
   pub readonly sound: Sound,
+  pub readonly season: Season? = none,
   pub readonly pods: List<Pod> = [],
   pub readonly ticks: Int = 0,
   pub readonly whales_at_sea: Int = 0,
@@ -55,7 +60,7 @@ spec fn has_only_gaps_in_the_ice(sound: Sound) -> Bool {
 }
 
 // It opens with the migration under way: one pod at the inlet, and two that are farther on.
-pub fn Migration.new(seed: Int) -> Migration {
+pub fn Migration.new(seed: Int, mode: Mode = :endless) -> Migration {
   var sound = Sound()
   sound.open(inlet, hole.widest, kind: :inlet)
   for k in 0..10 {
@@ -67,6 +72,10 @@ pub fn Migration.new(seed: Int) -> Migration {
   }
 
   var migration = Migration { sound, rng: random.new(seed) }
+  if mode == :season {
+    migration.season = Season(season.draw_families(edit migration.rng))
+  }
+
   for home in [Point { x: 10_600, y: 8500 }, Point { x: 4300, y: 4600 }, inlet] {
     migration.add_pod(home)
   }
@@ -120,6 +129,7 @@ pub fn Migration.tick(edit self) {
   }
 
   @ticks += 1
+  if edit @season is some(season) { season.tick() }
   @strength.recover()
   for edit pod in @pods { pod.think(edit @sound, edit @rng, edit @events) }
   @whales_at_sea += @pods.sum(pod => if pod.plan == :gone { pod.members.size } else { 0 })
@@ -143,11 +153,18 @@ fn Migration.welcome_pod(edit self) {
   if @inlet_empty_for >= ticks_between_pods and @pods.size < most_pods { @add_pod(inlet) }
 }
 
-// No two pods in the sound have ids that are alike modulo `most_pods`. That keeps their names and
-// their colors apart.
+// No two pods in the sound have ids that are alike modulo `most_pods`. That keeps their colors
+// apart, and in an endless migration their names.
 fn Migration.add_pod(edit self, home: Point) {
+  if @season?.expects_pod() == false { return }
   while @pods.any(pod => pod.id % most_pods == @next_id % most_pods) { @next_id += 1 }
-  @pods.push(Pod(@next_id, families.family(@next_id, edit @rng), home, edit @sound))
+  family = if edit @season is some(season) {
+    season.admit(@next_id)
+  } else {
+    families.family(@next_id, edit @rng)
+  }
+
+  @pods.push(Pod(@next_id, family, home, edit @sound))
   @next_id += 1
 }
 

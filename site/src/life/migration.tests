@@ -1,3 +1,5 @@
+import ../picture/hues
+
 const minute = 60 * chart.ticks_per_second
 
 fn run(edit migration: Migration, ticks: Int) {
@@ -174,4 +176,75 @@ test "scouts are sent only to holes that the player opened lately, while their p
   }
 
   expect recalled.size > 20
+}
+
+// ## The season
+
+// The season as it is when the page opens.
+fn opening(seed: Int) -> Migration {
+  var migration = Migration(seed, mode: :season)
+  run(edit migration, season.head_start)
+  migration
+}
+
+fn ticks_left(migration: Migration) -> Int { migration.season?.ticks_left else panic("no season") }
+
+// Opens a hole ahead of each waiting pod that has none in its reach.
+fn aim(edit migration: Migration) {
+  for pod in copy migration.pods {
+    (home, range) = (pod.home(), pod.range())
+    has_hole = migration.sound.holes.any((at, hole) => {
+      hole.radius > 1500 and at.x > home.x + 1500 and home.distance_to(at) <= range
+    })
+
+    if pod.plan == :searching and not has_hole {
+      migration.push(meters.in_channel(meters.of(home) + vec2(F32(range) / 100 - 1, 0)))
+    }
+  }
+}
+
+// Each pod that comes in a whole season: its name, its number of whales and its calf's range.
+fn arrivals(seed: Int, is_aimed: Bool) -> List<(Text, Int, Int)> {
+  var migration = opening(seed), seen = Map<Int, (Text, Int, Int)>()
+  for tick in 0..12 * minute {
+    if is_aimed and tick % 10 == 0 { aim(edit migration) }
+    migration.tick()
+    for pod in migration.pods { seen[pod.id] = (pod.name, pod.members.size, pod.range()) }
+    expect Set.of(migration.pods.map(pod => hues.of_pod(pod.id).css)).size == migration.pods.size
+  }
+
+  seen.values()
+}
+
+test "a seed's seven families come in the same order whatever the player does, and no eighth" {
+  set_time_limit(2m)
+  seed = each(7, 1, 2, 3)
+  (aimed, alone) = (arrivals(seed, true), arrivals(seed, false))
+  expect aimed.size == 7 and alone.size > 3 and alone == aimed[..alone.size]
+  expect Set.of(aimed.map(((name, _, _)) => name)).size == 7
+
+  total = aimed.sum(((_, whales, _)) => whales)
+  expect 35 <= total <= 56 and opening(seed).season?.whales() == total
+}
+
+test "a season opens with nine minutes left, and just as the endless migration does" (seed: u16) {
+  var endless = Migration(seed)
+  run(edit endless, season.head_start)
+  migration = opening(seed)
+  expect ticks_left(migration) == 9 * minute and migration.pods.size == 3
+  expect migration.sound == endless.sound
+}
+
+// The figures are from before there were seasons.
+test "the endless migration plays as it always has" {
+  set_time_limit(2m)
+  (seed, tally, names) = each(
+    (7, 54, "Aurora Ivory Hoarfrost Canary"),
+    (1, 55, "Halo Winterlight Moonrise Rime"),
+    (42, 53, "Rime Lantern Ivory"),
+  )
+  var migration = Migration(seed, mode: :endless)
+  run(edit migration, season.head_start + 20 * minute)
+  expect migration.whales_at_sea == tally and migration.season is none
+  expect migration.pods.map(pod => pod.name).join(" ") == names
 }

@@ -1,0 +1,50 @@
+// A season has seven pods, and nine minutes in which to get them through the sound.
+import random { Rng }
+import ../rules/chart { ticks_per_second }
+import ./families
+import ./pod { Family }
+
+pub const pod_count = 7
+
+// The migration has been going for this many ticks when the page opens, on a clock of 9:00.
+pub const head_start = 24 * ticks_per_second
+const length = 9 * 60 * ticks_per_second
+
+// The `families` are in the order that they come in, and `pod_ids` has those that have come.
+pub type Season {
+  pub readonly families: List<Family>,
+  pub readonly pod_ids: List<Int> = [],
+  pub readonly ticks_left: Int = head_start + length,
+}
+  claim @families.size == 7 and @pod_ids.size <= 7 and @ticks_left >= 0
+
+pub fn Season.new(families: List<Family>) -> Season {
+  require families.size == pod_count
+
+  Season { families }
+}
+
+// Only the three that start in the sound use up any of `rng`, so that a seed's season opens just as
+// its endless migration does.
+pub fn draw_families(edit rng: Rng) -> List<Family> {
+  var drawn = List.filled_by(3, number => families.family(number, edit rng))
+  var later = copy rng
+  for number in 3..pod_count { drawn.push(families.family(number, edit later)) }
+  drawn
+}
+
+pub fn Season.whales(self) -> Int { @families.sum(family => family.efforts.size) }
+
+pub fn Season.expects_pod(self) -> Bool { @pod_ids.size < pod_count }
+
+// The next family comes into the sound, as the pod with this id.
+pub fn Season.admit(edit self, id: Int) -> Family {
+  proved require @expects_pod()
+
+  @pod_ids.push(id)
+  @families[@pod_ids.size - 1]
+}
+
+pub fn Season.tick(edit self) {
+  if @ticks_left > 0 { @ticks_left -= 1 }
+}
