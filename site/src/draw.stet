@@ -123,7 +123,7 @@ fn draw_ice(edit pass: RenderPass, world: World, scene: Scene, openings: Texture
 fn draw_signs(edit pass: RenderPass, world: World, scene: Scene) {
   var arcs = signs.all(world.migration, world.bodies)
   if world.hand is some(hand) {
-    arcs += signs.hand(hand.at, hand.is_pushing, world.migration.strength.left, scene)
+    arcs += signs.hand(hand.at, hand.is_pushing, world.migration, scene)
   }
 
   pass.draw_quads(

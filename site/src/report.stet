@@ -91,6 +91,10 @@ pub fn notice(event: Event) -> Text? {
   match event {
     :reached_sea(pod, whales) => "All {whales} of the {pod} pod have reached open water."
     :turned_back(pod) => "The news was too old, and the {pod} pod has turned back."
+    :warned(:deep_cold_soon) => "The deep cold comes in 30 seconds."
+    :warned(:deep_cold_now) =>
+      "The deep cold has begun. The tide cracks no more holes, and a push costs twice the strength."
+    :warned(:freeze_up_soon) => "Freeze-up comes in a minute. No pod will set out after that."
     :called(_) | :cracked(_) | :broke_through(_) => none
   }
 }

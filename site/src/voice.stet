@@ -20,7 +20,7 @@ pub fn play(event: Event) {
       glide([pitch, pitch * 1.6, pitch * 1.2, pitch * 1.9, pitch * 1.5], 0.7, 0.035, from)
     }
     :cracked(at) | :broke_through(at) => glide([420.0, 110.0, 70.0, 50.0], 0.5, 0.12, at)
-    :turned_back(_) | :reached_sea(_, _) => {}
+    :turned_back(_) | :reached_sea(_, _) | :warned(_) => {}
   }
 }
 

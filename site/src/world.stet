@@ -102,6 +102,6 @@ fn World.show(edit self, event: Event) {
   match event {
     :called(from) => @effects.call(meters.of(from), F32(@time))
     :cracked(at) | :broke_through(at) => @effects.shatter(meters.of(at), F32(@time))
-    :turned_back(_) | :reached_sea(_, _) => {}
+    :turned_back(_) | :reached_sea(_, _) | :warned(_) => {}
   }
 }

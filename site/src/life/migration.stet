@@ -10,7 +10,7 @@ import ./events { Event }
 import ./families
 import ./meters
 import ./pod { Pod }
-import ./season { Season }
+import ./season { Phase, Season }
 import ./strength { Strength }
 import ./tide
 
@@ -85,6 +85,16 @@ pub fn Migration.new(seed: Int, mode: Mode = :endless) -> Migration {
 
 pub fn Migration.seconds(self) -> F32 { meters.seconds(@ticks) }
 
+// An endless migration is always mild.
+pub fn Migration.phase(self) -> Phase { @season?.phase() else :mild }
+
+// The strength that it takes to part the floes this far.
+fn Migration.cost_of(self, shove: Int) -> Int {
+  if @phase() == :mild { shove } else { shove * 2 }
+}
+
+pub fn Migration.can_open_hole(self) -> Bool { @strength.left >= @cost_of(first_shove) }
+
 pub fn Migration.take_events(edit self) -> List<Event> { replace(edit @events, []) }
 
 // The player pushes at the ice for one tick. That widens a hole that's near, or else opens one.
@@ -109,7 +119,7 @@ fn Migration.push_at(edit self, aim: Point) -> Bool {
   at = @hole_near(aim) else aim
   is_new = not @is_visible(at)
   shove = if is_new { first_shove } else { min(steady_push, hole.widest - @radius_of(at)) }
-  if shove == 0 or not @strength.spend(shove) { return false }
+  if shove == 0 or not @strength.spend(@cost_of(shove)) { return false }
 
   @sound.open(at, shove)
   if is_new {
@@ -137,6 +147,7 @@ pub fn Migration.tick(edit self) {
   @welcome_pod()
   @let_tide_crack_ice()
   @pass_time()
+  if @season?.warning() is some(warning) { @events.push(:warned(warning)) }
 }
 
 fn Migration.pass_time(edit self) {
@@ -171,7 +182,7 @@ fn Migration.add_pod(edit self, home: Point) {
 fn Migration.let_tide_crack_ice(edit self) {
   claim every at, hole in old @sound.holes { @sound.holes.get(at) == hole }
 
-  if not @rng.chance(cracks_per_tick) { return }
+  if @phase() != :mild or not @rng.chance(cracks_per_tick) { return }
   (across, down) = @rng.float32_pair()
   place = meters.channel_start + (meters.channel_end - meters.channel_start) * vec2(across, down)
   at = meters.to_point(place)

@@ -248,3 +248,83 @@ test "the endless migration plays as it always has" {
   expect migration.whales_at_sea == tally and migration.season is none
   expect migration.pods.map(pod => pod.name).join(" ") == names
 }
+
+// A reading of the clock, in ticks.
+fn clock(minutes: Int, seconds: Int) -> Int { minutes * minute + seconds * chart.ticks_per_second }
+
+fn run_to(edit migration: Migration, reading: Int) {
+  run(edit migration, ticks_left(migration) - reading)
+}
+
+// Places on bare ice that are far from each other.
+fn bare_ice(migration: Migration) -> List<Vec2> {
+  List
+    .filled_by(27, k => vec2(30 + F32(k % 9) * 20, 20 + F32(k / 9) * 45))
+    .filter(at => migration.sound.holes.keys().all(hole => (meters.of(hole) - at).length() > 14))
+}
+
+test "full strength opens six holes before the deep cold, and three in it, each as wide" {
+  (reading, holes, cost) =
+    each((clock(5, 10), 6, 3200), (clock(5, 0), 3, 6400), (clock(4, 50), 3, 6400))
+  var migration = opening(7)
+  run_to(edit migration, reading)
+  for k, place in bare_ice(migration)[..holes + 1] {
+    before = migration.strength.left
+    expect migration.can_open_hole() == (k < holes)
+    migration.push(place)
+    expect (radius_at(migration, place), before - migration.strength.left)
+      == if k < holes { (3200, cost) } else { (0, 0) }
+    run(edit migration, 3)
+  }
+}
+
+test "widening costs double from 5:00 on, and strength returns as before" {
+  (reading, cost) = each((clock(5, 0) + 1, 3500), (clock(5, 0), 7000))
+  var migration = opening(7)
+  run_to(edit migration, reading)
+  place = bare_ice(migration)[0]
+  for _ in 0..2 { migration.push(place) }
+  expect radius_at(migration, place) == 3500 and migration.strength.left == strength.full - cost
+  run(edit migration, 10)
+  expect migration.strength.left == strength.full - cost + 550
+  expect 3300 <= radius_at(migration, place) <= 3460
+}
+
+test "the tide cracks holes until 5:00, and none from then on" {
+  var migration = opening(each(7, 1, 2)), cracks = 0
+  for _ in 0..10 * minute {
+    before = migration.sound.holes.keys()
+    migration.tick()
+    is_new = migration.sound.holes.keys().any(at => not before.has(at))
+    cracks += Int(is_new)
+    expect not is_new or ticks_left(migration) > clock(5, 0)
+  }
+
+  expect cracks > 15
+}
+
+test "the warnings come at 5:30, 5:00 and 1:00, once each" {
+  var migration = opening(7), warnings = List<(Int, events.Warning)>()
+  for _ in 0..11 * minute {
+    migration.tick()
+    for event in migration.take_events() {
+      if event is :warned(warning) { warnings.push((ticks_left(migration), warning)) }
+    }
+  }
+
+  expect warnings == [
+    (clock(5, 30), :deep_cold_soon),
+    (clock(5, 0), :deep_cold_now),
+    (clock(1, 0), :freeze_up_soon),
+  ]
+}
+
+test "after 20 endless minutes, the tide still cracks holes and full strength still opens six" {
+  var migration = Migration(7, mode: :endless)
+  run(edit migration, season.head_start + 20 * minute)
+  _ = migration.take_events()
+  run(edit migration, minute)
+  expect migration.take_events().any(event => event is :cracked(_))
+  expect bare_ice(migration)[..7].map(place => migration.push(place))
+    == List.filled(6, true) + [false]
+}

@@ -1,6 +1,7 @@
 // A season has seven pods, and nine minutes in which to get them through the sound.
 import random { Rng }
 import ../rules/chart { ticks_per_second }
+import ./events { Warning }
 import ./families
 import ./pod { Family }
 
@@ -9,6 +10,9 @@ pub const pod_count = 7
 // The migration has been going for this many ticks when the page opens, on a clock of 9:00.
 pub const head_start = 24 * ticks_per_second
 const length = 9 * 60 * ticks_per_second
+const deep_cold_from = 5 * 60 * ticks_per_second
+
+pub type Phase = mild | deep_cold | freeze_up
 
 // The `families` are in the order that they come in, and `pod_ids` has those that have come.
 pub type Season {
@@ -35,6 +39,11 @@ pub fn draw_families(edit rng: Rng) -> List<Family> {
 
 pub fn Season.whales(self) -> Int { @families.sum(family => family.efforts.size) }
 
+pub fn Season.phase(self) -> Phase {
+  if @ticks_left == 0 { return :freeze_up }
+  if @ticks_left <= deep_cold_from { :deep_cold } else { :mild }
+}
+
 pub fn Season.expects_pod(self) -> Bool { @pod_ids.size < pod_count }
 
 // The next family comes into the sound, as the pod with this id.
@@ -47,4 +56,12 @@ pub fn Season.admit(edit self, id: Int) -> Family {
 
 pub fn Season.tick(edit self) {
   if @ticks_left > 0 { @ticks_left -= 1 }
+}
+
+// The warning that's due in this tick.
+pub fn Season.warning(self) -> Warning? {
+  if @ticks_left == deep_cold_from + 30 * ticks_per_second { return :deep_cold_soon }
+  if @ticks_left == deep_cold_from { return :deep_cold_now }
+  if @ticks_left == 60 * ticks_per_second { return :freeze_up_soon }
+  none
 }

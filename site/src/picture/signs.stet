@@ -91,12 +91,12 @@ fn gauge(at: Vec2, radius: F32, amount: Int, skipped: Int, whole: Int, color: Rg
 }
 
 // The player's hand wears its strength in the same way.
-pub fn hand(at: Vec2, is_pushing: Bool, strength_left: Int, scene: Scene) -> List<Arc> {
+pub fn hand(at: Vec2, is_pushing: Bool, migration: Migration, scene: Scene) -> List<Arc> {
   radius = scene.view.size.y * (if is_pushing { 0.03 } else { 0.02 })
-  color = if strength_left < migration.first_shove { amber } else { pale }
+  color = if migration.can_open_hole() { pale } else { amber }
   [
     Arc { at, radius, color: pale * 0.15 },
-    Arc { ..gauge(at, radius, strength_left, 0, strength.full, color), weight: 2.5 },
+    Arc { ..gauge(at, radius, migration.strength.left, 0, strength.full, color), weight: 2.5 },
   ]
 }
 

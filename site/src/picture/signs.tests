@@ -1,4 +1,5 @@
 import shading { vec2 }
+import ./camera { Camera }
 
 test "a scout's two arcs show its spare air, and what it needs to get back" {
   var migration = Migration(1)
@@ -17,4 +18,18 @@ test "fresh news is a solid ring, and stale news is dotted and fades" {
     [0, 60, 600].map(age => rumor(vec2(0, 0), News { age, radius: 4000 })) else panic("no arcs")
   expect fresh.dots == 0 and stale.dots > 0
   expect fresh.color.r > stale.color.r > older.color.r > 0
+}
+
+test "the hand's ring is amber when it can't open a hole, which is sooner in the deep cold" {
+  (ticks, holes, is_amber) = each((2600, 4, false), (2700, 2, true))
+  var migration = Migration(7, mode: :season)
+  for _ in 0..ticks { migration.tick() }
+  bare = List
+    .filled_by(27, k => vec2(30 + F32(k % 9) * 20, 20 + F32(k / 9) * 45))
+    .filter(at => migration.sound.holes.keys().all(hole => (meters.of(hole) - at).length() > 14))
+  for at in bare[..holes] { migration.push(at) }
+  while migration.strength.left > 6000 { expect migration.push(bare[0]) }
+  expect migration.strength.left == 6000
+  scene = Scene(0, Camera().view(), 1)
+  expect (hand(vec2(0, 0), false, migration, scene)[1].color == amber) == is_amber
 }
