@@ -43,6 +43,8 @@ fn status(pod: Pod, sound: Sound) -> Text {
     :gathering(to) => "Gathering for a crossing of {distance(pod, to)}."
     :crossing(to) => how_crossing(pod, to, sound)
     :retreating => turning_back
+    :wintering if pod.is_together_for_winter(sound) => "Wintering at this hole."
+    :wintering => "Wintering here, once its scouts are home."
     :leaving | :gone => "In open water at last."
   }
 }

@@ -93,3 +93,20 @@ test "any news whose age is on a card is stale, and is really that old" {
 
   expect quotes > 100
 }
+
+test "a card says that its pod is wintering, and whether its scouts are home" {
+  var sound = Sound(), rng = random.new(1), events = List<Event>(), said = List<Text>()
+  sound.open(home, 6000)
+  var pod = Pod(1, family, home, edit sound)
+  for tick in 0..200 {
+    pod.think(edit sound, edit rng, edit events, is_winter: tick >= 50)
+    sound.tick(_ => 0)
+    if not said.has(status(pod, sound)) { said.push(status(pod, sound)) }
+  }
+
+  expect said == [
+    "Resting while Tiny nurses.",
+    "Wintering here, once its scouts are home.",
+    "Wintering at this hole.",
+  ]
+}

@@ -93,7 +93,9 @@ fn Migration.cost_of(self, shove: Int) -> Int {
   if @phase() == :mild { shove } else { shove * 2 }
 }
 
-pub fn Migration.can_open_hole(self) -> Bool { @strength.left >= @cost_of(first_shove) }
+pub fn Migration.can_open_hole(self) -> Bool {
+  @phase() != :freeze_up and @strength.left >= @cost_of(first_shove)
+}
 
 pub fn Migration.take_events(edit self) -> List<Event> { replace(edit @events, []) }
 
@@ -116,6 +118,7 @@ fn Migration.push_at(edit self, aim: Point) -> Bool {
   // Hearing a hole open isn't news of it.
   claim every at: Point { @sound.news_of(at) == old @sound.news_of(at) }
 
+  if @phase() == :freeze_up { return false }
   at = @hole_near(aim) else aim
   is_new = not @is_visible(at)
   shove = if is_new { first_shove } else { min(steady_push, hole.widest - @radius_of(at)) }
@@ -141,7 +144,11 @@ pub fn Migration.tick(edit self) {
   @ticks += 1
   if edit @season is some(season) { season.tick() }
   @strength.recover()
-  for edit pod in @pods { pod.think(edit @sound, edit @rng, edit @events) }
+  is_winter = @phase() == :freeze_up
+  for edit pod in @pods {
+    pod.think(edit @sound, edit @rng, edit @events, is_winter: is_winter)
+  }
+
   @whales_at_sea += @pods.sum(pod => if pod.plan == :gone { pod.members.size } else { 0 })
   @pods.retain(pod => pod.plan != :gone)
   @welcome_pod()
@@ -160,6 +167,7 @@ fn Migration.pass_time(edit self) {
 }
 
 fn Migration.welcome_pod(edit self) {
+  if @phase() == :freeze_up { return }
   @inlet_empty_for = if @pods.any(pod => pod.home() == inlet) { 0 } else { @inlet_empty_for + 1 }
   if @inlet_empty_for >= ticks_between_pods and @pods.size < most_pods { @add_pod(inlet) }
 }

@@ -1,4 +1,6 @@
 import ../picture/hues
+import ./pod { Family }
+import ../rules/whale
 
 const minute = 60 * chart.ticks_per_second
 
@@ -327,4 +329,190 @@ test "after 20 endless minutes, the tide still cracks holes and full strength st
   expect migration.take_events().any(event => event is :cracked(_))
   expect bare_ice(migration)[..7].map(place => migration.push(place))
     == List.filled(6, true) + [false]
+}
+
+// ## Freeze-up
+
+// The calf can swim 49.8 meters.
+fn family_of(number: Int, whales: Int) -> Family {
+  efforts: List<whale.Effort> =
+    List.filled_by(whales, k => if k < 2 { 16 } else if k < whales - 1 { 20 } else { 40 })
+  Family { name: "Pod {number}", calf_name: "Tiny", efforts }
+}
+
+fn west_of_sea(distance: Int) -> Point { Point.nearest(21_900 - distance * 100, 6200) }
+
+// A season of 47 whales in the deep cold. The first `pods_out` pods have reached open water, and
+// the next are at `homes`.
+fn staged(pods_out: Int, homes: [Point]) -> Migration {
+  sizes = [6, 7, 5, 8, 6, 7, 8]
+  var migration = Migration { sound: Sound(), rng: random.new(1) }
+  migration.season = Season(List.filled_by(7, k => family_of(k, sizes[k])))
+  wind_clock(edit migration, clock(5, 0))
+  migration.sound.open(inlet, hole.widest, kind: :inlet)
+  migration.sound.open(west_of_sea(0), hole.widest, kind: :sea)
+  for _ in 0..pods_out {
+    migration.sound.open(west_of_sea(12), 6000)
+    migration.add_pod(west_of_sea(12))
+    while not migration.pods.is_empty() {
+      migration.inlet_empty_for = 0
+      migration.tick()
+    }
+  }
+
+  for home in homes {
+    migration.sound.open(home, 6000)
+    migration.add_pod(home)
+  }
+
+  migration
+}
+
+// Only the clock moves.
+fn wind_clock(edit migration: Migration, reading: Int) {
+  expect ticks_left(migration) >= reading
+  for _ in reading..ticks_left(migration) {
+    if edit migration.season is some(season) { season.tick() }
+  }
+}
+
+// No new pod comes meanwhile.
+fn run_until(edit migration: Migration, is_done: fn(Migration) -> Bool) {
+  while not is_done(migration) {
+    migration.inlet_empty_for = 0
+    migration.tick()
+    expect ticks_left(migration) > 0
+  }
+}
+
+// The season's last pod is 40 meters from the sea, where its scout is calling.
+fn last_pod_gathering() -> Migration {
+  var migration = staged(6, [west_of_sea(40)])
+  migration.pods[0].hear_ice(west_of_sea(0))
+  migration
+}
+
+test "a pod that's under way at freeze-up goes on, and counts if it reaches the sea" {
+  var migration = last_pod_gathering()
+  run_until(edit migration, now => now.pods[0].plan == :crossing(west_of_sea(0)))
+  expect migration.sound.news_of(west_of_sea(0))?.is_fresh() == true
+  wind_clock(edit migration, clock(0, 2))
+  run(edit migration, clock(0, 10))
+  expect migration.whales_at_sea == 39
+  run(edit migration, clock(0, 1))
+  expect migration.whales_at_sea == 47
+}
+
+test "a pod that would have set out at 0:00 never does" {
+  var migration = last_pod_gathering()
+  run_until(edit migration, now => {
+    var next = copy now
+    next.tick()
+    next.pods[0].plan is :crossing(_)
+  })
+
+  expect migration.pods[0].plan == :gathering(west_of_sea(0))
+  wind_clock(edit migration, 1)
+  for _ in 0..2 * minute {
+    migration.tick()
+    pod = migration.pods[0]
+    expect pod.plan == :wintering and pod.weakest(migration.sound).is_at(west_of_sea(40))
+  }
+}
+
+test "a pod that sets out at 0:01 for a hole that has frozen winters at the hole that it left" {
+  (home, ahead) = (west_of_sea(120), west_of_sea(88))
+  var migration = staged(0, [home])
+  migration.push(meters.of(ahead))
+  run_until(edit migration, now => now.pods[0].plan == :crossing(ahead))
+  expect migration.sound.news_of(ahead)?.is_fresh() == false
+
+  // The hole freezes in the tick that the pod is taking its first stroke.
+  migration.sound.tick(at => if at == ahead { hole.widest } else { 0 })
+  wind_clock(edit migration, clock(0, 1))
+  run(edit migration, clock(0, 2))
+  expect migration.pods[0].plan == :crossing(ahead)
+  run(edit migration, clock(0, 8))
+  expect migration.take_events().has(:turned_back("Pod 0"))
+  expect migration.pods[0].is_together_for_winter(migration.sound)
+  expect migration.pods[0].home() == home
+}
+
+test "a scout that's calling from 40 meters ahead at freeze-up swims home" {
+  (home, ahead) = (west_of_sea(120), west_of_sea(80))
+  var migration = staged(0, [home])
+  migration.push(meters.of(ahead))
+  run_until(edit migration, now => now.pods[0].scouts.any(scout => scout.is_calling_about(ahead)))
+  wind_clock(edit migration, 1)
+
+  // It's 67 strokes.
+  run(edit migration, 66)
+  expect not migration.pods[0].is_together_for_winter(migration.sound)
+  migration.tick()
+  expect migration.pods[0].is_together_for_winter(migration.sound)
+}
+
+test "through ten minutes of winter, whales breathe in turns and presses do nothing" {
+  var migration = staged(3, [west_of_sea(80), inlet]), last_breath = Map<Int, Int>()
+  migration.push(vec2(60, 30))
+  wind_clock(edit migration, 0)
+  var unpressed = copy migration
+  for tick in 0..10 * minute {
+    for place in [vec2(60, 30), vec2(100, 100), meters.of(west_of_sea(80))] {
+      expect not migration.push(place)
+    }
+
+    migration.tick()
+    unpressed.tick()
+    for whale in migration.sound.whales {
+      if whale.doing == :breathing { last_breath[whale.id] = tick }
+      expect not whale.is_swimming() and tick - (last_breath.get(whale.id) else 0) < clock(0, 15)
+    }
+  }
+
+  expect migration.sound == unpressed.sound and not migration.can_open_hole()
+  expect migration.strength.left == unpressed.strength.left
+  expect migration.sound.whales.size == 14
+  expect migration.pods.map(pod => pod.home()) == [west_of_sea(80), inlet]
+}
+
+test "no pod comes to an empty inlet from freeze-up on" {
+  (reading, pods) = each((251, 1), (250, 0))
+  var migration = staged(0, [])
+  wind_clock(edit migration, reading)
+  run(edit migration, 2 * minute)
+  expect migration.pods.size == pods
+}
+
+// The player aims until `aims_for` ticks have passed, and pushes at random throughout.
+fn played(seed: Int, aims_for: Int) -> Migration {
+  var migration = opening(seed), rng = random.new(seed)
+  for tick in 0..9 * minute - 1 {
+    if tick < aims_for and tick % 10 == 0 { aim(edit migration) }
+    if tick % 170 == 0 { _ = push_at_random(edit migration, edit rng) }
+    migration.tick()
+  }
+
+  migration
+}
+
+test "whatever the pods are doing at freeze-up, nobody sets out, and all are home in a minute" (
+  seed: u16,
+  aims_for: u8,
+) {
+  set_time_limit(2m)
+  var migration = played(seed, Int(aims_for) * 10)
+  for _ in 0..minute {
+    before = copy migration.sound
+    migration.tick()
+    for pod in migration.pods {
+      for id in pod.members {
+        was = before.whale(id) else panic("a whale came after freeze-up")
+        now = migration.sound.whale(id) else panic("a whale left without its pod")
+        if was.is_at(pod.home()) { expect now.is_at(pod.home()) }
+      }
+    }
+  }
+
+  expect migration.pods.all(pod => pod.is_together_for_winter(migration.sound))
 }

@@ -10,7 +10,14 @@ import ./events { Event }
 import ./scout { Scout, Search, least_progress }
 
 // A pod that's gathering has chosen its next hole, and is waiting for its scouts and its breath.
-pub type Plan = searching | gathering(to: Point) | crossing(to: Point) | retreating | leaving | gone
+pub type Plan =
+  | searching
+  | gathering(to: Point)
+  | crossing(to: Point)
+  | retreating
+  | wintering
+  | leaving
+  | gone
 
 // The pod heard the player open a hole here, `age` ticks ago.
 data Noise { at: Point, age: Int = 0 }
@@ -73,7 +80,11 @@ pub fn Pod.range(self) -> Int { @search.strokes * chart.stride }
 pub fn Pod.is_nursing(self) -> Bool { @ticks < nursing_ticks + @id % 3 * 35 }
 
 pub fn Pod.is_scouting(self, whale: Int) -> Bool {
-  @plan is :searching | :gathering(_) and @scouts.any(scout => scout.id == whale)
+  @plan is :searching | :gathering(_) | :wintering and @scouts.any(scout => scout.id == whale)
+}
+
+pub fn Pod.is_together_for_winter(self, sound: Sound) -> Bool {
+  @plan == :wintering and @is_all_at(@home(), sound)
 }
 
 pub fn Pod.weakest(self, sound: Sound) -> Whale {
@@ -93,19 +104,31 @@ fn Pod.is_worth_a_look(self, at: Point) -> Bool {
 
 fn Pod.is_progress(self, at: Point) -> Bool { at.x >= @home().x + least_progress }
 
-pub fn Pod.think(edit self, edit sound: Sound, edit rng: Rng, edit events: List<Event>) {
+pub fn Pod.think(
+  edit self,
+  edit sound: Sound,
+  edit rng: Rng,
+  edit events: List<Event>,
+  is_winter: Bool = false,
+) {
   claim identical(sound.holes, old sound.holes)
 
   @ticks += 1
   for edit noise in @noises { noise.age += 1 }
   @noises.retain(noise => noise.age <= noise_memory_ticks)
   match @plan {
-    :searching | :gathering(_) => @stay(edit sound, edit rng, edit events)
+    :searching | :gathering(_) if not is_winter => @stay(edit sound, edit rng, edit events)
+    :searching | :gathering(_) | :wintering => for edit scout in @scouts {
+      scout.rejoin(@search.home, edit sound)
+    }
     :crossing(to) => @keep_crossing(to, edit sound, edit events)
     :retreating => if @is_all_at(@home(), sound) { @settle(@home(), sound) }
     :leaving => if @ticks > leaving_ticks { @leave(edit sound, edit events) }
     :gone => {}
   }
+
+  // This comes last, so that it takes in a pod that has only just settled.
+  if is_winter and @plan is :searching | :gathering(_) { @plan = :wintering }
 }
 
 fn Pod.stay(edit self, edit sound: Sound, edit rng: Rng, edit events: List<Event>) {

@@ -89,6 +89,14 @@ pub fn Scout.think(
   @steer(me, edit sound, edit search)
 }
 
+// The scout gives up its errand. If it hasn't the air to go straight home from another hole, it
+// will have after a breath there.
+pub fn Scout.rejoin(edit self, home: Point, edit sound: Sound) {
+  me = sound.whale(@id) else panic("a scout left the sound without its pod")
+  if me.refuge() == home { sound.recall(@id) } else { _ = sound.send(@id, home) }
+  @errand = if me.is_at(home) { :resting(0) } else { :returning }
+}
+
 fn rest(me: Whale, ticks: Int, search: Search, edit rng: Rng) -> Errand {
   is_eager = ticks <= 0 or not search.leads.is_empty()
   if search.choice is not none or not is_eager or me.air < rested_air {

@@ -33,3 +33,25 @@ test "the hand's ring is amber when it can't open a hole, which is sooner in the
   scene = Scene(0, Camera().view(), 1)
   expect (hand(vec2(0, 0), false, migration, scene)[1].color == amber) == is_amber
 }
+
+test "a wintering pod has no arc, though a scout that's on its way home still shows its air" {
+  var migration = Migration(7, mode: :season)
+  for _ in 0..5639 { migration.tick() }
+  expect not ranges(migration).is_empty()
+  var gauges_seen = 0
+  for _ in 0..600 {
+    migration.tick()
+    expect ranges(migration) == []
+    bodies = migration.sound.whales.map(whale => Body {
+      id: whale.id,
+      pod: whale.pod,
+      youth: 0,
+      length: 6,
+      at: vec2(1, 2),
+    })
+
+    gauges_seen += gauges(migration, bodies).size
+  }
+
+  expect gauges_seen > 0 and not migration.pods.is_empty()
+}
