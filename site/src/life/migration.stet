@@ -9,12 +9,14 @@ import ../rules/sound { Sound }
 import ./events { Event }
 import ./families
 import ./meters
+import ./outcome { Outcome }
 import ./pod { Pod }
 import ./season { Phase, Season }
 import ./strength { Strength }
 import ./tide
 
 pub const inlet = Point { x: 900, y: 6900 }
+pub const sea_x = 21_900
 pub const most_pods = line.most_whales / families.largest
 
 const ticks_between_pods = 25 * chart.ticks_per_second
@@ -64,7 +66,7 @@ pub fn Migration.new(seed: Int, mode: Mode = :endless) -> Migration {
   var sound = Sound()
   sound.open(inlet, hole.widest, kind: :inlet)
   for k in 0..10 {
-    sound.open(Point { x: 21_900, y: 1800 + k * 1100 }, hole.widest, kind: :sea)
+    sound.open(Point { x: sea_x, y: 1800 + k * 1100 }, hole.widest, kind: :sea)
   }
 
   for (x, y) in [(4300, 4600), (7600, 5300), (10_600, 8500), (6900, 9300), (13_900, 6600)] {
@@ -84,6 +86,8 @@ pub fn Migration.new(seed: Int, mode: Mode = :endless) -> Migration {
 }
 
 pub fn Migration.seconds(self) -> F32 { meters.seconds(@ticks) }
+
+pub fn Migration.outcome(self) -> Outcome? { try @season?.outcome }
 
 // An endless migration is always mild.
 pub fn Migration.phase(self) -> Phase { @season?.phase() else :mild }
@@ -154,7 +158,10 @@ pub fn Migration.tick(edit self) {
   @welcome_pod()
   @let_tide_crack_ice()
   @pass_time()
-  if @season?.warning() is some(warning) { @events.push(:warned(warning)) }
+  if edit @season is some(season) {
+    season.conclude(@pods, @sound)
+    if season.warning() is some(warning) { @events.push(:warned(warning)) }
+  }
 }
 
 fn Migration.pass_time(edit self) {

@@ -1,4 +1,5 @@
 import ../picture/hues
+import ./outcome { Fate }
 import ./pod { Family }
 import ../rules/whale
 
@@ -385,6 +386,10 @@ fn run_until(edit migration: Migration, is_done: fn(Migration) -> Bool) {
   }
 }
 
+fn result_of(migration: Migration) -> Outcome { migration.outcome() else panic("no result") }
+
+fn fates(migration: Migration) -> List<Fate> { result_of(migration).pods.map(pod => pod.fate) }
+
 // The season's last pod is 40 meters from the sea, where its scout is calling.
 fn last_pod_gathering() -> Migration {
   var migration = staged(6, [west_of_sea(40)])
@@ -398,9 +403,11 @@ test "a pod that's under way at freeze-up goes on, and counts if it reaches the 
   expect migration.sound.news_of(west_of_sea(0))?.is_fresh() == true
   wind_clock(edit migration, clock(0, 2))
   run(edit migration, clock(0, 10))
-  expect migration.whales_at_sea == 39
+  expect migration.whales_at_sea == 39 and migration.outcome() is none
   run(edit migration, clock(0, 1))
-  expect migration.whales_at_sea == 47
+  outcome = result_of(migration)
+  expect migration.whales_at_sea == 47 and outcome.whales_at_sea() == 47
+  expect outcome.is_won() and outcome.ticks_left == 0
 }
 
 test "a pod that would have set out at 0:00 never does" {
@@ -418,6 +425,9 @@ test "a pod that would have set out at 0:00 never does" {
     pod = migration.pods[0]
     expect pod.plan == :wintering and pod.weakest(migration.sound).is_at(west_of_sea(40))
   }
+
+  expect fates(migration) == List.filled(6, Fate.reached_sea) + [Fate.wintering(4000)]
+  expect result_of(migration).whales_at_sea() == 39 and not result_of(migration).is_won()
 }
 
 test "a pod that sets out at 0:01 for a hole that has frozen winters at the hole that it left" {
@@ -431,14 +441,14 @@ test "a pod that sets out at 0:01 for a hole that has frozen winters at the hole
   migration.sound.tick(at => if at == ahead { hole.widest } else { 0 })
   wind_clock(edit migration, clock(0, 1))
   run(edit migration, clock(0, 2))
-  expect migration.pods[0].plan == :crossing(ahead)
+  expect migration.pods[0].plan == :crossing(ahead) and migration.outcome() is none
   run(edit migration, clock(0, 8))
   expect migration.take_events().has(:turned_back("Pod 0"))
   expect migration.pods[0].is_together_for_winter(migration.sound)
-  expect migration.pods[0].home() == home
+  expect migration.pods[0].home() == home and fates(migration)[0] == :wintering(12_000)
 }
 
-test "a scout that's calling from 40 meters ahead at freeze-up swims home" {
+test "a scout that's calling from 40 meters ahead at freeze-up swims home before the result" {
   (home, ahead) = (west_of_sea(120), west_of_sea(80))
   var migration = staged(0, [home])
   migration.push(meters.of(ahead))
@@ -448,14 +458,29 @@ test "a scout that's calling from 40 meters ahead at freeze-up swims home" {
   // It's 67 strokes.
   run(edit migration, 66)
   expect not migration.pods[0].is_together_for_winter(migration.sound)
+  expect migration.outcome() is none
   migration.tick()
   expect migration.pods[0].is_together_for_winter(migration.sound)
+  expect fates(migration)[0] == :wintering(12_000)
 }
 
-test "through ten minutes of winter, whales breathe in turns and presses do nothing" {
+test "through ten minutes of winter, the result stands, whales breathe and presses do nothing" {
   var migration = staged(3, [west_of_sea(80), inlet]), last_breath = Map<Int, Int>()
   migration.push(vec2(60, 30))
   wind_clock(edit migration, 0)
+  migration.tick()
+  outcome = result_of(migration)
+  expect (outcome.whales_at_sea(), outcome.whales()) == (18, 47)
+  expect outcome.pods.map(pod => (pod.whales, pod.fate)) == [
+    (6, :reached_sea),
+    (7, :reached_sea),
+    (5, :reached_sea),
+    (8, :wintering(8000)),
+    (6, :wintering(21_000)),
+    (7, :never_came),
+    (8, :never_came),
+  ]
+
   var unpressed = copy migration
   for tick in 0..10 * minute {
     for place in [vec2(60, 30), vec2(100, 100), meters.of(west_of_sea(80))] {
@@ -472,7 +497,7 @@ test "through ten minutes of winter, whales breathe in turns and presses do noth
 
   expect migration.sound == unpressed.sound and not migration.can_open_hole()
   expect migration.strength.left == unpressed.strength.left
-  expect migration.sound.whales.size == 14
+  expect migration.outcome() == outcome and migration.sound.whales.size == 14
   expect migration.pods.map(pod => pod.home()) == [west_of_sea(80), inlet]
 }
 
@@ -496,7 +521,7 @@ fn played(seed: Int, aims_for: Int) -> Migration {
   migration
 }
 
-test "whatever the pods are doing at freeze-up, nobody sets out, and all are home in a minute" (
+test "whatever the pods are doing at freeze-up, nobody sets out, and the result adds up" (
   seed: u16,
   aims_for: u8,
 ) {
@@ -514,5 +539,51 @@ test "whatever the pods are doing at freeze-up, nobody sets out, and all are hom
     }
   }
 
+  outcome = result_of(migration)
+  wintering = outcome.pods.filter(pod => pod.fate is :wintering(_))
   expect migration.pods.all(pod => pod.is_together_for_winter(migration.sound))
+  expect wintering.map(pod => (pod.name, pod.whales, pod.fate)) == migration.pods.map(
+    pod => (pod.name, pod.members.size, Fate.wintering(21_900 - pod.home().x))
+  )
+  expect wintering.sum(pod => pod.whales) == migration.sound.whales.size
+  expect outcome.whales_at_sea() == migration.whales_at_sea
+  expect outcome.whales() == opening(seed).season?.whales()
+}
+
+test "a seed's result lists the same pods in the same order, whether it's won or lost" {
+  (aimed, alone) = (played(7, 9 * minute), played(7, 0))
+  [won, lost] = [aimed, alone].map(migration => {
+    var ended = copy migration
+    run(edit ended, minute)
+    result_of(ended)
+  }) else panic("no results")
+
+  expect won.is_won() and not lost.is_won() and won.whales() == lost.whales()
+  expect won.pods.map(pod => (pod.name, pod.whales)) == lost.pods.map(pod => (pod.name, pod.whales))
+}
+
+test "the seventh pod stops the clock as it's counted, and no warning follows" {
+  reading = each(clock(1, 12), clock(1, 0))
+  var migration = last_pod_gathering()
+  run_until(edit migration, now => {
+    var next = copy now
+    next.tick()
+    next.pods.is_empty()
+  })
+
+  wind_clock(edit migration, reading + 1)
+  _ = migration.take_events()
+  expect migration.outcome() is none
+  migration.tick()
+  outcome = result_of(migration)
+  expect outcome.is_won() and outcome.ticks_left == reading
+  run(edit migration, 3 * minute)
+  expect ticks_left(migration) == reading and migration.outcome() == outcome
+  expect migration.take_events() == [:reached_sea("Pod 6", 8)] and migration.pods.is_empty()
+}
+
+test "an empty sound doesn't end a season that has pods to come" {
+  var migration = staged(3, [])
+  run(edit migration, 10)
+  expect migration.pods.is_empty() and migration.outcome() is none
 }

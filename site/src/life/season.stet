@@ -1,9 +1,12 @@
 // A season has seven pods, and nine minutes in which to get them through the sound.
 import random { Rng }
 import ../rules/chart { ticks_per_second }
+import ../rules/sound { Sound }
 import ./events { Warning }
 import ./families
-import ./pod { Family }
+import ./migration
+import ./outcome { Fate, Outcome, PodFate }
+import ./pod { Family, Pod }
 
 pub const pod_count = 7
 
@@ -19,6 +22,7 @@ pub type Season {
   pub readonly families: List<Family>,
   pub readonly pod_ids: List<Int> = [],
   pub readonly ticks_left: Int = head_start + length,
+  pub readonly outcome: Outcome? = none,
 }
   claim @families.size == 7 and @pod_ids.size <= 7 and @ticks_left >= 0
 
@@ -55,13 +59,34 @@ pub fn Season.admit(edit self, id: Int) -> Family {
 }
 
 pub fn Season.tick(edit self) {
-  if @ticks_left > 0 { @ticks_left -= 1 }
+  if @outcome is none and @ticks_left > 0 { @ticks_left -= 1 }
 }
 
 // The warning that's due in this tick.
 pub fn Season.warning(self) -> Warning? {
+  if @outcome is not none { return none }
   if @ticks_left == deep_cold_from + 30 * ticks_per_second { return :deep_cold_soon }
   if @ticks_left == deep_cold_from { return :deep_cold_now }
   if @ticks_left == 60 * ticks_per_second { return :freeze_up_soon }
   none
+}
+
+// Ends the season if there's nothing left to wait for. `pods` are those that are in the sound.
+pub fn Season.conclude(edit self, pods: [Pod], sound: Sound) {
+  if @outcome is not none or (@expects_pod() and @phase() != :freeze_up) { return }
+  if not pods.all(pod => pod.is_together_for_winter(sound)) { return }
+  fates = List.filled_by(pod_count, number => PodFate {
+    name: @families[number].name,
+    whales: @families[number].efforts.size,
+    fate: @fate_of(number, pods),
+  })
+
+  @outcome = Outcome { pods: fates, ticks_left: @ticks_left }
+}
+
+// The sea is the only way out of the sound.
+fn Season.fate_of(self, number: Int, pods: [Pod]) -> Fate {
+  id = @pod_ids.get(number) else return :never_came
+  pod = pods.first_where(pod => pod.id == id) else return :reached_sea
+  :wintering(migration.sea_x - pod.home().x)
 }
