@@ -9,25 +9,29 @@ canvas { position: fixed; inset: 0; width: 100%; height: 100%; touch-action: non
 .focus-ring { position: fixed; inset: 2px; border: 3px solid #9fe4ff; box-shadow: 0 0 0 2px #04122b, inset 0 0 0 2px #04122b; pointer-events: none; }
 
 /* What's laid over the picture lets the pointer through to the ice, except on its controls. */
-.masthead, .cards { position: fixed; inset-inline: 0; display: flex; margin: 0; pointer-events: none; color: #e8f4ff; }
+.masthead, .cards { position: fixed; inset-inline: 0; margin: 0; pointer-events: none; color: #e8f4ff; }
 .masthead button, .cards button { pointer-events: auto; }
 
 .masthead {
-  top: 0; gap: 1.5rem; align-items: flex-start; padding: 0.8rem 1.25rem 2.5rem;
+  top: 0; display: grid; grid-template-columns: 1fr auto auto auto; gap: 0 1.5rem; align-items: center;
+  grid-template-areas: "title season tally toolbar" "goal goal goal goal"; padding: 0.8rem 1.25rem 2.5rem;
   background: linear-gradient(#031028e6, #031028a0 45%, transparent);
 }
-.masthead hgroup { flex: 1; }
-.masthead h1 { margin: 0; font: italic 400 1.7rem/1.2 var(--font-heading); letter-spacing: 0.01em; }
-.masthead hgroup p { margin: 0.15rem 0 0; font-size: 0.9rem; color: #bcd6ee; }
-.masthead .tally { margin: 0; white-space: nowrap; }
-.tally strong { margin-inline-end: 0.4rem; font: 400 1.7rem/1.2 var(--font-heading); color: #fff; }
-.toolbar { display: flex; gap: 0.15rem; }
+.masthead hgroup { display: contents; }
+.masthead h1 { grid-area: title; margin: 0; white-space: nowrap; font: italic 400 1.7rem/1.2 var(--font-heading); letter-spacing: 0.01em; }
+.masthead hgroup p { grid-area: goal; margin: 0.15rem 0 0; font-size: 0.9rem; color: #bcd6ee; }
+.masthead .tally { grid-area: tally; display: flex; flex-wrap: wrap; align-items: baseline; gap: 0 0.6rem; margin: 0; white-space: nowrap; }
+.masthead strong { font: 400 1.7rem/1.2 var(--font-heading); font-variant-numeric: lining-nums tabular-nums; color: #fff; }
+.season, .clock { display: flex; align-items: center; gap: 0.4rem; margin: 0; }
+.season { grid-area: season; justify-self: end; gap: 0.7rem; }
+.clock { color: #9fe4ff; }
+.toolbar { grid-area: toolbar; display: flex; gap: 0.15rem; }
 .toolbar button { color: #d5e9fb; }
 .toolbar button[aria-pressed="true"] { color: #04122b; background: #9fe4ff; }
 .no-gpu { position: fixed; inset: 45% 1rem auto; text-align: center; color: #e8f4ff; }
 
 .cards {
-  bottom: 0; gap: 0.6rem; justify-content: center; padding: 2.5rem 1rem 0.8rem; list-style: none;
+  bottom: 0; display: flex; gap: 0.6rem; justify-content: center; padding: 2.5rem 1rem 0.8rem; list-style: none;
   background: linear-gradient(transparent, #031028b0);
 }
 .cards li { flex: 0 1 21rem; min-width: 0; margin: 0; }
@@ -67,10 +71,19 @@ canvas { position: fixed; inset: 0; width: 100%; height: 100%; touch-action: non
   .about small { font-size: 0.7rem; }
 }
 
+@media (max-width: 960px) {
+  .masthead { column-gap: 1rem; }
+  .masthead h1, .masthead strong { font-size: 1.35rem; }
+  .masthead .tally { column-gap: 0.4rem; font-size: 0.75rem; line-height: 1; }
+  .tally strong { line-height: 1; }
+}
+
 @media (max-width: 720px) {
-  .masthead { flex-wrap: wrap; gap: 0.2rem 1rem; justify-content: space-between; align-items: center; }
-  .masthead hgroup { flex-basis: 100%; }
-  .masthead h1, .tally strong { font-size: 1.35rem; }
+  .masthead {
+    grid-template-columns: 1fr auto auto; gap: 0.1rem 0; padding-inline: 0.75rem;
+    grid-template-areas: "title title season" "goal goal goal" "tally toolbar toolbar";
+  }
+  .masthead hgroup p { font-size: 0.85rem; }
   .cards { display: grid; grid-template-columns: 1fr 1fr; gap: 0.4rem; padding: 2rem 0.5rem 0.5rem; }
   .about small { display: none; }
   .toasts { --toasts-inset: 8rem 0.5rem auto auto; }

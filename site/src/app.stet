@@ -2,13 +2,16 @@
 import browser
 import gpu
 import graphics
+import icons { Icon }
 import widgets/toasts
 import widgets/tooltips
+import ./address
 import ./cards { Cards }
 import ./controls
 import ./draw { draw }
 import ./focus
 import ./input
+import ./life/migration { Mode }
 import ./report { Report }
 import ./voice
 import ./world { World }
@@ -16,6 +19,10 @@ import ./world { World }
 var screen: HTMLCanvasElement? = none
 var has_gpu: Bool? = none
 var latest = Report {}
+var mode = address.mode()
+
+// Each visit has its own migration, unless the address names one.
+var seed = address.seed() else Random.below(1_000_000)
 
 // A browser may take its GPU away, as after a long sleep, and then have none for a while.
 task find_gpu {
@@ -30,16 +37,11 @@ task find_gpu {
   }
 }
 
-// Each visit has its own migration, unless the address names one, as in /?seed=7.
-fn seed() -> Int {
-  URLSearchParams(window.location.search).get("seed")?.to_int() else Random.below(1_000_000)
-}
-
 // The world keeps nothing on the GPU, so it just waits while there's none.
 task play {
   run while @screen is some(canvas)
 
-  var world = World(seed())
+  var world = World(@seed, mode: @mode)
   var last_frame = await Window.next_frame()
   loop {
     now = await Window.next_frame()
@@ -65,6 +67,11 @@ fn tell(edit world: World) {
   }
 }
 
+table goal(mode: Mode) -> Str {
+  :season => "Get seven pods to open water before freeze-up. Press the ice to part the floes."
+  :endless => "Get the pods to open water. Press the ice inside a dotted arc to part the floes."
+}
+
 view Page() {
   <main
     class="dark"
@@ -81,9 +88,17 @@ view Page() {
     <header class="masthead">
       <hgroup>
         <h1>"One Breath to the Next"</h1>
-        <p>"Press the ice to part the floes. A pod can reach any hole inside its dotted arc."</p>
+        <p>{goal(@mode)}</p>
       </hgroup>
-      <p class="tally"><strong>"{@latest.whales_at_sea}"</strong>" reached open water"</p>
+      <div class="season">
+        if @latest.clock is some(clock) {
+          <p class="clock" role="timer" aria-label="Time until freeze-up">
+            <Icon name={icons.snowflake}/>
+            <strong>{clock}</strong>
+          </p>
+        }
+      </div>
+      <p class="tally"><strong>{@latest.tally}</strong>" reached open water"</p>
       <controls.Toolbar/>
     </header>
     <Cards pods={@latest.pods}/>

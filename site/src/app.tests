@@ -277,6 +277,10 @@ fn is_under_ice(at: Vec2, world: World) -> Bool {
 
 fn brightness(color: TestColor) -> Int { color.r + color.g + color.b }
 
+fn season_total(seed: Int) -> Int {
+  Migration(seed, mode: :season).season?.whales() else panic("no season")
+}
+
 test "each pod has a card, in order from west to east" {
   set_time_limit(10m)
   tab = open_sound()
@@ -285,7 +289,7 @@ test "each pod has a card, in order from west to east" {
   expect tab.texts(css(".pod small")) == pods.map(pod => pod.range)
   expect tab.texts(css(".pod .doing")) == pods.map(pod => pod.status)
   expect tab.count(css(".lungs")) == pods.sum(pod => pod.lungs.size)
-  expect tab.texts(css(".tally strong")) == ["0"]
+  expect tab.texts(css(".tally strong")) == ["0 of {season_total(1)}"]
 }
 
 test "an address names its migration, whatever else has been added to it" {
@@ -318,7 +322,7 @@ test "pausing stops the pods, and so does the guide" {
 
 test "a pod that reaches the sea is announced and counted" {
   set_time_limit(20m)
-  var migration = Migration(1), notice: Text? = none
+  var migration = Migration(1, mode: :season), notice: Text? = none
   while migration.whales_at_sea == 0 {
     migration.tick()
     for event in migration.take_events() { notice = report.notice(event) }
@@ -328,7 +332,7 @@ test "a pod that reaches the sea is announced and counted" {
   tab.set_frame_rate(4)
   tab.click("Fast forward")
   skip(tab, Duration.from_ms((migration.ticks - 240) * 25) + 500ms)
-  expect tab.texts(css(".tally strong")) == ["{migration.whales_at_sea}"]
+  expect tab.texts(css(".tally strong")) == ["{migration.whales_at_sea} of {season_total(1)}"]
   expect tab.is_visible(notice else panic("no notice"))
 }
 

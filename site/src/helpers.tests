@@ -33,7 +33,7 @@ pub fn is_pool(color: TestColor) -> Bool {
 
 // The same world as the page's, which says where to look for what moves.
 pub fn twin_after(time: Duration, seed: Int = 1) -> World {
-  var world = World(seed)
+  var world = World(seed, mode: :season)
   for _ in 0..time.ms() / 100 { world.run(0.1) }
   world
 }

@@ -7,14 +7,25 @@ import ./rules/hole { News }
 import ./rules/sound { Sound }
 import ./rules/whale { Whale, full_lungs }
 
-pub data Report { whales_at_sea: Int = 0, pods: List<PodReport> = [] }
+// An endless migration has no `clock`.
+pub data Report { tally: Text = "0", clock: Text? = none, pods: List<PodReport> = [] }
 pub data PodReport { key id: Int, name: Text, range: Text, status: Text, lungs: List<Lungs> }
 pub data Lungs { key id: Int, percent: Int, is_breathing: Bool, is_calf: Bool }
 
 // The pods are listed from west to east, as they are in the picture.
 pub fn of(migration: Migration) -> Report {
   pods = migration.pods.sorted_by(pod => pod.home().x).map(pod => of_pod(pod, migration.sound))
-  Report { whales_at_sea: migration.whales_at_sea, pods }
+  season = migration.season else return Report { tally: "{migration.whales_at_sea}", pods }
+  Report {
+    tally: "{migration.whales_at_sea} of {season.whales()}",
+    clock: clock(season.ticks_left),
+    pods,
+  }
+}
+
+fn clock(ticks: Int) -> Text {
+  seconds = ticks.ceil_div(chart.ticks_per_second)
+  "{seconds / 60}:{(seconds % 60).zero_pad(2)}"
 }
 
 fn of_pod(pod: Pod, sound: Sound) -> PodReport {

@@ -110,3 +110,12 @@ test "a card says that its pod is wintering, and whether its scouts are home" {
     "Wintering at this hole.",
   ]
 }
+
+test clock {
+  5400 => "9:00"
+  5391 => "9:00"
+  5390 => "8:59"
+  720  => "1:12"
+  1    => "0:01"
+  0    => "0:00"
+}

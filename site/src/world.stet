@@ -1,8 +1,9 @@
 // The migration, and all that moves on the screen because of it.
 import shading { Vec2 }
 import ./life/events { Event }
-import ./life/migration { Migration }
+import ./life/migration { Migration, Mode }
 import ./life/meters
+import ./life/season
 import ./picture/bodies { Body }
 import ./picture/camera { Camera }
 import ./picture/effects { Effects }
@@ -32,11 +33,9 @@ pub type World {
 }
 
 // The world has a head start, so that its first picture already has tracks in it.
-const head_start: F32 = 24
-
-pub fn World.new(seed: Int) -> World {
-  var world = World { migration: Migration(seed) }
-  world.run(head_start)
+pub fn World.new(seed: Int, mode: Mode = :endless) -> World {
+  var world = World { migration: Migration(seed, mode: mode) }
+  world.run(meters.seconds(season.head_start))
   world.events.clear()
   world
 }

@@ -1,0 +1,9 @@
+// What the address asks for: /?seed=7 names a migration, and /?endless has no season.
+import browser
+import ./life/migration { Mode }
+
+fn query() -> URLSearchParams { URLSearchParams(window.location.search) }
+
+pub fn mode() -> Mode { if query().has("endless") { :endless } else { :season } }
+
+pub fn seed() -> Int? { try query().get("seed")?.to_int() }
