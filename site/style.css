@@ -21,7 +21,7 @@ canvas { position: fixed; inset: 0; width: 100%; height: 100%; touch-action: non
 .masthead h1 { grid-area: title; margin: 0; white-space: nowrap; font: italic 400 1.7rem/1.2 var(--font-heading); letter-spacing: 0.01em; }
 .masthead hgroup p { grid-area: goal; margin: 0.15rem 0 0; font-size: 0.9rem; color: #bcd6ee; }
 .masthead .tally { grid-area: tally; display: flex; flex-wrap: wrap; align-items: baseline; gap: 0 0.6rem; margin: 0; white-space: nowrap; }
-.masthead strong { font: 400 1.7rem/1.2 var(--font-heading); font-variant-numeric: lining-nums tabular-nums; color: #fff; }
+.tally strong, .clock strong { font: 400 1.7rem/1.2 var(--font-heading); font-variant-numeric: lining-nums tabular-nums; color: #fff; }
 .season, .clock { display: flex; align-items: center; gap: 0.4rem; margin: 0; }
 .season { grid-area: season; justify-self: end; gap: 0.7rem; }
 .clock { color: #9fe4ff; }
@@ -52,13 +52,22 @@ canvas { position: fixed; inset: 0; width: 100%; height: 100%; touch-action: non
 .lungs.breathing span { background: #fff; opacity: 1; }
 .lungs.calf { height: 65%; }
 
-.guide, .toast { border-color: #ffffff24; background: #071a3a; }
+.guide, .result, .toast { border-color: #ffffff24; background: #071a3a; }
 .guide { width: 38rem; pointer-events: auto; }
-.guide h2 { font: italic 400 1.4rem/1.3 var(--font-heading); }
+.guide h2, .result h2 { font: italic 400 1.4rem/1.3 var(--font-heading); }
 .guide p { margin-block: 0.75rem; color: inherit; }
 .guide dt { color: #9fe4ff; }
 .guide dl:not(.shortcuts) { display: grid; grid-template-columns: max-content 1fr; gap: 0.4rem 1rem; font-size: 0.9rem; }
 .guide dd { margin: 0; }
+
+.result { width: 32rem; pointer-events: auto; }
+.result h2 { outline: none; }
+.result .spare { margin: 0.3rem 0 0; color: #9fe4ff; }
+.result ol { margin: 0.75rem 0 0; padding: 0; list-style: none; font-size: 0.9rem; }
+.result li { display: flex; flex-wrap: wrap; justify-content: space-between; align-items: baseline; gap: 0 1rem; margin: 0; padding-block: 0.3rem; border-top: 1px solid #ffffff1c; }
+.result strong { font: italic 400 1.05rem/1.3 var(--font-heading); }
+.result .fate { color: #bcd6ee; }
+.result .safe .fate { color: #a5f5d5; }
 
 .toasts { --toasts-inset: 4.5rem 1rem auto auto; }
 
@@ -73,7 +82,7 @@ canvas { position: fixed; inset: 0; width: 100%; height: 100%; touch-action: non
 
 @media (max-width: 960px) {
   .masthead { column-gap: 1rem; }
-  .masthead h1, .masthead strong { font-size: 1.35rem; }
+  .masthead h1, .tally strong, .clock strong { font-size: 1.35rem; }
   .masthead .tally { column-gap: 0.4rem; font-size: 0.75rem; line-height: 1; }
   .tally strong { line-height: 1; }
 }
@@ -87,4 +96,14 @@ canvas { position: fixed; inset: 0; width: 100%; height: 100%; touch-action: non
   .cards { display: grid; grid-template-columns: 1fr 1fr; gap: 0.4rem; padding: 2rem 0.5rem 0.5rem; }
   .about small { display: none; }
   .toasts { --toasts-inset: 8rem 0.5rem auto auto; }
+}
+
+@media (max-height: 480px) {
+  .result { padding: 0.7rem 1.25rem; }
+  .result h2 { font-size: 1.2rem; }
+  .result .spare { margin: 0; }
+  .result ol { margin-top: 0.3rem; font-size: 0.85rem; }
+  .result li { padding-block: 0.1rem; }
+  .result strong { font-size: 0.95rem; }
+  .result footer { margin-top: 0.4rem; }
 }

@@ -13,6 +13,7 @@ import ./focus
 import ./input
 import ./life/migration { Mode }
 import ./report { Report }
+import ./result { Result }
 import ./voice
 import ./world { World }
 
@@ -60,6 +61,8 @@ task play {
 }
 
 fn tell(edit world: World) {
+  // The result takes the pointer and the keys, so the picture may never hear them let go.
+  if @latest.outcome is none and world.migration.outcome() is not none { input.drop_presses() }
   @latest = report.of(world.migration)
   for event in world.take_events() {
     voice.play(event)
@@ -91,6 +94,7 @@ view Page() {
         <p>{goal(@mode)}</p>
       </hgroup>
       <div class="season">
+        if @latest.outcome is some(outcome) { <Result outcome={outcome}/> }
         if @latest.clock is some(clock) {
           <p class="clock" role="timer" aria-label="Time until freeze-up">
             <Icon name={icons.snowflake}/>

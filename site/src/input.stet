@@ -74,6 +74,11 @@ pub fn cancel(event: PointerEvent) {
 
 pub fn leave() { (@pointer, @grip) = (none, :loose) }
 
+pub fn drop_presses() {
+  (@pointers, @taps) = (gestures.Pointers.new(), [])
+  leave()
+}
+
 pub fn turn_wheel(event: PointerEvent) {
   event.prevent_default()
   move_camera(gestures.wheel(event, always_zooms: true), event)

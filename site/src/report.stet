@@ -1,14 +1,21 @@
 // What the page says about the migration, in words and figures.
 import ./life/events { Event }
 import ./life/migration { Migration }
+import ./life/outcome { Fate, Outcome }
 import ./life/pod { Pod }
 import ./rules/chart { Point }
 import ./rules/hole { News }
 import ./rules/sound { Sound }
 import ./rules/whale { Whale, full_lungs }
 
-// An endless migration has no `clock`.
-pub data Report { tally: Text = "0", clock: Text? = none, pods: List<PodReport> = [] }
+// An endless migration has no `clock`, and never an `outcome`.
+pub data Report {
+  tally: Text = "0",
+  clock: Text? = none,
+  outcome: Outcome? = none,
+  pods: List<PodReport> = [],
+}
+
 pub data PodReport { key id: Int, name: Text, range: Text, status: Text, lungs: List<Lungs> }
 pub data Lungs { key id: Int, percent: Int, is_breathing: Bool, is_calf: Bool }
 
@@ -19,6 +26,7 @@ pub fn of(migration: Migration) -> Report {
   Report {
     tally: "{migration.whales_at_sea} of {season.whales()}",
     clock: clock(season.ticks_left),
+    outcome: season.outcome,
     pods,
   }
 }
@@ -99,6 +107,26 @@ fn whole_meters(distance: Int, range: Int) -> Int {
 }
 
 fn age(news: News) -> Text { "{news.age / chart.ticks_per_second} s" }
+
+pub fn headline(outcome: Outcome) -> Text {
+  "{outcome.whales_at_sea()} of {outcome.whales()} whales reached open water"
+}
+
+pub fn time_to_spare(outcome: Outcome) -> Text? {
+  if outcome.is_won() {
+    "Every pod is out, with {clock(outcome.ticks_left)} to spare."
+  } else {
+    none
+  }
+}
+
+pub fn fate(of_pod: Fate) -> Text {
+  match of_pod {
+    :reached_sea => "reached open water"
+    :wintering(distance) => "wintering {(distance + 50) / 100} m west of the sea"
+    :never_came => "never entered the sound"
+  }
+}
 
 pub fn notice(event: Event) -> Text? {
   match event {

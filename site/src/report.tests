@@ -1,4 +1,5 @@
 import random
+import ./life/outcome { PodFate }
 import ./life/pod { Family }
 import ./rules/hole
 
@@ -118,4 +119,41 @@ test clock {
   720  => "1:12"
   1    => "0:01"
   0    => "0:00"
+}
+
+test "a lost season's result counts the whales at sea, and has no time to spare" {
+  pods: List<(Int, Fate)> = [
+    (6, :reached_sea),
+    (7, :reached_sea),
+    (5, :reached_sea),
+    (8, :wintering(8000)),
+    (6, :wintering(21_000)),
+    (7, :never_came),
+    (8, :never_came),
+  ]
+
+  outcome = Outcome {
+    pods: pods.map(((whales, end)) => PodFate { name: "Test", whales, fate: end }),
+    ticks_left: 0,
+  }
+
+  expect headline(outcome) == "18 of 47 whales reached open water"
+  expect time_to_spare(outcome) is none
+  expect outcome.pods[2..6].map(pod => fate(pod.fate)) == [
+    "reached open water",
+    "wintering 80 m west of the sea",
+    "wintering 210 m west of the sea",
+    "never entered the sound",
+  ]
+}
+
+test "a won season's result has the time to spare, even if that's none" {
+  (ticks_left, reading) = each((720, "1:12"), (0, "0:00"))
+  outcome = Outcome { pods: [PodFate { name: "Test", whales: 6, fate: :reached_sea }], ticks_left }
+  expect time_to_spare(outcome) == "Every pod is out, with {reading} to spare."
+}
+
+test fate {
+  :wintering(4049) => "wintering 40 m west of the sea"
+  :wintering(4050) => "wintering 41 m west of the sea"
 }

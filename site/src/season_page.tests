@@ -71,3 +71,60 @@ test "the endless migration has no clock, and seed 7 gets 54 out in 20 minutes" 
   pass(tab, 5m)
   expect tally(tab) == "54" and tab.count(css(".clock")) == 0 and tab.count(css("dialog")) == 0
 }
+
+// ## The result
+
+// With no presses, seed 7's season is at 0:01, and goes at ordinary speed.
+fn near_freeze_up() -> BrowserTab {
+  tab = open("/?seed=7")
+  tab.press("f")
+  pass(tab, 134_750ms)
+  tab.press("f")
+  expect clock(tab) == "0:01" and not has_result(tab)
+  tab
+}
+
+fn has_result(tab: BrowserTab) -> Bool { tab.is_visible(css(".result")) }
+
+fn wait_for_result(tab: BrowserTab) { expect becomes_true(1m, () => has_result(tab)) }
+
+fn result_lines(tab: BrowserTab) -> List<Text> { tab.texts(css(".result :is(h2, p, li)")) }
+
+const left_alone: List<Text> = [
+  "15 of 46 whales reached open water",
+  "Aurora pod, 7 whales: reached open water",
+  "Lantern pod, 6 whales: wintering 90 m west of the sea",
+  "Ivory pod, 8 whales: reached open water",
+  "Hoarfrost pod, 7 whales: wintering 47 m west of the sea",
+  "Solstice pod, 6 whales: wintering 210 m west of the sea",
+  "Canary pod, 7 whales: never entered the sound",
+  "Polaris pod, 5 whales: never entered the sound",
+]
+
+test "the result lists the pods, and a mouse, a finger or the keys close it and bring it back" {
+  set_time_limit(20m)
+  tab = near_freeze_up()
+  wait_for_result(tab)
+  expect result_lines(tab) == left_alone and clock(tab) == "0:00" and tally(tab) == "15 of 46"
+  expect tab.texts(css(".pod .doing")) == List.filled(3, "Wintering at this hole.")
+
+  tab.press("escape")
+  pass(tab, 10s)
+  expect not has_result(tab)
+  tab.press("tab")
+  expect tab.is_focused("Result")
+  tab.press("enter")
+  expect result_lines(tab) == left_alone
+  tab.press("tab")
+  expect tab.is_focused("Watch")
+  tab.press("space")
+  expect not has_result(tab)
+
+  for is_finger in [false, true] {
+    for label in ["Result", "Watch"] {
+      wait(1s)
+      if is_finger { tab.tap(label) } else { tab.click(label) }
+      expect result_lines(tab) == if label == "Result" { left_alone } else { [] }
+    }
+  }
+}

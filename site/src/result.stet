@@ -1,0 +1,45 @@
+// The season's result. It opens by itself, and can be closed and brought back.
+import widgets/dialog
+import ./focus
+import ./life/outcome { Outcome }
+import ./report
+
+pub view Result(outcome: Outcome) {
+  var is_open = true
+
+  <button class="small primary" on.click={@is_open = true}>"Result"</button>
+  if @is_open { <Summary outcome={outcome} on.close={@is_open = false}/> }
+}
+
+// The player may be pressing the ice as this appears. So a press outside it does nothing, the focus
+// starts on no button, and a click counts only if its press began in here.
+view Summary(outcome: Outcome, on.close) {
+  var was_pressed = false
+
+  // A click that a key makes has no count.
+  fn is_meant(click: PointerEvent) -> Bool { @was_pressed or click.click_count == 0 }
+
+  <dialog.AlertDialog
+    class="result"
+    aria-label="Result"
+    on.pointerdown={
+      focus.notice_pointer()
+      @was_pressed = true
+    }
+    on.close={on.close()}
+  >
+    <h2 tabindex="-1" autofocus>{report.headline(outcome)}</h2>
+    if report.time_to_spare(outcome) is some(text) { <p class="spare">{text}</p> }
+    <ol>
+      for pod in outcome.pods key pod.name {
+        <li class.safe={pod.fate == :reached_sea}>
+          <span><strong>"{pod.name} pod"</strong>", {pod.whales} whales: "</span>
+          <span class="fate">{report.fate(pod.fate)}</span>
+        </li>
+      }
+    </ol>
+    <footer>
+      <button on.click={if is_meant(event) { on.close() }}>"Watch"</button>
+    </footer>
+  </dialog.AlertDialog>
+}
