@@ -1,5 +1,6 @@
 // What the address asks for: /?seed=7 names a migration, and /?endless has no season.
 import browser
+import router
 import ./life/migration { Mode }
 
 fn query() -> URLSearchParams { URLSearchParams(window.location.search) }
@@ -7,3 +8,8 @@ fn query() -> URLSearchParams { URLSearchParams(window.location.search) }
 pub fn mode() -> Mode { if query().has("endless") { :endless } else { :season } }
 
 pub fn seed() -> Int? { try query().get("seed")?.to_int() }
+
+// An address that names a seed goes on naming the one that's being played.
+pub fn update_seed(next: Int) {
+  if seed() is not none { router.replace("/?seed={next}") }
+}

@@ -23,7 +23,10 @@ var latest = Report {}
 var mode = address.mode()
 
 // Each visit has its own migration, unless the address names one.
-var seed = address.seed() else Random.below(1_000_000)
+var seed = address.seed() else random_seed()
+var restarts = 0
+
+fn random_seed() -> Int { Random.below(1_000_000) }
 
 // A browser may take its GPU away, as after a long sleep, and then have none for a while.
 task find_gpu {
@@ -41,6 +44,7 @@ task find_gpu {
 // The world keeps nothing on the GPU, so it just waits while there's none.
 task play {
   run while @screen is some(canvas)
+  restart on @restarts
 
   var world = World(@seed, mode: @mode)
   var last_frame = await Window.next_frame()
@@ -58,6 +62,28 @@ task play {
     draw(world, canvas)
     tell(edit world)
   }
+}
+
+fn start_over() {
+  @restarts += 1
+  @latest.outcome = none
+  controls.reset_pace()
+  input.reset()
+  clear_notices()
+}
+
+// Only its own button takes a toast away early.
+action clear_notices() {
+  queue if running
+
+  for dismiss in document.query_selector_all(".toast button") { await dismiss.click() }
+}
+
+fn start_new_season() {
+  last = copy @seed
+  while @seed == last { @seed = random_seed() }
+  address.update_seed(@seed)
+  start_over()
 }
 
 fn tell(edit world: World) {
@@ -94,7 +120,7 @@ view Page() {
         <p>{goal(@mode)}</p>
       </hgroup>
       <div class="season">
-        if @latest.outcome is some(outcome) { <Result outcome={outcome}/> }
+        if @latest.outcome is some(outcome) { <Result outcome={outcome} on.try_again={start_over()} on.new_season={start_new_season()}/> }
         if @latest.clock is some(clock) {
           <p class="clock" role="timer" aria-label="Time until freeze-up">
             <Icon name={icons.snowflake}/>
@@ -117,7 +143,7 @@ view Picture() {
   <canvas
     role="img"
     tabindex="0"
-    autofocus
+    autofocus={@latest.outcome is none}
     aria-label="A frozen sound seen from above, where belugas swim from one breathing hole to the next. The arrow keys move your hand, and Enter pushes the floes apart."
     on.mount={@screen = element}
     on.pointerdown={input.press(event)}

@@ -24,6 +24,8 @@ var listener = shortcuts.Listener()
 // How many seconds pass in the world for each real one.
 pub live pace: F32 = if @is_paused or @is_explaining { 0 } else if @is_hurrying { 4 } else { 1 }
 
+pub fn reset_pace() { (@is_paused, @is_hurrying) = (false, false) }
+
 pub fn press(key: KeyEvent) {
   if @listener.press(key, commands) is some(choice) and not key.repeat { choose(choice) }
 }

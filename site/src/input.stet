@@ -79,6 +79,11 @@ pub fn drop_presses() {
   leave()
 }
 
+pub fn reset() {
+  drop_presses()
+  (@drags, @watching) = ([], :everything)
+}
+
 pub fn turn_wheel(event: PointerEvent) {
   event.prevent_default()
   move_camera(gestures.wheel(event, always_zooms: true), event)

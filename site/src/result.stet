@@ -4,16 +4,23 @@ import ./focus
 import ./life/outcome { Outcome }
 import ./report
 
-pub view Result(outcome: Outcome) {
+pub view Result(outcome: Outcome, on.try_again, on.new_season) {
   var is_open = true
 
   <button class="small primary" on.click={@is_open = true}>"Result"</button>
-  if @is_open { <Summary outcome={outcome} on.close={@is_open = false}/> }
+  if @is_open {
+    <Summary
+      outcome={outcome}
+      on.close={@is_open = false}
+      on.try_again={on.try_again()}
+      on.new_season={on.new_season()}
+    />
+  }
 }
 
 // The player may be pressing the ice as this appears. So a press outside it does nothing, the focus
 // starts on no button, and a click counts only if its press began in here.
-view Summary(outcome: Outcome, on.close) {
+view Summary(outcome: Outcome, on.close, on.try_again, on.new_season) {
   var was_pressed = false
 
   // A click that a key makes has no count.
@@ -40,6 +47,8 @@ view Summary(outcome: Outcome, on.close) {
     </ol>
     <footer>
       <button on.click={if is_meant(event) { on.close() }}>"Watch"</button>
+      <button on.click={if is_meant(event) { on.new_season() }}>"New season"</button>
+      <button class="primary" on.click={if is_meant(event) { on.try_again() }}>"Try again"</button>
     </footer>
   </dialog.AlertDialog>
 }

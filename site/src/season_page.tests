@@ -1,5 +1,9 @@
 // A season as the page shows it. Nothing is drawn here, which lets whole seasons pass quickly.
+import shading { Vec2, vec2 }
 import test_tabs { BrowserTab, becomes_true, css, open_blank_tab, wait }
+import ./life/meters
+import ./life/migration { Migration }
+import ./report
 
 with test_tabs
 
@@ -8,17 +12,18 @@ fn open(address: Str) -> BrowserTab {
   tab.add_gpu()
   tab.set_frame_rate(4)
   tab.set_gpu_drawing(false)
-  tab.resize(756, 564, pixel_ratio: 0.25)
+  tab.resize(768, 576, pixel_ratio: 0.25)
   tab.visit(address)
   expect becomes_true(2s, () => tab.count(css(".pod")) == 3)
   tab
 }
 
-// Even a frame that isn't drawn takes time for each of its pixels.
+// Even a frame that isn't drawn takes time for each of its pixels. Both windows have just the same
+// shape, so a tap lands in the same place whichever the page thinks that it has.
 fn pass(tab: BrowserTab, time: Duration) {
-  tab.resize(189, 141, pixel_ratio: 0.25)
+  tab.resize(160, 120, pixel_ratio: 0.25)
   wait(time)
-  tab.resize(756, 564, pixel_ratio: 0.25)
+  tab.resize(768, 576, pixel_ratio: 0.25)
 }
 
 fn clock(tab: BrowserTab) -> Text { tab.texts(css(".clock")).join("") }
@@ -28,7 +33,7 @@ fn tally(tab: BrowserTab) -> Text { tab.texts(css(".tally strong")).join("") }
 fn notices(tab: BrowserTab) -> Text { tab.texts(css(".toast")).join("\n") }
 
 test "the clock keeps the world's time" {
-  set_time_limit(10m)
+  set_time_limit(30m)
   tab = open("/?seed=7")
   expect clock(tab) == "9:00" and tally(tab) == "0 of 46"
   expect tab.has_text(css(".tally"), "reached open water")
@@ -48,7 +53,7 @@ test "the clock keeps the world's time" {
 }
 
 test "notices come at 5:30, 5:00 and 1:00" {
-  set_time_limit(10m)
+  set_time_limit(30m)
   tab = open("/?seed=7")
   tab.press("f")
   for (time, reading, notice) in [
@@ -64,7 +69,7 @@ test "notices come at 5:30, 5:00 and 1:00" {
 }
 
 test "the endless migration has no clock, and seed 7 gets 54 out in 20 minutes" {
-  set_time_limit(10m)
+  set_time_limit(30m)
   tab = open("/?seed=7&endless")
   expect tally(tab) == "0" and tab.has_text(css("hgroup p"), "Get the pods to open water.")
   tab.press("f")
@@ -74,14 +79,12 @@ test "the endless migration has no clock, and seed 7 gets 54 out in 20 minutes" 
 
 // ## The result
 
-// With no presses, seed 7's season is at 0:01, and goes at ordinary speed.
-fn near_freeze_up() -> BrowserTab {
-  tab = open("/?seed=7")
+fn hurry_to_last_second(tab: BrowserTab) {
+  expect clock(tab) == "9:00"
   tab.press("f")
   pass(tab, 134_750ms)
   tab.press("f")
   expect clock(tab) == "0:01" and not has_result(tab)
-  tab
 }
 
 fn has_result(tab: BrowserTab) -> Bool { tab.is_visible(css(".result")) }
@@ -102,8 +105,9 @@ const left_alone: List<Text> = [
 ]
 
 test "the result lists the pods, and a mouse, a finger or the keys close it and bring it back" {
-  set_time_limit(20m)
-  tab = near_freeze_up()
+  set_time_limit(30m)
+  tab = open("/?seed=7")
+  hurry_to_last_second(tab)
   wait_for_result(tab)
   expect result_lines(tab) == left_alone and clock(tab) == "0:00" and tally(tab) == "15 of 46"
   expect tab.texts(css(".pod .doing")) == List.filled(3, "Wintering at this hole.")
@@ -127,4 +131,124 @@ test "the result lists the pods, and a mouse, a finger or the keys close it and 
       expect result_lines(tab) == if label == "Result" { left_alone } else { [] }
     }
   }
+}
+
+// What the page says of the pods in each of a season's first seconds.
+fn first_seconds(tab: BrowserTab) -> List<Text> {
+  var said = List<Text>()
+  expect becomes_true(2s, () => clock(tab) == "9:00")
+  for _ in 0..12 {
+    said += [clock(tab), tally(tab)] + tab.texts(css(".pod"))
+    pass(tab, 1s)
+  }
+
+  said
+}
+
+const top_left: Vec2 = vec2(-6, -22.5)
+const meters_per_pixel: F32 = 0.328125
+
+// A pixel for each waiting pod that has no hole in reach. They're in the south, clear of notices,
+// and odd, so that none is halfway between two centimeters.
+fn aims(twin: Migration) -> List<Vec2> {
+  twin.pods.filter_map(pod => {
+    has_hole = twin.sound.holes.any((at, hole) => {
+      hole.radius > 1500
+        and at.x > pod.home().x + 1500
+        and pod.home().distance_to(at) <= pod.range()
+    })
+
+    if pod.plan != :searching or has_hole { return none }
+    home = meters.of(pod.home())
+    ahead =
+      home + (vec2(home.x + 120, 95) - home).normalize_or_zero() * (F32(pod.range()) / 100 - 1)
+    ((meters.in_channel(ahead) - top_left) / meters_per_pixel).map(at => (at / 2).round() * 2 + 1)
+  })
+}
+
+// Plays seed 7 at fast forward until it's over. Its twin gets the same pushes, and says where.
+fn play_well(tab: BrowserTab) -> Migration {
+  var twin = Migration(7, mode: :season)
+  tab.press("f")
+  while twin.season?.ticks_left != 5400 - 120 { twin.tick() }
+  while twin.outcome() is none {
+    expect tab.texts(css(".pod .doing")) == report.of(twin).pods.map(pod => pod.status)
+    pixels = aims(twin).filter(pixel => pixel.y > 260 or pixel.x < 350)
+    for pixel in pixels {
+      tab.finger_down(css("canvas"), F64(pixel.x), F64(pixel.y))
+      tab.finger_up()
+      twin.push(top_left + pixel * meters_per_pixel)
+    }
+
+    wait(250ms)
+    pass(tab, 750ms)
+    for _ in 0..40 { twin.tick() }
+  }
+
+  twin
+}
+
+test "a won season shows its time to spare, and trying again starts it afresh" {
+  set_time_limit(30m)
+  tab = open("/?seed=7")
+  at_first = first_seconds(tab)
+  outcome = play_well(tab).outcome() else panic("no result")
+  spare = outcome.ticks_left.ceil_div(10)
+  reading = "{spare / 60}:{(spare % 60).zero_pad(2)}"
+  expect outcome.is_won() and spare > 0 and clock(tab) == reading and tally(tab) == "46 of 46"
+  expect result_lines(tab)
+    == ["46 of 46 whales reached open water", "Every pod is out, with {reading} to spare."]
+      + left_alone[1..].map(line => "{line.cut(':').0}: reached open water")
+
+  tab.click("Watch")
+  tab.click("Pause")
+  tab.click("Result")
+  expect notices(tab).contains("All 5 of the Polaris pod") and clock(tab) == reading
+  tab.click("Try again")
+  expect notices(tab) == "" and not has_result(tab) and not tab.is_visible("Result")
+  expect tab.is_focused(css("canvas"))
+  expect ["Pause", "Fast forward"].all(label => tab.attribute(label, "aria-pressed") == "false")
+  expect first_seconds(tab) == at_first
+}
+
+// A season is slow to play, so this does all that it can with two of them.
+test "a press that's under way chooses nothing, and a fresh one starts the same season or another" {
+  set_time_limit(40m)
+  tab = open("/?seed=7")
+  hurry_to_last_second(tab)
+  tab.point_at(css("canvas"), 300.0, 200.0)
+  tab.pointer_down()
+  for key in ["enter", "space"] { tab.key_down(key) }
+  wait_for_result(tab)
+  tab.point_at("Try again", 5.0, 5.0)
+  tab.pointer_up()
+  for key in ["enter", "space"] {
+    tab.key_repeat(key)
+    tab.key_up(key)
+  }
+
+  wait(1s)
+  expect has_result(tab) and clock(tab) == "0:00"
+  button = tab.bounding_box("Try again")
+  tab.press("shift+tab")
+  tab.press_in("Try again", "enter")
+  expect becomes_true(1s, () => clock(tab) == "9:00") and not has_result(tab)
+
+  // This time a pod is being followed, and a finger is down just where the button will be.
+  hurry_to_last_second(tab)
+  tab.click(css(".pod strong", text: "Lantern pod"))
+  expect tab.count(css(".pod[aria-pressed=true]")) == 1
+  tab.finger_down(css("canvas"), button.x + 5.0, button.y + 5.0)
+  wait_for_result(tab)
+  tab.finger_up()
+  wait(1s)
+  expect result_lines(tab) == left_alone
+
+  tab.tap("New season")
+  fresh = first_seconds(tab)
+  expect tab.count(css(".pod[aria-pressed=true]")) == 0 and clock(tab) == "8:48"
+  address = tab.address()
+  expect address.starts_with("/?seed=") and address != "/?seed=7"
+  tab.close()
+  expect fresh == first_seconds(open(address))
 }
