@@ -60,6 +60,10 @@ canvas { position: fixed; inset: 0; width: 100%; height: 100%; touch-action: non
 .guide dl:not(.shortcuts) { display: grid; grid-template-columns: max-content 1fr; gap: 0.4rem 1rem; font-size: 0.9rem; }
 .guide dd { margin: 0; }
 
+/* The button has the focus, and would otherwise scroll the top of the guide out of sight. */
+.guide footer { position: sticky; bottom: 0; pointer-events: none; }
+.guide footer button { pointer-events: auto; box-shadow: 0 0 0.6rem 0.4rem #071a3a; }
+
 .result { width: 32rem; pointer-events: auto; }
 .result h2 { outline: none; }
 .result .spare { margin: 0.3rem 0 0; color: #9fe4ff; }

@@ -129,7 +129,7 @@ view Page() {
         }
       </div>
       <p class="tally"><strong>{@latest.tally}</strong>" reached open water"</p>
-      <controls.Toolbar/>
+      <controls.Toolbar mode={@mode}/>
     </header>
     <Cards pods={@latest.pods}/>
     <focus.Ring/>

@@ -4,6 +4,7 @@ import widgets/dialog
 import widgets/shortcuts { Command }
 import ./focus
 import ./input
+import ./life/migration { Mode }
 import ./voice
 
 type Choice = pause | hurry | pull_back | listen | explain
@@ -40,7 +41,7 @@ fn choose(choice: Choice) {
   }
 }
 
-pub view Toolbar() {
+pub view Toolbar(mode: Mode) {
   <div class="toolbar">
     <Tool choice={:pause} icon={icons.pause} is_on={@is_paused}/>
     <Tool choice={:hurry} icon={icons.fast_forward} is_on={@is_hurrying}/>
@@ -48,7 +49,7 @@ pub view Toolbar() {
     <Tool choice={:listen} icon={icons.volume_2} is_on={voice.is_on}/>
     <Tool choice={:explain} icon={icons.circle_question_mark}/>
   </div>
-  if @is_explaining { <Guide/> }
+  if @is_explaining { <Guide mode={mode}/> }
 }
 
 view Tool(choice: Choice, icon: icons.Drawing, is_on: Bool? = none) {
@@ -66,7 +67,7 @@ view Tool(choice: Choice, icon: icons.Drawing, is_on: Bool? = none) {
   </button>
 }
 
-view Guide() {
+view Guide(mode: Mode) {
   // The page doesn't hear a press in a dialog, which gives the focus back when it closes.
   <dialog.Dialog
     class="guide"
@@ -78,6 +79,26 @@ view Guide() {
     <p>
       "Press the ice to open a hole, and hold to widen it. The ring round your hand is your strength. "
       "Holes freeze unless whales keep using them, and the tide cracks a few of its own."
+    </p>
+    <p>
+      "A season gives you nine minutes to get seven pods out. "
+      "When 5:00 is left, the deep cold begins: the tide cracks no more holes, "
+      "and a push costs twice the strength. "
+      "At 0:00 comes freeze-up, and the ice won't move. A pod that's under way may still get through, "
+      "but the rest winter where they are."
+    </p>
+    <p>
+      match mode {
+        :season => {
+          "For pods that keep coming, and no clock, play "
+          <a href="/?endless">"the endless migration"</a>
+        }
+        :endless => {
+          "This is the endless migration, which has no clock. To race one, play "
+          <a href="/">"a season"</a>
+        }
+      }
+      "."
     </p>
     <dl>
       <dt>"Dotted arc"</dt>
@@ -103,7 +124,7 @@ view Guide() {
     </p>
     <shortcuts.Sheet commands={commands}/>
     <footer>
-      <button class="primary" on.click={@is_explaining = false}>"Back to the ice"</button>
+      <button class="primary" autofocus on.click={@is_explaining = false}>"Back to the ice"</button>
     </footer>
   </dialog.Dialog>
 }

@@ -34,3 +34,22 @@ test "under the dotted arc, the guide says which holes a pod will go to" {
   expect tab.texts(css(".guide dd"))[0]
     .ends_with("It goes only to the sea, or to a hole at least 6 m nearer the sea.")
 }
+
+test "the guide explains the season, and links each way of playing to the other" {
+  tab = open_tab("/?seed=7")
+  expect tab.has_text(css("hgroup p"), "before freeze-up")
+  tab.click("Guide")
+  for words in ["nine minutes to get seven pods out", "deep cold", "freeze-up"] {
+    expect tab.has_text(css(".guide"), words)
+  }
+
+  expect tab.is_focused("Back to the ice")
+  tab.click("the endless migration")
+  expect tab.address() == "/?endless" and not tab.has_text(css("hgroup p"), "before freeze-up")
+  tab.click("Guide")
+  tab.click("a season")
+  expect tab.address() == "/" and tab.has_text(css("hgroup p"), "before freeze-up")
+  expect not tab.is_visible(css(".guide"))
+  tab.back()
+  expect tab.address() == "/?endless" and not tab.has_text(css("hgroup p"), "before freeze-up")
+}
