@@ -98,7 +98,11 @@ canvas { position: fixed; inset: 0; width: 100%; height: 100%; touch-action: non
   }
   .masthead hgroup p { font-size: 0.85rem; }
   .cards { display: grid; grid-template-columns: 1fr 1fr; gap: 0.4rem; padding: 2rem 0.5rem 0.5rem; }
-  .about small { display: none; }
+  .pod { padding-block: 0.25rem; }
+  .about { min-width: 0; }
+  .about strong { line-height: 1.05; }
+  .about small, .doing { line-height: 1.1; }
+  .about small { white-space: nowrap; }
   .toasts { --toasts-inset: 8rem 0.5rem auto auto; }
 }
 

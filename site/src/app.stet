@@ -97,7 +97,7 @@ fn tell(edit world: World) {
 }
 
 table goal(mode: Mode) -> Str {
-  :season => "Get seven pods to open water before freeze-up. Press the ice to part the floes."
+  :season  => "Get seven pods to open water before freeze-up. Press the ice to part the floes."
   :endless => "Get the pods to open water. Press the ice inside a dotted arc to part the floes."
 }
 
@@ -120,7 +120,9 @@ view Page() {
         <p>{goal(@mode)}</p>
       </hgroup>
       <div class="season">
-        if @latest.outcome is some(outcome) { <Result outcome={outcome} on.try_again={start_over()} on.new_season={start_new_season()}/> }
+        if @latest.outcome is some(outcome) {
+          <Result outcome={outcome} on.try_again={start_over()} on.new_season={start_new_season()}/>
+        }
         if @latest.clock is some(clock) {
           <p class="clock" role="timer" aria-label="Time until freeze-up">
             <Icon name={icons.snowflake}/>

@@ -2,7 +2,7 @@ import math { tau }
 import random
 import shading { Vec2, direction, vec2 }
 import test_tabs { BrowserTab, TestColor, becomes_true, css, open_blank_tab, open_tab, wait }
-import ./helpers { is_pool, open_sound, redraw, skip, twin_after }
+import ./helpers { as_read, is_pool, open_sound, redraw, skip, twin_after }
 import ./picture/signs { Arc }
 import ./life/migration { Migration }
 import ./picture/beluga
@@ -286,8 +286,8 @@ test "each pod has a card, in order from west to east" {
   tab = open_sound()
   pods = report.of(twin_after(1s).migration).pods
   expect tab.texts(css(".pod strong")) == ["Ivory pod", "Lantern pod", "Aurora pod"]
-  expect tab.texts(css(".pod small")) == pods.map(pod => pod.range)
-  expect tab.texts(css(".pod .doing")) == pods.map(pod => pod.status)
+  expect tab.texts(css(".pod small")) == pods.map(pod => as_read(pod.range))
+  expect tab.texts(css(".pod .doing")) == pods.map(pod => as_read(pod.status))
   expect tab.count(css(".lungs")) == pods.sum(pod => pod.lungs.size)
   expect tab.texts(css(".tally strong")) == ["0 of {season_total(1)}"]
 }
@@ -298,7 +298,7 @@ test "an address names its migration, whatever else has been added to it" {
   tab.visit(each("/?seed=7&utm_source=mail", "/?from=chat&seed=7"))
   skip(tab, 1s)
   pods = report.of(twin_after(1s, seed: 7).migration).pods
-  expect tab.texts(css(".pod small")) == pods.map(pod => pod.range)
+  expect tab.texts(css(".pod small")) == pods.map(pod => as_read(pod.range))
 }
 
 test "pausing stops the pods, and so does the guide" {

@@ -27,6 +27,9 @@ pub fn redraw(tab: BrowserTab) {
   wait(200ms)
 }
 
+// A tab reads a no-break space as a plain one.
+pub fn as_read(text: Str) -> Text { text.replace("\u{a0}", " ") }
+
 pub fn is_pool(color: TestColor) -> Bool {
   color.g > 115 and color.g > color.r + 30 and color.g > color.b - 45
 }

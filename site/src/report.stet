@@ -40,7 +40,7 @@ fn of_pod(pod: Pod, sound: Sound) -> PodReport {
   PodReport {
     id: pod.id,
     name: pod.name,
-    range: "{pod.calf_name} can swim {pod.range() / 100} m",
+    range: "{pod.calf_name} can swim {in_meters(pod.range() / 100)}",
     status: status(pod, sound),
     lungs: pod.members.filter_map(id => sound.whale(id)).map(whale => lungs(whale, pod)),
   }
@@ -93,8 +93,11 @@ fn why_waiting(pod: Pod, sound: Sound) -> Text {
 }
 
 fn distance(pod: Pod, to: Point) -> Text {
-  "{whole_meters(pod.home().distance_to(to), pod.range())} m"
+  in_meters(whole_meters(pod.home().distance_to(to), pod.range()))
 }
+
+// A line never breaks at this space.
+fn in_meters(number: Int) -> Text { "{number}\u{a0}m" }
 
 // A distance reads as farther than the range on the card just when it is.
 fn whole_meters(distance: Int, range: Int) -> Int {
@@ -123,7 +126,7 @@ pub fn time_to_spare(outcome: Outcome) -> Text? {
 pub fn fate(of_pod: Fate) -> Text {
   match of_pod {
     :reached_sea => "reached open water"
-    :wintering(distance) => "wintering {(distance + 50) / 100} m west of the sea"
+    :wintering(distance) => "wintering {in_meters((distance + 50) / 100)} west of the sea"
     :never_came => "never entered the sound"
   }
 }

@@ -27,8 +27,8 @@ fn statuses(distance: Int, growth: hole.Radius) -> List<Text> {
 test "a card follows a pod through a crossing" {
   expect statuses(4450, 0) == [
     "Resting while Tiny nurses.",
-    "Gathering for a crossing of 45 m.",
-    "Crossing 45 m on one breath.",
+    "Gathering for a crossing of 45\u{a0}m.",
+    "Crossing 45\u{a0}m on one breath.",
     "Scouting. No hole is known ahead.",
   ]
 }
@@ -46,11 +46,11 @@ test "a card says when a hole has just been sighted" {
   for at in [home, Point { ..home, x: home.x + 1200 }] { sound.open(at, 6000) }
   pod = Pod(1, family, home, edit sound)
   sound.tick(_ => 0)
-  expect why_waiting(pod, sound) == "A hole has been sighted, 12 m on."
+  expect why_waiting(pod, sound) == "A hole has been sighted, 12\u{a0}m on."
 }
 
 test "a card says when a hole is too far for the calf" {
-  expect statuses(4990, 0).has("The next hole is 50 m on: too far for Tiny.")
+  expect statuses(4990, 0).has("The next hole is 50\u{a0}m on: too far for Tiny.")
 }
 
 test "a card has the calf's range, and each whale's air" {
@@ -59,7 +59,7 @@ test "a card has the calf's range, and each whale's air" {
   pod = Pod(1, family, home, edit sound)
   for _ in 0..50 { sound.tick(_ => 0) }
   card = of_pod(pod, sound)
-  expect card.range == "Tiny can swim 49 m"
+  expect card.range == "Tiny can swim 49\u{a0}m"
   expect card.lungs.map(lungs => (lungs.percent, lungs.is_breathing, lungs.is_calf))
     == [(100, true, false), (100, true, false), (98, false, false), (98, false, true)]
 }
@@ -69,7 +69,7 @@ expect notice(:called(home)) is none
 
 test "a crossing at the very end of the calf's range doesn't read as beyond it" {
   expect statuses(4950, 0)[1..3]
-    == ["Gathering for a crossing of 49 m.", "Crossing 49 m on one breath."]
+    == ["Gathering for a crossing of 49\u{a0}m.", "Crossing 49\u{a0}m on one breath."]
 }
 
 test "a pod that has just seen its hole, open or frozen, isn't said to be chancing it" {
@@ -141,8 +141,8 @@ test "a lost season's result counts the whales at sea, and has no time to spare"
   expect time_to_spare(outcome) is none
   expect outcome.pods[2..6].map(pod => fate(pod.fate)) == [
     "reached open water",
-    "wintering 80 m west of the sea",
-    "wintering 210 m west of the sea",
+    "wintering 80\u{a0}m west of the sea",
+    "wintering 210\u{a0}m west of the sea",
     "never entered the sound",
   ]
 }
@@ -154,6 +154,21 @@ test "a won season's result has the time to spare, even if that's none" {
 }
 
 test fate {
-  :wintering(4049) => "wintering 40 m west of the sea"
-  :wintering(4050) => "wintering 41 m west of the sea"
+  :wintering(4049) => "wintering 40\u{a0}m west of the sea"
+  :wintering(4050) => "wintering 41\u{a0}m west of the sea"
+}
+
+test "no card has a plain space between a number and its m" {
+  set_time_limit(2m)
+  var migration = Migration(each(0..3), mode: :season), distances = 0
+  for _ in 0..6000 {
+    migration.tick()
+    for card in of(migration).pods {
+      distances += Int(card.status.contains("\u{a0}m"))
+      expect card.range.ends_with("\u{a0}m")
+      expect not card.status.words().list().any(word => word == "m" or word == "m.")
+    }
+  }
+
+  expect distances > 100
 }

@@ -1,6 +1,7 @@
 // A season as the page shows it. Nothing is drawn here, which lets whole seasons pass quickly.
 import shading { Vec2, vec2 }
-import test_tabs { BrowserTab, becomes_true, css, open_blank_tab, wait }
+import test_tabs { BoundingBox, BrowserTab, becomes_true, css, open_blank_tab, wait }
+import ./helpers { as_read }
 import ./life/meters
 import ./life/migration { Migration }
 import ./report
@@ -112,6 +113,8 @@ test "the result lists the pods, and a mouse, a finger or the keys close it and 
   expect result_lines(tab) == left_alone and clock(tab) == "0:00" and tally(tab) == "15 of 46"
   expect tab.texts(css(".pod .doing")) == List.filled(3, "Wintering at this hole.")
 
+  for (width, height) in small_windows { expect_result_fits(tab, width, height) }
+  tab.resize(768, 576, pixel_ratio: 0.25)
   tab.press("escape")
   pass(tab, 10s)
   expect not has_result(tab)
@@ -172,7 +175,7 @@ fn play_well(tab: BrowserTab) -> Migration {
   tab.press("f")
   while twin.season?.ticks_left != 5400 - 120 { twin.tick() }
   while twin.outcome() is none {
-    expect tab.texts(css(".pod .doing")) == report.of(twin).pods.map(pod => pod.status)
+    expect tab.texts(css(".pod .doing")) == report.of(twin).pods.map(pod => as_read(pod.status))
     pixels = aims(twin).filter(pixel => pixel.y > 260 or pixel.x < 350)
     for pixel in pixels {
       tab.finger_down(css("canvas"), F64(pixel.x), F64(pixel.y))
@@ -196,6 +199,7 @@ test "a won season shows its time to spare, and trying again starts it afresh" {
   spare = outcome.ticks_left.ceil_div(10)
   reading = "{spare / 60}:{(spare % 60).zero_pad(2)}"
   expect outcome.is_won() and spare > 0 and clock(tab) == reading and tally(tab) == "46 of 46"
+  for (width, height) in small_windows { expect_result_fits(tab, width, height) }
   expect result_lines(tab)
     == ["46 of 46 whales reached open water", "Every pod is out, with {reading} to spare."]
       + left_alone[1..].map(line => "{line.cut(':').0}: reached open water")
@@ -251,4 +255,68 @@ test "a press that's under way chooses nothing, and a fresh one starts the same 
   expect address.starts_with("/?seed=") and address != "/?seed=7"
   tab.close()
   expect fresh == first_seconds(open(address))
+}
+
+// ## Small windows
+
+const small_windows = [(390, 780), (844, 340)]
+
+fn is_inside(box: BoundingBox, outer: BoundingBox) -> Bool {
+  outer.x <= box.x
+    and box.x + box.width <= outer.x + outer.width
+    and outer.y <= box.y
+    and box.y + box.height <= outer.y + outer.height
+}
+
+// All that's in the masthead is in the window, and none of it lies over the rest.
+fn expect_masthead_fits(tab: BrowserTab, width: Int, height: Int) {
+  window = BoundingBox { x: 0.0, y: 0.0, width: F64(width), height: F64(height) }
+  parts = tab.bounding_boxes(css("h1, hgroup p, .season > button, .clock, .tally, .toolbar"))
+  expect tab.is_visible(css(".clock")) and tab.is_visible(css(".tally")) and parts.size >= 5
+  for k, part in parts {
+    expect is_inside(part, window) and not parts[..k].any(other => other.overlaps(part))
+  }
+}
+
+// It needs no scrolling.
+fn expect_result_fits(tab: BrowserTab, width: Int, height: Int) {
+  tab.resize(width, height, pixel_ratio: 0.25)
+  expect_masthead_fits(tab, width, height)
+  result = tab.bounding_box(css(".result"))
+  parts = tab.bounding_boxes(css(".result :is(h2, p, li, button)"))
+  expect is_inside(result, BoundingBox { x: 0.0, y: 0.0, width: F64(width), height: F64(height) })
+  expect parts.size >= 11 and parts.all(part => is_inside(part, result))
+}
+
+test "in a small window, each card shows its calf's range, in no more room than before" {
+  set_time_limit(30m)
+  tab = open("/?seed=7&endless")
+  pass(tab, 500ms)
+  tab.press("f")
+
+  // These were measured a minute apart, when a phone's cards left out the range.
+  for heights in [[184.1, 104.5], [167.0, 137.7], [149.8, 120.5]] {
+    for k, (width, height) in small_windows {
+      tab.resize(width, height, pixel_ratio: 0.25)
+      expect tab.bounding_box(css(".cards")).height <= heights[k]
+      cards = tab.bounding_boxes(css(".pod"))
+      ranges = tab.bounding_boxes(css(".pod small"))
+      expect cards.size >= 3 and tab.texts(css(".pod small")).size == cards.size
+      for place, range in ranges { expect range.width > 80.0 and is_inside(range, cards[place]) }
+    }
+
+    pass(tab, 15s)
+  }
+}
+
+test "in a small window, the clock and the tally are in view, in no more room than before" {
+  set_time_limit(30m)
+  tab = open("/?seed=7")
+  for k, (width, height) in small_windows {
+    tab.resize(width, height, pixel_ratio: 0.25)
+    expect_masthead_fits(tab, width, height)
+
+    // These were measured before there was a clock.
+    expect tab.bounding_box(css(".masthead")).height <= [157.5, 129.1][k]
+  }
 }
