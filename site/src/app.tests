@@ -4,6 +4,7 @@ import shading { Vec2, direction, vec2 }
 import test_tabs { BrowserTab, TestColor, becomes_true, css, open_blank_tab, open_tab, wait }
 import ./helpers { as_read, is_pool, open_sound, redraw, skip, twin_after }
 import ./picture/signs { Arc }
+import ./life/meters
 import ./life/migration { Migration }
 import ./picture/beluga
 import ./picture/bodies { Body }
@@ -269,6 +270,70 @@ test "arcs show each calf's range, the news of each empty hole, a scout's air an
   expect contrasts(tab, Arc { at: hand, radius: 3.76, color: call_gold })
       .count(contrast => contrast > 100)
     >= 30
+}
+
+fn median(numbers: [Int]) -> Int { numbers.sorted()[numbers.size / 2] }
+
+// `blueness` is how far the ice is from gray. The others are how much brighter than it a thing is.
+data Look { blueness: Int, hole: Int, breather: Int, swimmer: Int, arc: Int }
+
+fn look(tab: BrowserTab, world: World) -> Look {
+  tab.set_gpu_drawing(true)
+  wait(500ms)
+  ice = List
+    .filled_by(100, k => vec2(30 + F32(k % 20) * 8, 25 + F32(k / 20) * 20))
+    .filter(at => is_under_ice(at, world))
+    .map(at => color_at(tab, at))
+  water = world.migration.pods.flat_map(
+    pod => List.filled_by(12, k => meters.of(pod.home()) + direction(F32(k) / 2) * 4)
+  )
+  up = world.bodies.filter(body => body.depth == 0 and body.youth == 0)
+  under = world.bodies.filter(body => body.speed > 4 and is_under_ice(body.at, world))
+  [hole, breather, swimmer] = [water, up.map(body => body.at), under.map(body => body.at)].map(
+    places => median(places.map(at => brightness(color_at(tab, at)))) - median(ice.map(brightness))
+  ) else panic("nothing to see")
+  ranges = signs.all(world.migration, world.bodies).filter(arc => arc.radius > 35)
+  Look {
+    blueness: median(ice.map(color => color.b - color.r)),
+    hole,
+    breather,
+    swimmer,
+    arc: median(ranges.flat_map(arc => contrasts(tab, arc))),
+  }
+}
+
+// The page is paused before and after, and its twin keeps up with it.
+fn hurry(tab: BrowserTab, edit twin: World, seconds: Int) {
+  tab.set_gpu_drawing(false)
+  tab.resize(189, 141, pixel_ratio: 0.25)
+  tab.press("p")
+  wait(250ms * seconds)
+  tab.press("p")
+  tab.resize(756, 564)
+  for _ in 0..seconds { twin.run(1) }
+}
+
+test "by day and night, the deep cold grays the ice, and holes, whales and arcs show as well" {
+  set_time_limit(40m)
+  tab = open_sound()
+  for key in ["p", "f"] { tab.press(key) }
+  tab.set_frame_rate(4)
+  skip(tab, 500ms)
+  var world = twin_after(1s), looks = List<Look>()
+
+  // A day lasts four minutes, so these are day and night at 8:37 and 6:37, and at 4:37 and 2:37.
+  for seconds in [22, 120, 120, 120] {
+    hurry(tab, edit world, seconds)
+    looks.push(look(tab, world))
+  }
+
+  for (mild, cold) in [(looks[0], looks[2]), (looks[1], looks[3])] {
+    expect cold.blueness < mild.blueness * 3 / 4
+
+    // The whales are in other places by then, which makes a little difference.
+    expect cold.hole > mild.hole * 9 / 10 and cold.arc > mild.arc * 9 / 10
+    expect cold.breather > mild.breather * 9 / 10 and cold.swimmer > mild.swimmer * 9 / 10
+  }
 }
 
 fn is_under_ice(at: Vec2, world: World) -> Bool {

@@ -16,7 +16,7 @@ import ./world { World }
 pub fn draw(world: World, canvas: HTMLCanvasElement) {
   var frame = Frame.new(canvas)
   view = world.camera.view()
-  scene = Scene(F32(world.time), view, view.size.x / F32(frame.width))
+  scene = Scene(F32(world.time), view, view.size.x / F32(frame.width), cold: world.cold)
   openings = layer(edit frame, scene, (edit pass) => draw_openings(edit pass, world))
   depths =
     layer(edit frame, scene, (edit pass) => draw_depths(edit pass, world, scene), can_blur: true)

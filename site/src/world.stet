@@ -15,7 +15,8 @@ import ./picture/tracks { Tracks }
 pub data Hand { at: Vec2, is_pushing: Bool }
 
 // `unspent` is the time since the rules last ticked, and they've yet to see the `presses`.
-// `has_pushed` is whether they've seen one since that tick.
+// `has_pushed` is whether they've seen one since that tick. `cold` rises to 1.0 as the deep cold
+// sets in.
 pub type World {
   pub readonly migration: Migration,
   pub readonly pools: Pools = Pools(),
@@ -24,6 +25,7 @@ pub type World {
   pub readonly tracks: Tracks = Tracks(),
   pub readonly effects: Effects = Effects(),
   pub readonly time: F64 = 0.0,
+  pub readonly cold: F32 = 0,
   pub camera: Camera = Camera(),
   pub readonly hand: Hand? = none,
   presses: List<Vec2> = [],
@@ -58,6 +60,8 @@ pub fn World.push_at(edit self, at: Vec2) { @presses.push(at) }
 // Springs and steering stay steady only if their steps are short.
 const longest_step: F32 = 0.05
 
+const chill_seconds: F32 = 3
+
 pub fn World.run(edit self, seconds: F32) {
   steps = (seconds / longest_step).ceil().to_int_clamped()
   for _ in 0..steps { @step(seconds / F32(steps)) }
@@ -78,6 +82,7 @@ fn World.step(edit self, seconds: F32) {
     @events.push(event)
   }
 
+  if @migration.phase() != :mild { @cold = min(@cold + seconds / chill_seconds, 1) }
   @pools.follow(@migration.sound, seconds)
   bodies.follow(edit @bodies, @migration.sound, @pools, @camera.east_edge(), seconds)
   @tracks.follow(@bodies, @migration.sound, F32(@time))

@@ -1,4 +1,5 @@
-// How a floe looks: clear blue ice, with a frosted rim, old fractures and drifts of snow.
+// How a floe looks: clear blue ice, with a frosted rim, old fractures and drifts of snow. In the
+// deep cold it turns to steel, and rime grows in from its edges.
 import shading {
   Rgb, Rgba, Vec2, direction, exp, floor, fract, noise, rgb, saturate, smoothstep, vec2,
 }
@@ -10,7 +11,10 @@ import ./water { pool_light }
 
 const clear_ice = rgb(0.002, 0.018, 0.085)
 const cloudy_ice = rgb(0.014, 0.1, 0.3)
+const clear_steel = rgb(0.005, 0.016, 0.045)
+const cloudy_steel = rgb(0.04, 0.08, 0.17)
 const frost = rgb(0.25, 0.55, 0.95)
+const rime = rgb(0.6, 0.76, 1)
 const snow = rgb(0.4, 0.6, 0.95)
 
 const clarity: F32 = 0.6
@@ -47,7 +51,9 @@ pub fn color_at(floe: Floe, at: Vec2, opening: Opening, below: Rgb, scene: Scene
 fn surface(floe: Floe, on_sheet: Vec2, inside: F32, opening: Opening, scene: Scene) -> Rgb {
   mottle = rough(on_sheet * 0.09)
   cloud = saturate(mottle * 1.3 - 0.6 + floe.grain * 0.35 + exp(-inside * 0.7) * 0.25)
-  body = clear_ice.mix(cloudy_ice, cloud) + frost * flaws(on_sheet + floe.grain * 90)
+  body = clear_ice.mix(cloudy_ice, cloud).mix(clear_steel.mix(cloudy_steel, cloud), scene.cold)
+    + frost * flaws(on_sheet + floe.grain * 90)
+    + rime * rime_cover(on_sheet, inside, scene)
   aurora = scene.aurora(on_sheet)
   bare = body * scene.skylight
     + aurora * (0.03 + cloud * 0.08)
@@ -55,6 +61,13 @@ fn surface(floe: Floe, on_sheet: Vec2, inside: F32, opening: Opening, scene: Sce
   drift = snow * (scene.skylight * 0.55 + scene.sunlight * 0.4 + aurora * 0.5)
     + pool_light * (opening.glow * 0.4)
   bare.mix(drift, snow_cover(on_sheet, mottle, floe.worn))
+}
+
+// It keeps to the edges, so that the whales and the arcs still have dark ice to show against.
+fn rime_cover(at: Vec2, inside: F32, scene: Scene) -> F32 {
+  if scene.cold == 0 { return 0 }
+  feathers = noise(at.rotate(vec2(1.9, 1.1))).powi(2)
+  smoothstep(0.4 + feathers * 2.6, 0, inside) * ((0.08 + scene.night * 0.08) * scene.cold)
 }
 
 // Hairline cracks and trapped bubbles.

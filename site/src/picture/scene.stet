@@ -5,19 +5,22 @@ import shading { Camera2d, Rgb, Vec2, black, direction, noise, rgb, sin, smooths
 const day_seconds: F32 = 240
 
 // `pixel` is the size of one pixel. `sun` points toward the sun, or at night the moon, and `night`
-// runs from 0.0 to 1.0. `sunlight` falls on what faces the sun, and `skylight` on everything.
+// and `cold` run from 0.0 to 1.0. `sunlight` falls on what faces the sun, and `skylight` on
+// everything.
 pub data Scene {
   time: F32,
   view: Camera2d,
   pixel: F32,
   sun: Vec2,
   night: F32,
+  cold: F32,
   sunlight: Rgb,
   skylight: Rgb,
 }
 
 // The polar sun never gets far above the horizon, so the day runs from blue through rose to dark.
-pub fn Scene.new(time: F32, view: Camera2d, pixel: F32) -> Scene {
+// The deep cold takes the rose out of it.
+pub fn Scene.new(time: F32, view: Camera2d, pixel: F32, cold: F32 = 0) -> Scene {
   hour = time / day_seconds * tau
   height = sin(hour + 0.9)
   (day, night) = (smoothstep(0, 0.7, height), smoothstep(-0.05, -0.6, height))
@@ -27,8 +30,12 @@ pub fn Scene.new(time: F32, view: Camera2d, pixel: F32) -> Scene {
     pixel,
     sun: direction(hour * 0.5 - 1.2),
     night,
-    sunlight: rgb(1, 0.42, 0.36).mix(rgb(0.85, 0.85, 0.8), day).mix(rgb(0.1, 0.17, 0.3), night),
-    skylight: rgb(0.6, 0.56, 0.85).mix(rgb(0.7, 0.95, 1), day).mix(rgb(0.24, 0.3, 0.46), night),
+    cold,
+    sunlight: rgb(1, 0.42, 0.36)
+      .mix(rgb(0.85, 0.85, 0.8), day)
+      .mix(rgb(0.62, 0.76, 0.95), cold)
+      .mix(rgb(0.1, 0.17, 0.3), night),
+    skylight: rgb(0.6, 0.56, 0.85).mix(rgb(0.5, 0.65, 0.8), cold).mix(rgb(0.7, 0.95, 1), day).mix(rgb(0.24, 0.3, 0.46), night),
   }
 }
 

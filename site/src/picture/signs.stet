@@ -107,7 +107,9 @@ pub fn Arc.color_at(self, at: Vec2, scene: Scene) -> Rgba? {
   (off_line, half_width) = ((offset.length() - @radius).abs(), scene.line_width() * @weight / 2)
   angle = offset.y.atan2(offset.x)
   if off_line > half_width + scene.pixel or angle.abs() > @share * pi { return none }
-  @color.with_alpha(
+
+  // It's brighter in the deep cold, to stand out from the rime.
+  (@color * (1 + scene.cold * 0.25)).with_alpha(
     scene.coverage(half_width - off_line) * smoothstep(0.2, 0.7, cos(angle * @dots))
   )
 }
