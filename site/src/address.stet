@@ -4,7 +4,9 @@ import ./life/migration { Mode }
 
 fn query() -> URLSearchParams { URLSearchParams(window.location.search) }
 
-pub fn mode() -> Mode { if query().has("endless") { :endless } else { :season } }
+pub fn mode() -> Mode {
+  if query().has("endless") { :endless } else { :season }
+}
 
 pub fn seed() -> Int? { try query().get("seed")?.to_int() }
 

@@ -46,9 +46,15 @@ view Summary(outcome: Outcome, on.close, on.try_again, on.new_season) {
       }
     </ol>
     <footer>
-      <button on.click={if is_meant(event) { on.close() }}>"Watch"</button>
-      <button on.click={if is_meant(event) { on.new_season() }}>"New season"</button>
-      <button class="primary" on.click={if is_meant(event) { on.try_again() }}>"Try again"</button>
+      <button on.click={if is_meant(event) { on.close() }}>
+        "Watch"
+      </button>
+      <button on.click={if is_meant(event) { on.new_season() }}>
+        "New season"
+      </button>
+      <button class="primary" on.click={if is_meant(event) { on.try_again() }}>
+        "Try again"
+      </button>
     </footer>
   </dialog.AlertDialog>
 }

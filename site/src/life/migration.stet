@@ -97,6 +97,10 @@ fn Migration.cost_of(self, shove: Int) -> Int {
   if @phase() == :mild { shove } else { shove * 2 }
 }
 
+spec fn Migration.has_at_most(self, seconds: Int) -> Bool {
+  @season is some(season) and season.ticks_left <= seconds * 10
+}
+
 pub fn Migration.can_open_hole(self) -> Bool {
   @phase() != :freeze_up and @strength.left >= @cost_of(first_shove)
 }
@@ -106,6 +110,9 @@ pub fn Migration.take_events(edit self) -> List<Event> { replace(edit @events, [
 // The player pushes at the ice for one tick. That widens a hole that's near, or else opens one.
 // Returns whether the ice moved.
 pub fn Migration.push(edit self, place: Vec2) -> ignorable Bool {
+  claim identical(@season, old @season)
+  claim if @has_at_most(0) { not result and identical(self, old self) }
+
   if (meters.in_channel(place) - place).length() > 6 { return false }
   @push_at(meters.to_point(meters.in_channel(place)))
 }
@@ -117,6 +124,13 @@ fn Migration.push_at(edit self, aim: Point) -> Bool {
     now == before
       or (before >= least_visible and at.distance_to(aim) < 1100)
       or (now >= first_shove and at.distance_to(aim) < 400)
+  }
+
+  // Each millimeter costs one unit of strength, or two in the last five minutes.
+  claim every at: Point {
+    gain = @sound.radius_at(at) - old @sound.radius_at(at)
+    gain == 0
+      or old @strength.left - @strength.left == gain * (if @has_at_most(300) { 2 } else { 1 })
   }
 
   // Hearing a hole open isn't news of it.
@@ -142,6 +156,34 @@ pub fn Migration.tick(edit self) {
   claim every at, before in old @sound.holes {
     if before.kind == :gap and before.is_open() and not @sound.is_in_use(at) {
       before.radius - 20 <= @sound.radius_at(at) <= max(before.radius - 4, 0)
+    }
+  }
+
+  // A season keeps its families. Its clock loses a tick, until it runs out or there's a result,
+  // which never changes.
+  claim if old @season is some(before) {
+    @season is some(now)
+      and identical(now.families, before.families)
+      and if before.outcome is none {
+        now.ticks_left == max(before.ticks_left - 1, 0)
+      } else {
+        now.ticks_left == before.ticks_left and identical(now.outcome, before.outcome)
+      }
+  } else {
+    @season is none
+  }
+
+  // In the last five minutes the tide makes no hole.
+  claim if @has_at_most(300) {
+    every at, _ in @sound.holes { (old @sound.holes).has(at) }
+  }
+
+  // From freeze-up on no pod comes, and any that's crossing was on that crossing already.
+  claim if @has_at_most(0) {
+    every pod in @pods {
+      any was in old @pods {
+        was.id == pod.id and if pod.plan is :crossing(_) { was.plan == pod.plan }
+      }
     }
   }
 

@@ -111,16 +111,22 @@ pub fn Pod.think(
   edit events: List<Event>,
   is_winter: Bool = false,
 ) {
-  claim identical(sound.holes, old sound.holes)
+  claim identical(sound.holes, old sound.holes) and @id == old @id
+
+  // In winter a pod starts no crossing. Unless it's on one, all that it does is call its scouts in.
+  claim if is_winter and @plan is :crossing(_) { @plan == old @plan }
+  claim if is_winter and old @plan is :searching | :gathering(_) | :wintering {
+    @plan == :wintering
+      and @home() == old @home()
+      and only_scouts_head_for(@home(), sound, old sound)
+  }
 
   @ticks += 1
   for edit noise in @noises { noise.age += 1 }
   @noises.retain(noise => noise.age <= noise_memory_ticks)
   match @plan {
     :searching | :gathering(_) if not is_winter => @stay(edit sound, edit rng, edit events)
-    :searching | :gathering(_) | :wintering => for edit scout in @scouts {
-      scout.rejoin(@search.home, edit sound)
-    }
+    :searching | :gathering(_) | :wintering => @call_scouts_in(edit sound)
     :crossing(to) => @keep_crossing(to, edit sound, edit events)
     :retreating => if @is_all_at(@home(), sound) { @settle(@home(), sound) }
     :leaving => if @ticks > leaving_ticks { @leave(edit sound, edit events) }
@@ -129,6 +135,26 @@ pub fn Pod.think(
 
   // This comes last, so that it takes in a pod that has only just settled.
   if is_winter and @plan is :searching | :gathering(_) { @plan = :wintering }
+}
+
+fn Pod.call_scouts_in(edit self, edit sound: Sound) {
+  claim only_scouts_head_for(@home(), sound, old sound)
+
+  for edit scout in @scouts {
+    invariant only_scouts_head_for(@search.home, sound, old sound)
+
+    scout.rejoin(@search.home, edit sound)
+  }
+}
+
+// Only a scout's course has changed, and only for home or the hole that it was counting on.
+spec fn only_scouts_head_for(home: Point, now: Sound, before: Sound) -> Bool {
+  now.whales.size == before.whales.size and every place, was in before.whales {
+    whale = now.whales[place]
+    is_homeward =
+      whale.doing == :homing and (whale.refuge() == home or whale.refuge() == was.refuge())
+    identical(whale, was) or (was.is_scout() and whale.is_same_but_for_course(was) and is_homeward)
+  }
 }
 
 fn Pod.stay(edit self, edit sound: Sound, edit rng: Rng, edit events: List<Event>) {

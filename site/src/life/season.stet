@@ -25,6 +25,18 @@ pub type Season {
   pub readonly outcome: Outcome? = none,
 }
   claim @families.size == 7 and @pod_ids.size <= 7 and @ticks_left >= 0
+  claim if @outcome is some(outcome) { lists_each_family_once(outcome, @families) }
+
+spec fn lists_each_family_once(outcome: Outcome, families: [Family]) -> Bool {
+  outcome.pods.size == families.size and every number, pod in outcome.pods {
+    pod.name == families[number].name and pod.whales == families[number].efforts.size
+  }
+}
+
+// The result's total is the tally's.
+pub proof fn result_counts_each_whale_once(season: Season) {
+  claim if season.outcome is some(outcome) { outcome.whales() == season.whales() }
+}
 
 pub fn Season.new(families: List<Family>) -> Season {
   require families.size == pod_count
@@ -73,6 +85,17 @@ pub fn Season.warning(self) -> Warning? {
 
 // Ends the season if there's nothing left to wait for. `pods` are those that are in the sound.
 pub fn Season.conclude(edit self, pods: [Pod], sound: Sound) {
+  claim identical(self, Season { ..old self, outcome: @outcome })
+  claim if old @outcome is not none { identical(self, old self) }
+
+  // It comes only when no pod can go any farther, and it says truly where each one is.
+  claim if old @outcome is none and @outcome is some(outcome) {
+    (@pod_ids.size == 7 or @ticks_left == 0)
+      and outcome.ticks_left == @ticks_left
+      and (every pod in pods { is_settled_for_winter(pod, sound) })
+      and every number, listed in outcome.pods { is_true(listed.fate, @pod_ids.get(number), pods) }
+  }
+
   if @outcome is not none or (@expects_pod() and @phase() != :freeze_up) { return }
   if not pods.all(pod => pod.is_together_for_winter(sound)) { return }
   fates = List.filled_by(pod_count, number => PodFate {
@@ -82,6 +105,20 @@ pub fn Season.conclude(edit self, pods: [Pod], sound: Sound) {
   })
 
   @outcome = Outcome { pods: fates, ticks_left: @ticks_left }
+}
+
+spec fn is_settled_for_winter(pod: Pod, sound: Sound) -> Bool {
+  pod.plan == :wintering and every whale in sound.whales {
+    if whale.pod == pod.id { whale.is_at(pod.home()) }
+  }
+}
+
+spec fn is_true(fate: Fate, id: Int?, pods: [Pod]) -> Bool {
+  match fate {
+    :never_came => id is none
+    :reached_sea => id is not none and every pod in pods { pod.id != id }
+    :wintering(distance) => any pod in pods { pod.id == id and pod.home().x + distance == 21_900 }
+  }
 }
 
 // The sea is the only way out of the sound.

@@ -35,7 +35,10 @@ pub fn Scene.new(time: F32, view: Camera2d, pixel: F32, cold: F32 = 0) -> Scene 
       .mix(rgb(0.85, 0.85, 0.8), day)
       .mix(rgb(0.62, 0.76, 0.95), cold)
       .mix(rgb(0.1, 0.17, 0.3), night),
-    skylight: rgb(0.6, 0.56, 0.85).mix(rgb(0.5, 0.65, 0.8), cold).mix(rgb(0.7, 0.95, 1), day).mix(rgb(0.24, 0.3, 0.46), night),
+    skylight: rgb(0.6, 0.56, 0.85)
+      .mix(rgb(0.5, 0.65, 0.8), cold)
+      .mix(rgb(0.7, 0.95, 1), day)
+      .mix(rgb(0.24, 0.3, 0.46), night),
   }
 }
 
