@@ -14,7 +14,7 @@ canvas { position: fixed; inset: 0; width: 100%; height: 100%; touch-action: non
 
 .masthead {
   top: 0; display: grid; grid-template-columns: 1fr auto auto auto; gap: 0 1.5rem; align-items: center;
-  grid-template-areas: "title season tally toolbar" "goal goal goal goal"; padding: 0.8rem 1.25rem 2.5rem;
+  grid-template-areas: "title season tally toolbar" "goal goal goal toolbar"; padding: 0.8rem 1.25rem 2.5rem;
   background: linear-gradient(#031028e6, #031028a0 45%, transparent);
 }
 .masthead hgroup { display: contents; }
@@ -25,7 +25,7 @@ canvas { position: fixed; inset: 0; width: 100%; height: 100%; touch-action: non
 .season, .clock { display: flex; align-items: center; gap: 0.4rem; margin: 0; }
 .season { grid-area: season; justify-self: end; gap: 0.7rem; }
 .clock { color: #9fe4ff; }
-.toolbar { grid-area: toolbar; display: flex; gap: 0.15rem; }
+.toolbar { grid-area: toolbar; align-self: start; display: flex; gap: 0.15rem; }
 .toolbar button { color: #d5e9fb; }
 .toolbar button[aria-pressed="true"] { color: #04122b; background: #9fe4ff; }
 .no-gpu { position: fixed; inset: 45% 1rem auto; text-align: center; color: #e8f4ff; }
@@ -61,8 +61,8 @@ canvas { position: fixed; inset: 0; width: 100%; height: 100%; touch-action: non
 .guide dd { margin: 0; }
 
 /* The button has the focus, and would otherwise scroll the top of the guide out of sight. */
-.guide footer { position: sticky; bottom: 0; pointer-events: none; }
-.guide footer button { pointer-events: auto; box-shadow: 0 0 0.6rem 0.4rem #071a3a; }
+.guide { padding-bottom: 0; }
+.guide footer { position: sticky; bottom: 0; margin-top: 0.5rem; padding-block: 0.6rem 0.8rem; background: inherit; }
 
 .result { width: 32rem; pointer-events: auto; }
 .result h2 { outline: none; }
@@ -91,15 +91,19 @@ canvas { position: fixed; inset: 0; width: 100%; height: 100%; touch-action: non
   .tally strong { line-height: 1; }
 }
 
+@media (max-width: 780px) {
+  .masthead { column-gap: 0.5rem; padding-inline: 0.75rem; }
+}
+
 @media (max-width: 720px) {
-  .masthead {
-    grid-template-columns: 1fr auto auto; gap: 0.1rem 0; padding-inline: 0.75rem;
-    grid-template-areas: "title title season" "goal goal goal" "tally toolbar toolbar";
-  }
-  .masthead hgroup p { font-size: 0.85rem; }
+  .masthead { display: flex; flex-wrap: wrap; justify-content: space-between; gap: 0.1rem 0.3rem; }
+  .masthead hgroup p { order: 1; flex-basis: 100%; font-size: 0.85rem; }
+  .masthead .tally { order: 1; flex: 1 0 min-content; }
+  .toolbar { order: 1; }
   .cards { display: grid; grid-template-columns: 1fr 1fr; gap: 0.4rem; padding: 2rem 0.5rem 0.5rem; }
   .pod { padding-block: 0.25rem; }
   .about { min-width: 0; }
+  .air { align-self: start; }
   .about strong { line-height: 1.05; }
   .about small, .doing { line-height: 1.1; }
   .about small { white-space: nowrap; }
@@ -108,7 +112,7 @@ canvas { position: fixed; inset: 0; width: 100%; height: 100%; touch-action: non
 
 @media (max-height: 480px) {
   .result { padding: 0.7rem 1.25rem; }
-  .result h2 { font-size: 1.2rem; }
+  .result h2 { margin-bottom: 0; font-size: 1.2rem; }
   .result .spare { margin: 0; }
   .result ol { margin-top: 0.3rem; font-size: 0.85rem; }
   .result li { padding-block: 0.1rem; }

@@ -8,9 +8,10 @@ import ./report
 
 with test_tabs
 
-fn open(address: Str) -> BrowserTab {
+fn open(address: Str, has_touch_screen: Bool = false) -> BrowserTab {
   tab = open_blank_tab()
   tab.add_gpu()
+  if has_touch_screen { tab.add_touch_screen() }
   tab.set_frame_rate(4)
   tab.set_gpu_drawing(false)
   tab.resize(768, 576, pixel_ratio: 0.25)
@@ -311,12 +312,17 @@ test "in a small window, each card shows its calf's range, in no more room than 
 
 test "in a small window, the clock and the tally are in view, in no more room than before" {
   set_time_limit(30m)
-  tab = open("/?seed=7")
+  has_touch_screen = each(false, true)
+  tab = open("/?seed=7", has_touch_screen: has_touch_screen)
   for k, (width, height) in small_windows {
     tab.resize(width, height, pixel_ratio: 0.25)
     expect_masthead_fits(tab, width, height)
 
     // These were measured before there was a clock.
-    expect tab.bounding_box(css(".masthead")).height <= [157.5, 129.1][k]
+    before = [if has_touch_screen { 198.6 } else { 157.5 }, 129.1]
+    expect tab.bounding_box(css(".masthead")).height <= before[k]
   }
+
+  tab.resize(320, 600, pixel_ratio: 0.25)
+  expect_masthead_fits(tab, 320, 600)
 }
