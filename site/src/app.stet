@@ -69,7 +69,6 @@ fn start_over() {
   @latest.outcome = none
   controls.reset_pace()
   input.reset()
-  clear_notices()
 }
 
 // Only its own button takes a toast away early.
@@ -87,12 +86,18 @@ fn start_new_season() {
 }
 
 fn tell(edit world: World) {
-  // The result takes the pointer and the keys, so the picture may never hear them let go.
-  if @latest.outcome is none and world.migration.outcome() is not none { input.drop_presses() }
+  // The result takes the pointer and the keys, so the picture may never hear them let go. It takes
+  // the place of notices too, which would lie over it.
+  is_over = world.migration.outcome() is not none
+  if is_over and @latest.outcome is none {
+    input.drop_presses()
+    clear_notices()
+  }
+
   @latest = report.of(world.migration)
   for event in world.take_events() {
     voice.play(event)
-    if report.notice(event) is some(text) { toasts.show(text) }
+    if not is_over and report.notice(event) is some(text) { toasts.show(text) }
   }
 }
 

@@ -54,7 +54,7 @@ test "the clock keeps the world's time" {
   expect clock(tab) == "8:10"
 }
 
-test "notices come at 5:30, 5:00 and 1:00" {
+test "notices come at 5:30, 5:00 and 1:00, and none outlasts the season" {
   set_time_limit(30m)
   tab = open("/?seed=7")
   tab.press("f")
@@ -68,6 +68,13 @@ test "notices come at 5:30, 5:00 and 1:00" {
     pass(tab, 250ms)
     expect clock(tab) == reading and notices(tab).contains(notice)
   }
+
+  // A notice stays while the pointer is on it.
+  tab.hover(css(".toast"))
+  wait(14s)
+  expect notices(tab).contains("Freeze-up comes in a minute.")
+  wait_for_result(tab)
+  expect notices(tab) == ""
 }
 
 test "the endless migration has no clock, and seed 7 gets 54 out in 20 minutes" {
@@ -208,7 +215,7 @@ test "a won season shows its time to spare, and trying again starts it afresh" {
   tab.click("Watch")
   tab.click("Pause")
   tab.click("Result")
-  expect notices(tab).contains("All 5 of the Polaris pod") and clock(tab) == reading
+  expect notices(tab) == "" and clock(tab) == reading
   tab.click("Try again")
   expect notices(tab) == "" and not has_result(tab) and not tab.is_visible("Result")
   expect tab.is_focused(css("canvas"))
