@@ -84,8 +84,8 @@ view Guide(mode: Mode) {
       "A season gives you nine minutes to get seven pods out. "
       "When 5:00 is left, the deep cold begins: the tide cracks no more holes, "
       "and a push costs twice the strength. "
-      "At 0:00 comes freeze-up, and the ice won't move. A pod that's under way may still get through, "
-      "but the rest winter where they are."
+      "At 0:00 comes freeze-up, and the ice won't move. "
+      "A pod that's under way may still get through, but the rest winter where they are."
     </p>
     <p>
       match mode {
