@@ -134,8 +134,8 @@ test "the keys move the hand, zoom in on it, and push the ice there" {
 }
 
 // The first moment, to a tenth of a second, at which the page's world shows something.
-fn first_moment(shows: fn(World) -> Bool) -> (Duration, World) {
-  var time = 1200ms, world = twin_after(time)
+fn first_moment(shows: fn(World) -> Bool, mode: Mode = :season) -> (Duration, World) {
+  var time = 1200ms, world = twin_after(time, mode: mode)
   while not shows(world) {
     world.run(0.1)
     time += 100ms
@@ -211,8 +211,11 @@ test "a blow is a pale mist over the water" {
 
 test "a calf is gray, and a closing hole is ringed with frost" {
   set_time_limit(20m)
-  (time, world) = first_moment(world => world.time > 40.0 and surfaced_calf(world) is not none)
-  tab = open_sound()
+
+  // A season has no calf in plain view so soon.
+  (time, world) =
+    first_moment(world => world.time > 40.0 and surfaced_calf(world) is not none, mode: :endless)
+  tab = open_sound(mode: :endless)
   skip(tab, time - 1200ms)
   redraw(tab)
   calf = color_at(tab, surfaced_calf(world)?.at else panic("no calf"))

@@ -1,15 +1,16 @@
 // What the page's tests share.
 import test_tabs { BrowserTab, TestColor, open_blank_tab, wait }
+import ./life/migration { Mode }
 import ./world { World }
 
 // This window shows all that the camera can, from (-6, -22), at three pixels to the meter.
-pub fn open_sound() -> BrowserTab {
+pub fn open_sound(mode: Mode = :season) -> BrowserTab {
   tab = open_blank_tab()
   tab.add_gpu()
   tab.set_frame_rate(10)
   tab.set_gpu_drawing(false)
   tab.resize(189, 141)
-  tab.visit("/?seed=1")
+  tab.visit(if mode == :season { "/?seed=1" } else { "/?seed=1&endless" })
   skip(tab, 1s)
   tab
 }
@@ -35,8 +36,8 @@ pub fn is_pool(color: TestColor) -> Bool {
 }
 
 // The same world as the page's, which says where to look for what moves.
-pub fn twin_after(time: Duration, seed: Int = 1) -> World {
-  var world = World(seed, mode: :season)
+pub fn twin_after(time: Duration, seed: Int = 1, mode: Mode = :season) -> World {
+  var world = World(seed, mode: mode)
   for _ in 0..time.ms() / 100 { world.run(0.1) }
   world
 }
