@@ -28,13 +28,16 @@ pub fn News.is_fresh(self) -> Bool { @age <= fresh_ticks }
 // The current keeps the inlet open, and the sea never freezes.
 pub type Kind = gap | inlet | sea
 
+// A hole that `is_drawn_away` is just the new ice at its old place, and the news of that place.
 pub type Hole {
   pub readonly kind: Kind,
   pub readonly radius: Radius,
   pub readonly closed_for: Age = 0,
   pub readonly news: News? = none,
+  pub readonly is_drawn_away: Bool = false,
 }
   claim @radius == 0 or @closed_for == 0
+  claim @radius == 0 or not @is_drawn_away
   // News can be out of date, but it was true when it was called.
   claim if @news is some(news) { @closed_for <= news.age }
 
@@ -57,8 +60,10 @@ pub fn Hole.places(self) -> Int {
 pub fn Hole.widen(edit self, by: Radius) {
   if by == 0 { return }
   @radius = min(@radius + by, widest)
-  @closed_for = 0
+  (@closed_for, @is_drawn_away) = (0, false)
 }
+
+pub fn Hole.draw_away(edit self) { (@radius, @is_drawn_away) = (0, true) }
 
 // A whale looks at the hole, and tells the others what it sees.
 pub fn Hole.report(edit self) {
@@ -71,7 +76,7 @@ pub fn Hole.keep_open(edit self) {
   claim @is_open() and @radius >= old @radius
 
   if @radius < worn_radius { @radius = max(@radius + wear_per_tick, broken_radius) }
-  @closed_for = 0
+  (@closed_for, @is_drawn_away) = (0, false)
   @report()
 }
 

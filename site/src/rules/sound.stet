@@ -64,6 +64,19 @@ pub fn Sound.open(edit self, at: Point, by: Radius, kind: Kind = :gap) {
   if by > 0 { @holes.get_or_insert(at, Hole(kind, 0)).widen(by) }
 }
 
+// A hole stays open while a whale is at it. One that's on its way there can break the new ice.
+pub fn Sound.can_draw(self, from: Point) -> Bool {
+  @holes.get(from)?.kind == :gap and not @whales.any(whale => whale.is_at(from))
+}
+
+// Closes a hole, and opens it again somewhere else.
+pub fn Sound.draw(edit self, from: Point, to: Point, radius: Radius) {
+  proved require @can_draw(from)
+
+  if edit @holes.get(from) is some(hole) { hole.draw_away() }
+  @open(to, radius)
+}
+
 // Returns false if the sound is full, there's no open hole there, or the whale's family is
 // elsewhere.
 pub fn Sound.add_whale(edit self, id: Int, pod: Int, effort: Effort, at: Point) -> Bool {

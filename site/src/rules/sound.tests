@@ -186,3 +186,39 @@ test "places are given out every three seconds, and at no other time" {
 
   expect changes == [30, 60, 90, 120]
 }
+
+test "only a gap that no whale is at can be drawn, whether the whale is waiting or breathing" {
+  kind = each(Kind.gap, Kind.inlet, Kind.sea)
+  var sound = Sound()
+  sound.open(home, 3000, kind: kind)
+  expect sound.can_draw(home) == (kind == :gap) and not sound.can_draw(east_by(1))
+  expect sound.add_whale(1, 1, 16, home)
+  expect breathers(sound) == [] and not sound.can_draw(home)
+  run(edit sound, line.turn_ticks)
+  expect breathers(sound) == [1] and not sound.can_draw(home)
+}
+
+fn draw(edit sound: Sound, from: Point, to: Point) {
+  if not sound.can_draw(from) { panic("it can't be drawn") }
+  sound.draw(from, to, 3200)
+}
+
+test "a drawn hole leaves ice behind, and the whales' news is still of the old place" {
+  (from, to) = (east_by(4000), east_by(3200))
+  var sound = pod_with_news(from, 20)
+  draw(edit sound, from, to)
+  expect sound.holes.get(from)?.radius == 0 and sound.holes.get(to)?.radius == 3200
+  expect sound.news_of(from)?.age == 20 and sound.news_of(to) is none
+}
+
+test "a pod that was counting on a hole that's been drawn away breaks through where it was" {
+  east = east_by(4980)
+  var sound = pod_with_news(east, hole.fresh_ticks)
+  expect sound.cross(1, east)
+  draw(edit sound, east, east_by(6000))
+  run(edit sound, 82)
+  expect sound.holes.get(east)?.is_drawn_away == true
+  run(edit sound, 1)
+  expect is_pod_at(sound, east) and line.places_at(sound.holes, east) == 2
+  expect sound.holes.get(east)?.is_drawn_away == false
+}
