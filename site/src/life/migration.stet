@@ -108,13 +108,30 @@ pub fn Migration.can_open_hole(self) -> Bool {
 pub fn Migration.take_events(edit self) -> List<Event> { replace(edit @events, []) }
 
 // The player pushes at the ice for one tick. That widens a hole that's near, or else opens one.
-// Returns whether the ice moved.
-pub fn Migration.push(edit self, place: Vec2) -> ignorable Bool {
+// The first push of a press draws a near hole instead, if it can. Returns whether the ice moved.
+pub fn Migration.push(edit self, place: Vec2, is_first: Bool = false) -> ignorable Bool {
   claim identical(@season, old @season)
   claim if @has_at_most(0) { not result and identical(self, old self) }
 
-  if (meters.in_channel(place) - place).length() > 6 { return false }
-  @push_at(meters.to_point(meters.in_channel(place)))
+  if @phase() == :freeze_up or (meters.in_channel(place) - place).length() > 6 { return false }
+  aim = meters.to_point(meters.in_channel(place))
+  if is_first and @hole_to_draw(aim) is some(from) { @draw(from, aim) } else { @push_at(aim) }
+}
+
+fn Migration.hole_to_draw(self, aim: Point) -> Point? {
+  from = try @hole_to_push(aim)
+  is_beside = from.distance_to(aim) * 10 > @radius_of(from)
+  has_room = @holes_near(aim).all(other => other == from or not @is_visible(other))
+  if @is_visible(from) and is_beside and has_room and @sound.can_draw(from) { from } else { none }
+}
+
+fn Migration.draw(edit self, from: Point, to: Point) -> Bool {
+  proved require @sound.can_draw(from)
+
+  if not @strength.spend(@cost_of(first_shove)) { return false }
+  @sound.draw(from, to, max(@radius_of(from), first_shove))
+  @announce_hole(to)
+  true
 }
 
 fn Migration.push_at(edit self, aim: Point) -> Bool {
@@ -136,19 +153,19 @@ fn Migration.push_at(edit self, aim: Point) -> Bool {
   // Hearing a hole open isn't news of it.
   claim every at: Point { @sound.news_of(at) == old @sound.news_of(at) }
 
-  if @phase() == :freeze_up { return false }
-  at = @hole_near(aim) else aim
+  at = @hole_to_push(aim) else aim
   is_new = not @is_visible(at)
   shove = if is_new { first_shove } else { min(steady_push, hole.widest - @radius_of(at)) }
   if shove == 0 or not @strength.spend(@cost_of(shove)) { return false }
 
   @sound.open(at, shove)
-  if is_new {
-    @events.push(:cracked(at))
-    for edit pod in @pods { pod.hear_ice(at) }
-  }
-
+  if is_new { @announce_hole(at) }
   true
+}
+
+fn Migration.announce_hole(edit self, at: Point) {
+  @events.push(:cracked(at))
+  for edit pod in @pods { pod.hear_ice(at) }
 }
 
 pub fn Migration.tick(edit self) {
@@ -243,20 +260,25 @@ fn Migration.let_tide_crack_ice(edit self) {
   (across, down) = @rng.float32_pair()
   place = meters.channel_start + (meters.channel_end - meters.channel_start) * vec2(across, down)
   at = meters.to_point(place)
-  if tide.pressure(place, @seconds()) < 0 and @hole_near(at) is none {
+  if tide.pressure(place, @seconds()) < 0 and @holes_near(at).is_empty() {
     @sound.open(at, @rng.between(2200, 5000))
     @events.push(:cracked(at))
   }
 }
 
-// The nearest hole that's too close for another to be made here. One that has frozen over, or
-// nearly, only counts if it's right at hand, or a push could go to a hole that can't be seen.
-fn Migration.hole_near(self, at: Point) -> Point? {
-  @sound.holes.keys()
-    .filter(
-      hole => hole.distance_to(at) < if @is_visible(hole) { hole_spacing } else { hole_spacing / 3 }
-    )
-    .min_by(hole => hole.distance_to(at))
+// The holes that are too close for another to be made here. One that has frozen over, or nearly,
+// only counts if it's right at hand, or a push could go to a hole that can't be seen.
+fn Migration.holes_near(self, at: Point) -> List<Point> {
+  @sound.holes.keys().filter(
+    hole => hole.distance_to(at) < if @is_visible(hole) { hole_spacing } else { hole_spacing / 3 }
+  )
+}
+
+// A drawn hole's old place doesn't count, or a push there would make a second hole beside it.
+fn Migration.hole_to_push(self, aim: Point) -> Point? {
+  @holes_near(aim)
+    .filter(hole => @sound.holes.get(hole)?.is_drawn_away == false)
+    .min_by(hole => hole.distance_to(aim))
 }
 
 fn Migration.radius_of(self, hole: Point) -> Radius { @sound.holes.get(hole)?.radius else 0 }

@@ -587,3 +587,147 @@ test "an empty sound doesn't end a season that has pods to come" {
   run(edit migration, 10)
   expect migration.pods.is_empty() and migration.outcome() is none
 }
+
+// ## Drawing a hole
+
+const center: Vec2 = vec2(120, 60)
+
+fn tap(edit migration: Migration, place: Vec2) -> ignorable Bool {
+  migration.push(place, is_first: true)
+}
+
+// An endless migration that has just these holes, and no pods.
+fn with_holes(holes: [(Vec2, Radius)]) -> Migration {
+  var migration = Migration { sound: Sound(), rng: random.new(1) }
+  for (place, radius) in holes { migration.sound.open(meters.to_point(place), radius) }
+  migration
+}
+
+fn start_clock(edit migration: Migration, reading: Int) {
+  migration.season = Season(List.filled_by(7, k => family_of(k, 5)))
+  wind_clock(edit migration, reading)
+}
+
+fn expect_open_holes(migration: Migration, holes: [(Vec2, Radius)]) {
+  open = migration.sound.holes.map((at, hole) => (at, hole.radius)).filter(hole => hole.1 > 0)
+  expect Set.of(open) == Set.of(holes.map(((place, radius)) => (meters.to_point(place), radius)))
+}
+
+fn spent(migration: Migration) -> Int { strength.full - migration.strength.left }
+
+test "a tap beside a hole draws it, at least as wide as a new hole and for the same cost" {
+  (before, offset, after) = each<(Radius, Vec2, Radius)>(
+    (5000, vec2(-8, 0), 5000),
+    (1000, vec2(0, -6), 3200),
+    (500, vec2(1, 0), 3200),
+  )
+  var migration = with_holes([(center, before)])
+  if each(false, true) { start_clock(edit migration, clock(5, 0) + 1) }
+  expect tap(edit migration, center + offset)
+  expect_open_holes(migration, [(center + offset, after)])
+  expect migration.take_events() == [:cracked(meters.to_point(center + offset))]
+  expect spent(migration) == 3200
+  expect bare_ice(migration)[..6].map(place => tap(edit migration, place))
+    == List.filled(5, true) + [false]
+}
+
+test "a tap widens a hole within its radius, draws it from under 11 meters, or else opens another" {
+  for (distance, at_center, at_hand, cost) in [
+    (F32(4), 5300, 0, 300),
+    (5, 5300, 0, 300),
+    (5.1, 0, 5000, 3200),
+    (10.9, 0, 5000, 3200),
+    (11, 5000, 3200, 3200),
+  ] {
+    hand = center + vec2(distance, 0)
+    var migration = with_holes([(center, 5000)])
+    tap(edit migration, hand)
+    expect (radius_at(migration, center), radius_at(migration, hand), spent(migration))
+      == (at_center, at_hand, cost)
+  }
+}
+
+test "a tap between two holes widens the nearer, and one on its other side draws it" {
+  second = center + vec2(16, 0)
+  var migration = with_holes([(center, 3000), (second, 3000)])
+  tap(edit migration, center + vec2(7, 0))
+  expect_open_holes(migration, [(center, 3300), (second, 3000)])
+  expect spent(migration) == 300
+  tap(edit migration, center - vec2(7, 0))
+  expect_open_holes(migration, [(center - vec2(7, 0), 3300), (second, 3000)])
+}
+
+test "only a hole that shows, under 11 meters from the hand, is in the way of a draw" {
+  (distance, radius, is_drawn) =
+    each<(F32, Radius, Bool)>((10.99, 500, false), (11, 500, true), (9, 499, true))
+  hand = center + vec2(7, 0)
+  var migration = with_holes([(center, 4000), (hand + vec2(distance, 0), radius)])
+  tap(edit migration, hand)
+  expect (radius_at(migration, center), radius_at(migration, hand))
+    == if is_drawn { (0, 4000) } else { (4300, 0) }
+}
+
+test "a tap beside the inlet moves nothing, and costs nothing" {
+  var migration = staged(0, [])
+  holes = migration.sound.holes
+  expect not tap(edit migration, meters.of(inlet) + vec2(10, 0))
+  expect migration.sound.holes == holes and spent(migration) == 0
+}
+
+test "a tap beside a hole that whales are at widens it" {
+  var migration = with_holes([(center, 5000)])
+  migration.add_pod(meters.to_point(center))
+  tap(edit migration, center + vec2(8, 0))
+  expect_open_holes(migration, [(center, 5300)])
+  expect spent(migration) == 300
+}
+
+test "a tap on the ice along a shore draws a hole to where it would open one" {
+  var migration = with_holes([(vec2(120, 20), 4000)]), bare = with_holes([])
+  tap(edit migration, vec2(112, 14))
+  tap(edit bare, vec2(112, 14))
+  expect_open_holes(migration, [(vec2(112, 17), 4000)])
+  expect_open_holes(bare, [(vec2(112, 17), 3200)])
+}
+
+test "a drawn hole's old place is bare ice to the next push" {
+  drawn = center - vec2(6, 0)
+  (hand, is_first, after) = each<(Vec2, Bool, (Vec2, Radius))>(
+    (center - vec2(2, 0), true, (drawn, 5300)),
+    (center, false, (drawn, 5300)),
+    (center, true, (center, 5000)),
+    (center + vec2(2, 0), true, (center + vec2(2, 0), 5000)),
+  )
+  var migration = with_holes([(center, 5000)])
+  tap(edit migration, drawn)
+  migration.push(hand, is_first: is_first)
+  expect_open_holes(migration, [after])
+}
+
+test "in the deep cold, full strength draws three holes, and a fourth tap does nothing" {
+  places = List.filled_by(4, k => vec2(60 + F32(k) * 40, 60))
+  var migration = with_holes(places.map(place => (place, Radius(4000))))
+  start_clock(edit migration, clock(4, 50))
+  for k, place in places {
+    (radius, before, hand) = (radius_at(migration, place), spent(migration), place - vec2(8, 0))
+    expect tap(edit migration, hand) == (k < 3)
+    expect (radius_at(migration, place), radius_at(migration, hand), spent(migration) - before)
+      == if k < 3 { (0, radius, 6400) } else { (radius, 0, 0) }
+    run(edit migration, 6)
+  }
+}
+
+test "a hole can be drawn in the last tick before freeze-up, and not from then on" {
+  (reading, place, cost) = each((1, center - vec2(8, 0), 6400), (0, center, 0))
+  var migration = with_holes([(center, 4000)])
+  start_clock(edit migration, reading)
+  tap(edit migration, center - vec2(8, 0))
+  expect_open_holes(migration, [(place, 4000)])
+  expect spent(migration) == cost
+}
+
+test "left alone, seed 7's season ends at 15 of 46" {
+  var migration = opening(7)
+  run(edit migration, 10 * minute)
+  expect (result_of(migration).whales_at_sea(), result_of(migration).whales()) == (15, 46)
+}
