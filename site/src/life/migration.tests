@@ -731,3 +731,103 @@ test "left alone, seed 7's season ends at 15 of 46" {
   run(edit migration, 10 * minute)
   expect (result_of(migration).whales_at_sea(), result_of(migration).whales()) == (15, 46)
 }
+
+// ## Pods and drawn holes
+
+fn east_of_center(distance: F32) -> Point { meters.to_point(center + vec2(distance, 0)) }
+
+// A pod has just arrived at `center`, and its calf can swim 45 meters. The only hole ahead is 50
+// meters east, and in the deep cold the tide cracks no other.
+fn trapped_pod() -> Migration {
+  var migration = with_holes([(center, 6000), (center + vec2(50, 0), 4000)])
+  start_clock(edit migration, clock(5, 0))
+  family = Family { name: "Trapped", calf_name: "Tiny", efforts: [16, 17, 20, 20, 44] }
+  migration.pods.push(Pod(0, family, east_of_center(0), edit migration.sound))
+  expect migration.pods[0].range() == 4500
+  migration
+}
+
+test "a hole is drawn inside a pod's arc, a scout goes to look, and the pod crosses to it" {
+  drawn = east_of_center(42)
+  var migration = trapped_pod()
+  tap(edit migration, meters.of(drawn))
+  expect_open_holes(migration, [(center, 6000), (meters.of(drawn), 4000)])
+  expect migration.sound.news_of(drawn) is none
+  run_until(edit migration, now => not now.pods[0].scouts[0].is_home())
+  expect migration.pods[0].scouts[0].errand == :checking(drawn)
+  run_until(edit migration, now => now.pods[0].plan == :crossing(drawn))
+  run_until(edit migration, now => now.pods[0].home() == drawn)
+  expect migration.sound.whales.all(whale => whale.is_at(drawn))
+}
+
+test "that frees the pod whatever its scouts are doing, unless one is at the hole" {
+  set_time_limit(2m)
+  (old_place, drawn) = (east_of_center(50), east_of_center(42))
+  var waiting = trapped_pod(), refused = 0, broken = 0
+  waiting.pods[0].hear_ice(old_place)
+  for ticks in 0..clock(0, 30) by 3 {
+    run_until(edit waiting, now => now.ticks == ticks)
+    var migration = copy waiting
+    tap(edit migration, meters.of(drawn))
+    is_in_use = migration.sound.whales.any(whale => whale.is_at(old_place))
+    expect migration.is_open(old_place) == is_in_use and migration.is_open(drawn) != is_in_use
+    refused += Int(is_in_use)
+    if is_in_use { continue }
+    run_until(edit migration, now => now.pods[0].home() == drawn)
+    expect migration.ticks - ticks < minute
+    broken += Int(migration.take_events().has(:broke_through(old_place)))
+  }
+
+  expect refused > 0 and broken > 0
+}
+
+test "a pod remembers a hole that was drawn while it crossed" {
+  (next, drawn) = (east_of_center(42), east_of_center(82))
+  var migration = trapped_pod()
+  tap(edit migration, meters.of(next))
+  run_until(edit migration, now => now.pods[0].plan == :crossing(next))
+  migration.sound.open(east_of_center(90), 4000)
+  tap(edit migration, meters.of(drawn))
+  run_until(edit migration, now => now.pods[0].home() == next)
+  run_until(edit migration, now => not now.pods[0].scouts[0].is_home())
+  expect migration.pods[0].scouts[0].errand == :checking(drawn)
+}
+
+test "a pod whose holes are drawn away, ahead and behind, turns back and breaks the new ice" {
+  (home, ahead) = (west_of_sea(120), west_of_sea(88))
+  var migration = staged(0, [home])
+  for _ in 0..5 { migration.push(meters.of(ahead)) }
+  run_until(edit migration, now => now.pods[0].plan == :crossing(ahead))
+  for at in [home, ahead] {
+    tap(edit migration, meters.of(at) + vec2(0, 10))
+    expect not migration.is_open(at)
+  }
+
+  run_until(edit migration, now => now.pods[0].plan == :searching)
+  events = migration.take_events()
+  expect events.has(:turned_back("Pod 0")) and events.has(:broke_through(home))
+  expect migration.sound.whales.all(whale => whale.is_at(home))
+}
+
+test "pods stay whole and never stick, though the player keeps drawing the holes that they know" {
+  set_time_limit(2m)
+  var migration = Migration(each(0..6)), rng = random.new(1), busy_for = Map<Int, Int>(), draws = 0
+  for tick in 0..15 * minute {
+    known = migration.sound.holes.keys().filter(at => migration.sound.news_of(at) is not none)
+    if tick % 20 == 0 and not known.is_empty() {
+      at = known[rng.below(known.size)]
+      (was_open, (across, down)) = (migration.is_open(at), rng.float32_pair())
+      tap(edit migration, meters.of(at) + (vec2(across, down) - 0.5) * 20)
+      draws += Int(was_open and not migration.is_open(at))
+    }
+
+    migration.tick()
+    for pod in migration.pods {
+      edit ticks = busy_for.get_or_insert(pod.id, 0)
+      ticks = if pod.plan == :searching { 0 } else { ticks + 1 }
+      expect ticks < minute and is_together(pod, migration.sound)
+    }
+  }
+
+  expect draws > 30
+}
