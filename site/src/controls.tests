@@ -53,3 +53,9 @@ test "the guide explains the season, and links each way of playing to the other"
   tab.back()
   expect tab.address() == "/?endless" and not tab.has_text(css("hgroup p"), "before freeze-up")
 }
+
+test "the guide says how to draw a hole" {
+  tab = open_tab(each("/", "/?endless"))
+  tab.click("Guide")
+  expect tab.has_text(css(".guide"), "Press just beside a hole to draw it to your hand")
+}

@@ -2,6 +2,7 @@
 import shading { Camera2d, direction }
 import test_tabs { BrowserTab, TestColor, css, wait }
 import ./helpers { is_pool, open_sound, redraw, twin_after }
+import ./life/migration { Mode }
 import ./picture/scene { Scene }
 import ./picture/snow
 
@@ -231,4 +232,68 @@ test "closing the guide with a long press of Enter doesn't push the ice" {
   tab.key_repeat("enter")
   tab.key_up("enter")
   expect tab.is_focused(css("canvas")) and not has_pushed(tab)
+}
+
+// ## Drawing a hole
+
+const hole: Vec2 = vec2(528, 186)
+
+// It's nine meters west.
+const beside: Vec2 = vec2(501, 186)
+
+// The hole's radius is about 5 meters.
+fn open_hole(tab: BrowserTab) {
+  point(tab, hole)
+  tab.pointer_down()
+  wait(900ms)
+  tab.pointer_up()
+  wait(500ms)
+}
+
+type Device = mouse | finger | enter
+
+// Enter pushes wherever the pointer has left the hand.
+fn land(tab: BrowserTab, device: Device, at: Vec2) {
+  if device == :finger { return touch(tab, 1, at) }
+  point(tab, at)
+  if device == :mouse { tab.pointer_down() } else { tab.key_down("enter") }
+}
+
+fn release(tab: BrowserTab, device: Device) {
+  match device {
+    :mouse => tab.pointer_up()
+    :finger => tab.finger_up()
+    :enter => tab.key_up("enter")
+  }
+}
+
+// The chips of ice settle first.
+fn pools_at(tab: BrowserTab, places: [Vec2]) -> List<Bool> {
+  point(tab, vec2(700, 330))
+  wait(1500ms)
+  redraw(tab)
+  places.map(at => is_pool(color_at(tab, at)))
+}
+
+test "a tap of the mouse, a finger or Enter draws a hole, and leaves ice where it was" {
+  set_time_limit(20m)
+  (device, mode) = each<(Device, Mode)>((:mouse, :season), (:finger, :endless), (:enter, :season))
+  tab = open_sound(mode: mode)
+  open_hole(tab)
+  land(tab, device, beside)
+  release(tab, device)
+  expect pools_at(tab, [hole, beside]) == [false, true]
+}
+
+test "a hole that's drawn by a long press doesn't follow the hand" {
+  set_time_limit(20m)
+  (device, stray) = (each(Device.mouse, Device.finger, Device.enter), beside + vec2(0, 32))
+  tab = open_sound()
+  open_hole(tab)
+  land(tab, device, beside)
+  wait(400ms)
+  if device == :finger { slide(tab, 1, stray) } else { point(tab, stray) }
+  wait(200ms)
+  release(tab, device)
+  expect pools_at(tab, [hole + vec2(6, 0), beside, stray]) == [false, true, false]
 }

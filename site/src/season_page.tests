@@ -188,7 +188,7 @@ fn play_well(tab: BrowserTab) -> Migration {
     for pixel in pixels {
       tab.finger_down(css("canvas"), F64(pixel.x), F64(pixel.y))
       tab.finger_up()
-      twin.push(top_left + pixel * meters_per_pixel)
+      twin.push(top_left + pixel * meters_per_pixel, is_first: true)
     }
 
     wait(250ms)

@@ -71,7 +71,7 @@ pub fn World.run(edit self, seconds: F32) {
 fn World.step(edit self, seconds: F32) {
   @time += seconds
   @unspent += seconds
-  for at in replace(edit @presses, []) { @push_now(at) }
+  for at in replace(edit @presses, []) { @push_now(at, is_first: true) }
   while @unspent >= meters.seconds(1) {
     @unspent -= meters.seconds(1)
     @tick()
@@ -97,8 +97,8 @@ fn World.tick(edit self) {
   @has_pushed = false
 }
 
-fn World.push_now(edit self, at: Vec2) {
-  if @migration.push(at) { @effects.throw_chips(at, 2, F32(@time)) }
+fn World.push_now(edit self, at: Vec2, is_first: Bool = false) {
+  if @migration.push(at, is_first: is_first) { @effects.throw_chips(at, 2, F32(@time)) }
   @has_pushed = true
 }
 

@@ -153,3 +153,66 @@ test "the picture has water in the smallest hole that a push takes to be in view
   pool = Pool { at: vec2(F32(x), F32(y)), radius: F32(migration.least_visible) / 1000 }
   expect Opening.of(pool.map_at(pool.at + vec2(0.5, 0))).water > 0
 }
+
+// ## Drawing a hole
+
+const old_place: Vec2 = vec2(170, 30)
+const new_place: Vec2 = vec2(162, 30)
+
+// The hole's radius is about 4 meters.
+fn world_with_hole() -> World {
+  var world = World { migration: Migration(1) }
+  for _ in 0..4 { world.push_at(old_place) }
+  world.run(1)
+  _ = world.take_events()
+  world
+}
+
+test "a held press draws a hole once, and then widens it wherever the hand strays" {
+  stray = new_place + each(vec2(-10, 0), vec2(0, 10), vec2(10, 0))
+  var world = world_with_hole()
+  for at in [new_place, stray] {
+    before = max(radius_at(world, old_place), radius_at(world, new_place))
+    for _ in 0..10 {
+      world.point(Hand { at, is_pushing: true })
+      world.run(0.05)
+    }
+
+    expect radius_at(world, new_place) > before + 1000
+    expect radius_at(world, old_place) == 0 and radius_at(world, stray) == 0
+  }
+
+  expect world.take_events().count(event => event == :cracked(meters.to_point(new_place))) == 1
+}
+
+test "every press beside a hole draws it, however the frames and pauses fall" (
+  presses: [Press; 4],
+) {
+  places = List.filled_by(5, k => old_place - vec2(F32(k) * 8, 0))
+  var world = World { migration: Migration(1), floes: [] }
+  world.push_at(places[0])
+  for k, press in presses {
+    if not press.is_held { world.push_at(places[k + 1]) }
+    world.point(Hand { at: places[k + 1], is_pushing: press.is_held })
+    world.run(press.frame.seconds())
+    world.point(none)
+  }
+
+  world.run(0.15)
+  expect places.map(place => radius_at(world, place) > 0) == [false, false, false, false, true]
+}
+
+test "a drawn hole's water goes at once, and the floes part as they do for a new hole" {
+  var world = world_with_hole()
+  world.push_at(new_place)
+  world.run(0.01)
+  expect world.pools.radius_at(meters.to_point(old_place)) == 0
+  expect world.effects.rings.any(ring => ring.at == new_place)
+  before = copy world.floes
+  world.run(2)
+  expect 3.5 < (world.pools.radius_at(meters.to_point(new_place)) else 0) < 4.1
+  [nearest_before, nearest_now] = [before, world.floes].map(
+    floes => floes.map(floe => (floe.at - new_place).length()).min() else panic("no floes")
+  ) else panic("no floes")
+  expect nearest_now > nearest_before + 1
+}

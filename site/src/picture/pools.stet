@@ -28,6 +28,7 @@ pub fn Pools.follow(edit self, sound: Sound, seconds: F32) {
 }
 
 fn Pool.follow(edit self, hole: Hole, is_used: Bool, seconds: F32) {
+  if hole.is_drawn_away { @radius = 0 }
   @radius = mix(@radius, F32(hole.radius) / 1000, saturate(seconds * 4))
   settling: F32 = if hole.is_open() { 0.03 } else { 0.25 }
   @spread = max(@spread - settling * seconds, @radius)
