@@ -112,13 +112,42 @@ pub fn Migration.take_events(edit self) -> List<Event> { replace(edit @events, [
 pub fn Migration.push(edit self, place: Vec2, is_first: Bool = false) -> ignorable Bool {
   claim identical(@season, old @season)
   claim if @has_at_most(0) { not result and identical(self, old self) }
+  claim if not result { identical(self, old self) }
+  claim identical(@sound.whales, old @sound.whales)
+  claim every at: Point { @sound.news_of(at) == old @sound.news_of(at) }
+
+  // Only the first push of a press takes any water away, at full cost, and only to put it at hand.
+  // It never takes it from a whale, the inlet or the sea.
+  spec hand = meters.to_point(meters.in_channel(place))
+  claim every at, before in old @sound.holes {
+    if @sound.radius_at(at) < before.radius {
+      is_first
+        and before.kind == :gap
+        and not @sound.is_in_use(at)
+        and at.distance_to(hand) < 1100
+        and @sound.radius_at(hand) >= before.radius
+        and old @strength.left - @strength.left == (if @has_at_most(300) { 6400 } else { 3200 })
+    }
+  }
 
   if @phase() == :freeze_up or (meters.in_channel(place) - place).length() > 6 { return false }
   aim = meters.to_point(meters.in_channel(place))
   if is_first and @hole_to_draw(aim) is some(from) { @draw(from, aim) } else { @push_at(aim) }
 }
 
+// The hole shows, the aim is outside its radius, and it's the only one that shows within 11 meters.
+spec fn is_drawable(sound: Sound, from: Point, aim: Point) -> Bool {
+  sound.can_draw(from)
+    and 500 <= sound.radius_at(from) < from.distance_to(aim) * 10 < 11_000
+    and sound.radius_at(aim) == 0
+    and every other, hole in sound.holes {
+      other == from or hole.radius < 500 or other.distance_to(aim) >= 1100
+    }
+}
+
 fn Migration.hole_to_draw(self, aim: Point) -> Point? {
+  claim if result is some(drawn) { is_drawable(@sound, drawn, aim) }
+
   from = try @hole_to_push(aim)
   is_beside = from.distance_to(aim) * 10 > @radius_of(from)
   has_room = @holes_near(aim).all(other => other == from or not @is_visible(other))
@@ -126,7 +155,20 @@ fn Migration.hole_to_draw(self, aim: Point) -> Point? {
 }
 
 fn Migration.draw(edit self, from: Point, to: Point) -> Bool {
-  proved require @sound.can_draw(from)
+  proved require is_drawable(@sound, from, to)
+
+  // It costs what a new hole does, and is paid for in full or doesn't happen.
+  spec cost = if old @has_at_most(300) { 6400 } else { 3200 }
+  claim result == (old @strength.left >= cost)
+  claim if result { @strength.left == old @strength.left - cost } else { identical(self, old self) }
+
+  claim if result {
+    @sound.radius_at(from) == 0 and @sound.radius_at(to) == max(old @sound.radius_at(from), 3200)
+  }
+
+  claim every at: Point {
+    at == from or at == to or @sound.radius_at(at) == old @sound.radius_at(at)
+  }
 
   if not @strength.spend(@cost_of(first_shove)) { return false }
   @sound.draw(from, to, max(@radius_of(from), first_shove))
@@ -173,6 +215,13 @@ pub fn Migration.tick(edit self) {
   claim every at, before in old @sound.holes {
     if before.kind == :gap and before.is_open() and not @sound.is_in_use(at) {
       before.radius - 20 <= @sound.radius_at(at) <= max(before.radius - 4, 0)
+    }
+  }
+
+  // The inlet and the sea stay open where they are.
+  claim every at, before in old @sound.holes {
+    if before.kind != :gap and before.is_open() {
+      @sound.holes.get(at) is some(now) and now.kind == before.kind and now.is_open()
     }
   }
 

@@ -71,9 +71,17 @@ pub fn Sound.can_draw(self, from: Point) -> Bool {
 
 // Closes a hole, and opens it again somewhere else.
 pub fn Sound.draw(edit self, from: Point, to: Point, radius: Radius) {
-  proved require @can_draw(from)
+  proved require @can_draw(from) and from != to
+  claim identical(@whales, old @whales)
+  claim @radius_at(from) == 0 and @radius_at(to) == min(old @radius_at(to) + radius, hole.widest)
+  claim every at: Point {
+    at == from or at == to or @holes.get(at) == (old @holes).get(at)
+  }
 
-  if edit @holes.get(from) is some(hole) { hole.draw_away() }
+  // The whales know nothing of it until one of them sees it.
+  claim every at: Point { @news_of(at) == old @news_of(at) }
+
+  if edit @holes.get(from) is some(left) { left.draw_away() }
   @open(to, radius)
 }
 
