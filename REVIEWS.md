@@ -50,3 +50,60 @@ Each of these looks deliberate, and each was seen.
 - **A press on a pool's outer water moves it.** The picture's water reaches well past the radius. At
   `/?seed=7`, hold at (175, 30) for 1.2 seconds, and then tap the water at (182, 30). The hole jumps
   there, at a new hole's cost, where a player may have meant to widen it.
+
+## 2027-01-09, a second review, of 9aadcee
+The code is the same, so the bug above still stands. That review looked at presses. This one looked
+at what the pods decide, at long runs, and at the keys, the sound and phones.
+
+### What was tried
+- **On the rules:** 12,000 seasons with no presses, and 5,000 with a player who taps inside each
+  pod's arc, watching for pods that wait, give up or turn back with open water in reach. Four
+  endless migrations of 24 hours each, checked in every tick for the air to get back, lowest air
+  first, and crossings within the calf's range. None of those broke, and nothing panicked or piled
+  up.
+- **In Chromium:** a whole season with the sound on, following a pod while the cards changed order,
+  and then closing the result, bringing it back and trying again. A capital P, Ctrl+P, keys inside
+  the dialogs, and the guide's link and then Back. Emulated phones from 320 by 568 to 844 by 340.
+  The sound was seen to run, but not heard. There was no real GPU or touch screen.
+
+### Bug: a pod turns back from the open sea, with the air to reach it
+Open `/?seed=6869`, press nothing, and watch the Aurora pod from 6:00. Its calf can swim 45 m. At
+5:52 it sets out for the sea, 33 m away, on news that's 67 seconds old. This was seen in the page,
+and the figures are from the same season on the rules.
+
+- Right: it swims on, and is at the sea by about 5:46. README.md has a pod turn back when it finds
+  ice or a whale has to for air, and says that news ages "until a whale is within 14 meters and sees
+  whether the hole is open". Nobody had seen ice, and the sea never freezes.
+- Seen: at 5:49, just after its card says that the news is 70 seconds old, it turns round. It's then
+  14.4 m from the sea and 18.3 m from the hole that it left, and its calf has the air for 26 m. The
+  notice says "The news was too old, and the Aurora pod has turned back." It reaches the sea at
+  5:13.
+
+At `/?seed=3397`, at 6:37, the Aurora pod gives up a crossing of 20 m after one stroke.
+
+It's rare: 8 of the 12,000 seasons with no presses had it, and 8 of 4,000 played ones. But it can
+lose a season. In one of those played, six pods were out, and the seventh turned back at 0:10, 20 m
+from the sea, and wintered.
+
+### For the owner to decide
+Each of these was seen. The README allows or is silent on each, and the seeds need no presses.
+
+- **A pod can wait for minutes with the sea inside its arc.** At `/?seed=1848`, the Lantern pod is
+  41 m from the sea from 7:05 until 5:19, and its calf can swim 45 m. Its scouts reach the sea five
+  times, at places that are out of range, before one finds a place that isn't. At 5:40 its card says
+  "The next hole is 46 m on: too far for Wisp". The longest such wait was 156 seconds.
+- **Pressing an open hole inside the arc doesn't bring the scouts,** since widening isn't heard, and
+  they don't go back to check stale news. On the rules, a player kept such a hole open, 35 m ahead,
+  and the pod took 111 seconds to set out.
+- **Another pod's whale can make a pod give up a good crossing.** This is the README's gap, "if
+  nothing freezes and no other pod is in the way". At `/?seed=914`, the Lantern pod gathers at 8:34
+  for an open hole that its own scout is making for. It switches to one that another pod's scout
+  visits, both scouts leave, and by 8:26 it has neither. It crosses to the first at 7:55. At
+  `/?seed=334`, the Hoarfrost pod gives up at 5:38, and doesn't set out until 3:55.
+- **A player with a touch screen can't check their strength.** The ring shows only while a finger is
+  down, and is centered under it. A tap without the strength does nothing, and nothing says why.
+- **At 844 by 340, four cards hide a sixth of the ice in which a hole can open,** though the README
+  says that the whole view has all of it. At `/?seed=7`, at 5:00, a hole near the south shore is
+  under them.
+- **Following a pod takes the keys from the ice.** After a press on its card, Enter stops following
+  instead of pushing. When a followed pod leaves, the focus doesn't go back to the picture.
