@@ -732,6 +732,60 @@ test "left alone, seed 7's season ends at 15 of 46" {
   expect (result_of(migration).whales_at_sea(), result_of(migration).whales()) == (15, 46)
 }
 
+// ## Pushing near a hole that has frozen
+
+const frozen: Vec2 = vec2(170, 30)
+
+// Seed 7 at 8:19, when the hole that was opened at 8:59 has frozen shut.
+fn after_a_hole_froze() -> Migration {
+  var migration = opening(7)
+  run_to(edit migration, clock(8, 59))
+  tap(edit migration, frozen)
+  run_to(edit migration, clock(8, 19))
+  expect migration.sound.holes.get(meters.to_point(frozen))?.radius == 0
+  migration
+}
+
+test "a tap beside a hole draws it, though one that has frozen is nearer" {
+  (first, hand) = (vec2(176, 30), vec2(168, 30))
+  var migration = after_a_hole_froze()
+  tap(edit migration, first)
+  run(edit migration, 10)
+  before = spent(migration)
+  tap(edit migration, hand)
+  expect [frozen, first, hand].map(place => radius_at(migration, place)) == [0, 0, 3200]
+  expect spent(migration) - before == 3200
+}
+
+test "a tap or a straying hold in a hole widens it, though one that has frozen is nearer" {
+  (held, is_tap) = (vec2(175, 30), each(true, false))
+  var migration = after_a_hole_froze()
+  for tick in 0..10 {
+    migration.push(held, is_first: tick == 0)
+    migration.tick()
+  }
+
+  if is_tap { run(edit migration, 10) }
+  (radius, before) = (radius_at(migration, held), spent(migration))
+  migration.push(vec2(172, 30), is_first: is_tap)
+  expect (radius_at(migration, held), radius_at(migration, frozen)) == (radius + 300, 0)
+  expect spent(migration) - before == 300
+}
+
+test "with no hole that shows under 11 meters away, a tap reopens one that has frozen" {
+  hand = vec2(167, 30)
+  var migration = after_a_hole_froze()
+  tap(edit migration, hand)
+  expect (radius_at(migration, frozen), radius_at(migration, hand)) == (3200, 0)
+}
+
+test "a hole that's drawn onto the last of another is no wider for that" {
+  hand = center + vec2(8, 0)
+  var migration = with_holes([(center, 4000), (hand, 499)])
+  tap(edit migration, hand)
+  expect_open_holes(migration, [(hand, 4000)])
+}
+
 // ## Pods and drawn holes
 
 fn east_of_center(distance: F32) -> Point { meters.to_point(center + vec2(distance, 0)) }
