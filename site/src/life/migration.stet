@@ -130,9 +130,31 @@ pub fn Migration.push(edit self, place: Vec2, is_first: Bool = false) -> ignorab
     }
   }
 
+  // Near a hole that shows it makes no second one. It only widens the nearest, or draws it to hand.
+  claim if has_hole_near(old @sound, hand) {
+    every at: Point {
+      @sound.radius_at(at) <= old @sound.radius_at(at)
+        or is_nearest_hole(old @sound, at, hand)
+        or (at == hand and any from, _ in old @sound.holes {
+          is_nearest_hole(old @sound, from, hand) and @sound.radius_at(from) == 0
+        })
+    }
+  }
+
   if @phase() == :freeze_up or (meters.in_channel(place) - place).length() > 6 { return false }
   aim = meters.to_point(meters.in_channel(place))
   if is_first and @hole_to_draw(aim) is some(from) { @draw(from, aim) } else { @push_at(aim) }
+}
+
+spec fn has_hole_near(sound: Sound, hand: Point) -> Bool {
+  any at, hole in sound.holes { hole.radius >= 500 and at.distance_to(hand) < 1100 }
+}
+
+// The hole shows, and no other that shows is nearer to the hand.
+spec fn is_nearest_hole(sound: Sound, at: Point, hand: Point) -> Bool {
+  sound.radius_at(at) >= 500 and every other, hole in sound.holes {
+    hole.radius < 500 or other.distance_to(hand) >= at.distance_to(hand)
+  }
 }
 
 // The hole shows, the aim is outside its radius, and it's the only one that shows within 11 meters.
