@@ -161,7 +161,6 @@ spec fn is_nearest_hole(sound: Sound, at: Point, hand: Point) -> Bool {
 spec fn is_drawable(sound: Sound, from: Point, aim: Point) -> Bool {
   sound.can_draw(from)
     and 500 <= sound.radius_at(from) < from.distance_to(aim) * 10 < 11_000
-    and sound.radius_at(aim) == 0
     and every other, hole in sound.holes {
       other == from or hole.radius < 500 or other.distance_to(aim) >= 1100
     }
@@ -205,6 +204,12 @@ fn Migration.push_at(edit self, aim: Point) -> Bool {
     now == before
       or (before >= least_visible and at.distance_to(aim) < 1100)
       or (now >= first_shove and at.distance_to(aim) < 400)
+  }
+
+  claim if has_hole_near(old @sound, aim) {
+    every at: Point {
+      @sound.radius_at(at) == old @sound.radius_at(at) or is_nearest_hole(old @sound, at, aim)
+    }
   }
 
   // Each millimeter costs one unit of strength, or two in the last five minutes.
@@ -345,11 +350,16 @@ fn Migration.holes_near(self, at: Point) -> List<Point> {
   )
 }
 
-// A drawn hole's old place doesn't count, or a push there would make a second hole beside it.
+// The nearest hole that shows, or else one that has frozen. A drawn hole's old place is bare ice.
 fn Migration.hole_to_push(self, aim: Point) -> Point? {
-  @holes_near(aim)
-    .filter(hole => @sound.holes.get(hole)?.is_drawn_away == false)
-    .min_by(hole => hole.distance_to(aim))
+  claim if has_hole_near(@sound, aim) { result is some(at) and is_nearest_hole(@sound, at, aim) }
+
+  near = @holes_near(aim).filter(hole => @sound.holes.get(hole)?.is_drawn_away == false)
+  prove every at, hole in @sound.holes {
+    if hole.radius >= 500 and at.distance_to(aim) < 1100 { near.has(at) }
+  }
+
+  near.min_by(hole => (not @is_visible(hole), hole.distance_to(aim)))
 }
 
 fn Migration.radius_of(self, hole: Point) -> Radius { @sound.holes.get(hole)?.radius else 0 }

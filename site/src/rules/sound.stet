@@ -69,11 +69,11 @@ pub fn Sound.can_draw(self, from: Point) -> Bool {
   @holes.get(from)?.kind == :gap and not @whales.any(whale => whale.is_at(from))
 }
 
-// Closes a hole, and opens it again somewhere else.
+// Closes a hole, and opens it again somewhere else. Any water that's there already is part of it.
 pub fn Sound.draw(edit self, from: Point, to: Point, radius: Radius) {
   proved require @can_draw(from) and from != to
   claim identical(@whales, old @whales)
-  claim @radius_at(from) == 0 and @radius_at(to) == min(old @radius_at(to) + radius, hole.widest)
+  claim @radius_at(from) == 0 and @radius_at(to) == max(old @radius_at(to), radius)
   claim every at: Point {
     at == from or at == to or @holes.get(at) == (old @holes).get(at)
   }
@@ -82,7 +82,7 @@ pub fn Sound.draw(edit self, from: Point, to: Point, radius: Radius) {
   claim every at: Point { @news_of(at) == old @news_of(at) }
 
   if edit @holes.get(from) is some(left) { left.draw_away() }
-  @open(to, radius)
+  @open(to, max(radius - (@holes.get(to)?.radius else 0), 0))
 }
 
 // Returns false if the sound is full, there's no open hole there, or the whale's family is
