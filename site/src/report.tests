@@ -95,6 +95,24 @@ test "any news whose age is on a card is stale, and is really that old" {
   expect quotes > 100
 }
 
+fn clock_of(migration: Migration) -> Text { of(migration).clock else panic("no clock") }
+
+test "nothing says that a pod turns back from the sea when its news is forgotten on the way" {
+  (seed, sets_out, arrives) = each((6869, "5:52", "5:45"), (3397, "6:37", "6:32"))
+  var migration = Migration(seed, mode: :season)
+  while clock_of(migration) != sets_out { migration.tick() }
+  _ = migration.take_events()
+  var said = List<Text>()
+  while clock_of(migration) != arrives {
+    migration.tick()
+    said += of(migration).pods.filter(card => card.name == "Aurora").map(card => card.status)
+  }
+
+  expect said[9].starts_with("Chancing it") and not said.has(turning_back)
+  expect said.last() == "In open water at last."
+  expect not migration.take_events().has(:turned_back("Aurora"))
+}
+
 test "a card says that its pod is wintering, and whether its scouts are home" {
   var sound = Sound(), rng = random.new(1), events = List<Event>(), said = List<Text>()
   sound.open(home, 6000)

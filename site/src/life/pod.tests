@@ -103,6 +103,51 @@ test "on stale news of a hole that has frozen, the whole pod turns back" {
   expect trial.pod.plan == :searching and trial.pod.weakest(trial.sound).is_at(home)
 }
 
+// The calf can swim 45 meters. The pod has just set out, on news of this age that came from a
+// stranger, who is now 70 meters beyond the hole. The hole shuts once the news is `shut_at` old.
+fn crossing_trial(to: Point, age: Int, shut_at: Int? = none, kind: hole.Kind = :gap) -> Trial {
+  var sound = Sound()
+  for at in [home, beyond(to)] { sound.open(at, 6000) }
+  sound.open(to, 6000, kind: kind)
+  var pod = Pod(1, Family { ..family, efforts: [16, 16, 20, 30, 44] }, home, edit sound)
+  expect pod.range() == 4500 and sound.add_whale(stranger, 2, 16, beyond(to))
+  sound.steer(stranger, to)
+  while sound.news_of(to) is none { sound.tick(_ => 0) }
+  sound.recall(stranger)
+  while sound.news_of(to)?.age != age {
+    is_shut = sound.news_of(to)?.age == shut_at
+    sound.tick(at => if at == to and is_shut { hole.widest } else { 0 })
+  }
+
+  (pod.ticks, pod.gathered_for) = (2 * nursing_ticks, last_breath_ticks)
+  var trial = Trial { sound, pod, rng: random.new(1) }
+  trial.run(1)
+  expect trial.pod.plan == :crossing(to)
+  trial
+}
+
+const stranger = 99
+
+fn beyond(hole: Point) -> Point { Point.nearest(hole.x + 7000, hole.y) }
+
+test "a pod whose news is forgotten on the way swims on, to a hole or to the sea" {
+  var trial = crossing_trial(east_by(3300), 690, kind: each(hole.Kind.gap, hole.Kind.sea))
+  trial.run(56)
+  expect trial.pod.home() == east_by(3300) and not trial.events.has(:turned_back("Test"))
+}
+
+// A hole that shut as soon as it was out of sight has left no trace by the time the pod is near.
+test "if that hole has frozen, the pod sees so from 14 meters, and gets home" {
+  var trial = crossing_trial(east_by(3300), 690, shut_at: each(1, 600))
+  while trial.pod.plan == :crossing(east_by(3300)) { trial.run(1) }
+
+  // That's 32 strokes out, to 13.8 meters from the hole, and one back.
+  expect trial.pod.weakest(trial.sound).position() == east_by(31 * 60)
+  expect trial.events == [:turned_back("Test")]
+  trial.run(32)
+  expect trial.pod.plan == :searching and trial.pod.is_all_at(home, trial.sound)
+}
+
 test "a pod shares a hole with eight others, but not with nine" {
   others = each(8, 9)
   var trial = Trial(east_by(4500))
