@@ -113,6 +113,13 @@ pub fn Pod.think(
 ) {
   claim identical(sound.holes, old sound.holes) and @id == old @id
 
+  // A pod gives up a crossing only if a whale is looking at its goal and has no open hole to tell
+  // of, or one of its own has had to turn already.
+  claim if old @plan is :crossing(to) and @plan == :retreating {
+    is_ice_seen(old sound, to)
+      or any id in @members { (old sound).whale(id)?.doing != :venturing(to) }
+  }
+
   // In winter a pod starts no crossing. Unless it's on one, all that it does is call its scouts in.
   claim if is_winter and @plan is :crossing(_) { @plan == old @plan }
   claim if is_winter and old @plan is :searching | :gathering(_) | :wintering {
@@ -135,6 +142,11 @@ pub fn Pod.think(
 
   // This comes last, so that it takes in a pod that has only just settled.
   if is_winter and @plan is :searching | :gathering(_) { @plan = :wintering }
+}
+
+spec fn is_ice_seen(sound: Sound, at: Point) -> Bool {
+  sound.news_of(at) is none
+    and any whale in sound.whales { whale.position().distance_to(at) <= 1400 }
 }
 
 fn Pod.call_scouts_in(edit self, edit sound: Sound) {

@@ -148,6 +148,44 @@ test "if that hole has frozen, the pod sees so from 14 meters, and gets home" {
   expect trial.pod.plan == :searching and trial.pod.is_all_at(home, trial.sound)
 }
 
+// A crossing of 15 to 34 meters, on news from 6 to 70 seconds old. Some ticks after the pod sets
+// out, the hole may shut, and another pod's whale may come in sight of it.
+data Chance { distance: u8, age: u8, shuts: u8?, is_watched: u8? }
+
+fn Chance.goal(self) -> Point { east_by(1500 + Int(@distance) * 1900 / 255) }
+
+fn Chance.set_out(self) -> Trial { crossing_trial(@goal(), 700 - Int(@age) * Int(@age) / 102) }
+
+fn Chance.tick(self, edit sound: Sound, tick: Int) {
+  if @is_watched is some(from) and tick == from / 4 {
+    lookout = Point.nearest(@goal().x + 1400, home.y)
+    sound.open(lookout, 6000)
+    expect sound.add_whale(stranger + 1, 2, 16, lookout)
+  }
+
+  is_shut = @shuts is some(from) and tick == from / 4
+  sound.tick(at => if at == @goal() and is_shut { hole.widest } else { 0 })
+}
+
+test "a pod that has set out turns back only for ice that a whale has seen, or for air" (
+  chance: Chance,
+) {
+  var trial = chance.set_out(), has_cause = false
+  for tick in 0..60 {
+    if trial.pod.plan != :crossing(chance.goal()) { break }
+    has_cause = has_cause or trial.sound.whales.any(whale => whale.pod == 1 and whale.must_turn())
+    chance.tick(edit trial.sound, tick)
+    sees_ice = line.places_at(trial.sound.holes, chance.goal()) == 0
+      and trial.sound.whales.any(whale => whale.position().distance_to(chance.goal()) <= 1400)
+    has_way_back = trial.pod.weakest(trial.sound).refuge() == home
+    trial.pod.think(edit trial.sound, edit trial.rng, edit trial.events)
+    if sees_ice and has_way_back { expect trial.pod.plan == :retreating }
+    if trial.pod.plan == :retreating { expect sees_ice or has_cause }
+  }
+
+  expect trial.pod.plan == :retreating or trial.pod.home() == chance.goal()
+}
+
 test "a pod shares a hole with eight others, but not with nine" {
   others = each(8, 9)
   var trial = Trial(east_by(4500))
