@@ -69,11 +69,13 @@ fn status(pod: Pod, sound: Sound) -> Text {
 }
 
 const turning_back = "Turning back while there's air."
+const memory_seconds = hole.memory_ticks / chart.ticks_per_second
 
 // A pod acts on its news in the next tick, so this goes by the news as well as the plan.
 fn how_crossing(pod: Pod, to: Point, sound: Sound) -> Text {
   if pod.weakest(sound).refuge() != to {
-    news = sound.news_of(to) else return turning_back
+    if sound.is_ice_seen_at(to) { return turning_back }
+    news = sound.news_of(to) else return "Chancing it on news that's over {memory_seconds} s old."
     if not news.is_fresh() { return "Chancing it on news that's {age(news)} old." }
   }
 

@@ -108,7 +108,8 @@ test "nothing says that a pod turns back from the sea when its news is forgotten
     said += of(migration).pods.filter(card => card.name == "Aurora").map(card => card.status)
   }
 
-  expect said[9].starts_with("Chancing it") and not said.has(turning_back)
+  expect said[..10].any(text => text.starts_with("Chancing it")) and not said.has(turning_back)
+  expect said.has("Chancing it on news that's over 70 s old.")
   expect said.last() == "In open water at last."
   expect not migration.take_events().has(:turned_back("Aurora"))
 }

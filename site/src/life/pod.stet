@@ -113,10 +113,9 @@ pub fn Pod.think(
 ) {
   claim identical(sound.holes, old sound.holes) and @id == old @id
 
-  // A pod gives up a crossing only if a whale is looking at its goal and has no open hole to tell
-  // of, or one of its own has had to turn already.
+  // It gives up a crossing only if a whale sees ice at its goal, or one of its own has had to turn.
   claim if old @plan is :crossing(to) and @plan == :retreating {
-    is_ice_seen(old sound, to)
+    (old sound).is_ice_seen_at(to)
       or any id in @members { (old sound).whale(id)?.doing != :venturing(to) }
   }
 
@@ -142,11 +141,6 @@ pub fn Pod.think(
 
   // This comes last, so that it takes in a pod that has only just settled.
   if is_winter and @plan is :searching | :gathering(_) { @plan = :wintering }
-}
-
-spec fn is_ice_seen(sound: Sound, at: Point) -> Bool {
-  sound.news_of(at) is none
-    and any whale in sound.whales { whale.position().distance_to(at) <= 1400 }
 }
 
 fn Pod.call_scouts_in(edit self, edit sound: Sound) {
@@ -229,9 +223,9 @@ fn Pod.keep_crossing(edit self, to: Point, edit sound: Sound, edit events: List<
 
   // The pod set out on stale news. It commits if that's confirmed, and otherwise it turns back as
   // soon as it hears the worst, or its calf has to.
-  news = sound.news_of(to)
-  if news?.is_fresh() == true and sound.cross(@id, to) { return }
-  if news is not none and @members.all(id => sound.whale(id)?.doing == :venturing(to)) { return }
+  if sound.news_of(to)?.is_fresh() == true and sound.cross(@id, to) { return }
+  has_air = @members.all(id => sound.whale(id)?.doing == :venturing(to))
+  if has_air and not sound.is_ice_seen_at(to) { return }
   sound.retreat(@id)
   @plan = :retreating
   events.push(:turned_back(@name))

@@ -175,6 +175,12 @@ pub fn Sound.send(edit self, id: Int, to: Point) -> Bool {
 
 pub fn Sound.news_of(self, at: Point) -> News? { try @holes.get(at)?.news }
 
+// Having no news isn't enough, since old news is forgotten. But a whale calls about any open hole
+// that it has in sight.
+pub fn Sound.is_ice_seen_at(self, at: Point) -> Bool {
+  @news_of(at) is none and @whales.any(whale => whale.position().distance_to(at) <= sight)
+}
+
 spec fn is_stale(news: News) -> Bool { news.age > 5 * chart.ticks_per_second }
 
 // On stale news, a whale also needs the air to come within 12 meters of the hole, and go back.
@@ -298,6 +304,12 @@ pub fn Sound.tick(edit self, growth: pure fn(Point) -> Radius) {
     (old @holes).get(at) is some(before)
       and now.kind == before.kind
       and is_news_honest(now, before, @whales, at)
+  }
+
+  // Ice is seen just where there is some, even if the hole that was there has left no trace.
+  claim every at: Point {
+    is_in_sight = any whale in @whales { whale.position().distance_to(at) <= 1400 }
+    @is_ice_seen_at(at) == (is_in_sight and @radius_at(at) == 0)
   }
 
   move_whales(edit @whales, @holes, @until_turn)
