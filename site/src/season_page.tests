@@ -1,7 +1,7 @@
-// A season as the page shows it. Nothing is drawn here, which lets whole seasons pass quickly.
+// A season as the page shows it. Little is drawn here, which lets whole seasons pass quickly.
 import shading { Vec2, vec2 }
 import test_tabs { BoundingBox, BrowserTab, becomes_true, css, open_blank_tab, wait }
-import ./helpers { as_read }
+import ./helpers { as_read, is_pool }
 import ./life/meters
 import ./life/migration { Migration }
 import ./report
@@ -84,6 +84,54 @@ test "the endless migration has no clock, and seed 7 gets 54 out in 20 minutes" 
   tab.press("f")
   pass(tab, 5m)
   expect tally(tab) == "54" and tab.count(css(".clock")) == 0 and tab.count(css("dialog")) == 0
+}
+
+// ## Notices over the ice
+
+// Seed 7 at 4:58, in a window of 1280 by 720. Two notices lie ahead of the Hoarfrost pod.
+fn open_with_notices() -> BrowserTab {
+  tab = open("/?seed=7")
+  tab.press("f")
+  pass(tab, 1m)
+  tab.press("f")
+  tab.resize(1280, 720, pixel_ratio: 0.25)
+  wait(2s)
+  expect clock(tab) == "4:58" and tab.count(css(".toast")) == 2
+  tab
+}
+
+// The mouse stays where it clicked.
+fn press_at(tab: BrowserTab, x: F64, y: F64, is_finger: Bool) {
+  if is_finger {
+    tab.finger_down(css("canvas"), x, y)
+    tab.finger_up()
+  } else {
+    tab.point_at(css("canvas"), x, y)
+    tab.pointer_down()
+    tab.pointer_up()
+  }
+}
+
+fn draw_frame(tab: BrowserTab) {
+  tab.set_gpu_drawing(true)
+  wait(250ms)
+  tab.set_gpu_drawing(false)
+}
+
+test "a mouse or a finger on a notice opens a hole beneath it, and the notice still goes" {
+  set_time_limit(30m)
+  is_finger = each(false, true)
+  tab = open_with_notices()
+  spot = BoundingBox { x: 1010.0, y: 170.0, width: 1.0, height: 1.0 }
+  expect tab.bounding_boxes(css(".toast")).any(notice => is_inside(spot, notice))
+  draw_frame(tab)
+  expect not is_pool(tab.color_at(css("canvas"), spot.x, spot.y))
+  press_at(tab, spot.x, spot.y, is_finger)
+  wait(1500ms)
+  draw_frame(tab)
+  expect is_pool(tab.color_at(css("canvas"), spot.x, spot.y))
+  wait(6s)
+  expect clock(tab) == "4:50" and notices(tab) == ""
 }
 
 // ## The result
