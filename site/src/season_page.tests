@@ -1,6 +1,6 @@
 // A season as the page shows it. Little is drawn here, which lets whole seasons pass quickly.
 import shading { Vec2, vec2 }
-import test_tabs { BoundingBox, BrowserTab, becomes_true, css, open_blank_tab, wait }
+import test_tabs { BoundingBox, BrowserTab, becomes_true, css, open_blank_tab, role, wait }
 import ./helpers { as_read, is_pool }
 import ./life/meters
 import ./life/migration { Migration }
@@ -132,6 +132,64 @@ test "a mouse or a finger on a notice opens a hole beneath it, and the notice st
   expect is_pool(tab.color_at(css("canvas"), spot.x, spot.y))
   wait(6s)
   expect clock(tab) == "4:50" and notices(tab) == ""
+}
+
+fn middle_of(box: BoundingBox) -> (F64, F64) { (box.x + box.width / 2.0, box.y + box.height / 2.0) }
+
+// A tooltip is the smallest thing that could be in the way, and `point_at` fails if anything is.
+test "nothing but a button comes between the pointer and the ice" {
+  set_time_limit(30m)
+  tab = open_with_notices()
+  tab.press("tab")
+  wait(500ms)
+  for (width, height) in [(1280, 720), (390, 780), (844, 340)] {
+    tab.resize(width, height, pixel_ratio: 0.25)
+    expect tab.count(css(".toast")) == 2 and tab.count(role(:tooltip)) == 1
+    buttons = tab.bounding_boxes(css("button"))
+    for y in 5..height by 24 {
+      for x in 5..width by 60 {
+        spot = BoundingBox { x: F64(x - 1), y: F64(y - 1), width: 2.0, height: 2.0 }
+        if not buttons.any(button => button.overlaps(spot)) {
+          tab.point_at(css("canvas"), F64(x), F64(y))
+        }
+      }
+    }
+  }
+}
+
+test "only a Dismiss button keeps notices up, and a press on it just takes its own away" {
+  set_time_limit(30m)
+  is_finger = each(false, true)
+  tab = open_with_notices()
+
+  // The buttons are over the sea until the view closes in.
+  for _ in 0..3 { tab.press("+") }
+  button = css(".toast:last-of-type button")
+  tab.focus(button)
+  wait(6s)
+  tab.hover(button)
+  tab.focus(css("canvas"))
+  wait(6s)
+  expect tab.count(css(".toast")) == 2
+
+  (x, y) = middle_of(tab.bounding_box(button))
+  if is_finger {
+    tab.point_at(css("canvas"), 100.0, 300.0)
+    tab.tap(button)
+  } else {
+    tab.click(button)
+  }
+
+  expect tab.count(css(".toast")) == 1 and notices(tab).starts_with("All 8 of the Ivory pod")
+  wait(5s)
+  draw_frame(tab)
+  expect notices(tab) == "" and not is_pool(tab.color_at(css("canvas"), x, y))
+
+  // A press on the ice there would have shown.
+  press_at(tab, x, y, is_finger)
+  wait(5s)
+  draw_frame(tab)
+  expect is_pool(tab.color_at(css("canvas"), x, y))
 }
 
 // ## The result
