@@ -10,7 +10,8 @@ canvas { position: fixed; inset: 0; width: 100%; height: 100%; touch-action: non
 
 /* What's laid over the picture lets the pointer through to the ice, except on its controls. */
 .masthead, .cards { position: fixed; inset-inline: 0; margin: 0; pointer-events: none; color: #e8f4ff; }
-.masthead button, .cards button { pointer-events: auto; }
+.toasts, .toast, .floating-panel { pointer-events: none; }
+.masthead button, .cards button, .toast button { pointer-events: auto; }
 
 .masthead {
   top: 0; display: grid; grid-template-columns: 1fr auto auto auto; gap: 0 1.5rem; align-items: center;

@@ -69,8 +69,8 @@ test "notices come at 5:30, 5:00 and 1:00, and none outlasts the season" {
     expect clock(tab) == reading and notices(tab).contains(notice)
   }
 
-  // A notice stays while the pointer is on it.
-  tab.hover(css(".toast"))
+  // A notice stays while the pointer is on its button.
+  tab.hover(css(".toast button"))
   wait(14s)
   expect notices(tab).contains("Freeze-up comes in a minute.")
   wait_for_result(tab)
