@@ -632,20 +632,37 @@ test "a tap beside a hole draws it, at least as wide as a new hole and for the s
     == List.filled(5, true) + [false]
 }
 
-test "a tap widens a hole within its radius, draws it from under 11 meters, or else opens another" {
-  for (distance, at_center, at_hand, cost) in [
-    (F32(4), 5300, 0, 300),
-    (5, 5300, 0, 300),
-    (5.1, 0, 5000, 3200),
-    (10.9, 0, 5000, 3200),
-    (11, 5000, 3200, 3200),
+test "a tap widens a hole within 1.5 radii, draws it from under 11 meters, or else opens another" {
+  for (radius, distance, at_center, at_hand, cost) in [
+    (Radius(5000), F32(4), 5300, 0, 300),
+    (5000, 5, 5300, 0, 300),
+    (5000, 5.1, 5300, 0, 300),
+    (5000, 7.5, 5300, 0, 300),
+    (5000, 7.6, 0, 5000, 3200),
+    (5000, 10.9, 0, 5000, 3200),
+    (5000, 11, 5000, 3200, 3200),
+    (8000, 10.9, 8300, 0, 300),
   ] {
     hand = center + vec2(distance, 0)
-    var migration = with_holes([(center, 5000)])
+    var migration = with_holes([(center, radius)])
     tap(edit migration, hand)
     expect (radius_at(migration, center), radius_at(migration, hand), spent(migration))
       == (at_center, at_hand, cost)
   }
+}
+
+test "a tap on a pool's outer water widens it" {
+  (held, hand) = (vec2(175, 30), vec2(182, 30))
+  var migration = opening(7)
+  while radius_at(migration, held) < 6000 {
+    migration.push(held)
+    migration.tick()
+  }
+
+  (radius, before) = (radius_at(migration, held), spent(migration))
+  tap(edit migration, hand)
+  expect (radius_at(migration, held), radius_at(migration, hand)) == (radius + 300, 0)
+  expect spent(migration) - before == 300
 }
 
 test "a tap between two holes widens the nearer, and one on its other side draws it" {
