@@ -117,14 +117,14 @@ pub fn Migration.push(edit self, place: Vec2, is_first: Bool = false) -> ignorab
   claim every at: Point { @sound.news_of(at) == old @sound.news_of(at) }
 
   // Only the first push of a press takes any water away, at full cost, and only to put it at hand.
-  // It never takes it from a whale, the inlet or the sea.
+  // It never takes it from a whale, the inlet or the sea, or from within one and a half radii.
   spec hand = meters.to_point(meters.in_channel(place))
   claim every at, before in old @sound.holes {
     if @sound.radius_at(at) < before.radius {
       is_first
         and before.kind == :gap
         and not @sound.is_in_use(at)
-        and at.distance_to(hand) < 1100
+        and before.radius * 3 / 2 < at.distance_to(hand) * 10 < 11_000
         and @sound.radius_at(hand) >= before.radius
         and old @strength.left - @strength.left == (if @has_at_most(300) { 6400 } else { 3200 })
     }

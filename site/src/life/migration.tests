@@ -804,6 +804,45 @@ test "a hole that's drawn onto the last of another is no wider for that" {
   expect_open_holes(migration, [(hand, 4000)])
 }
 
+// A hole that's up to 13 meters across and down from the hand. Over a third don't show.
+data Neighbor { east: i8, south: i8, size: u8 }
+
+fn Neighbor.at(self) -> Point {
+  Point.nearest(12_000 + Int(@east) * 10, 6000 + Int(@south) * 10)
+}
+
+fn Neighbor.radius(self) -> Radius {
+  if @size < 100 { Int(@size) * 5 } else { 500 + (Int(@size) - 100) * 50 }
+}
+
+test "a push widens or draws the nearest hole that shows, however the holes lie" (
+  neighbors: [Neighbor; 3],
+  is_first: Bool,
+) {
+  hand = meters.to_point(center)
+  before = Map.of(neighbors, neighbor => (neighbor.at(), neighbor.radius()))
+  near = before
+    .map((at, radius) => (at, radius))
+    .filter(((at, radius)) => radius >= 500 and at.distance_to(hand) < 1100)
+  (nearest, radius) = near.min_by(((at, _)) => at.distance_to(hand)) else return
+
+  // Each starts a millimeter wider, so that one which has frozen shut is still remembered.
+  var migration = with_holes(before.map((at, size) => (meters.of(at), Radius(size + 1))))
+  migration.sound.tick(_ => 1)
+  migration.push(center, is_first: is_first)
+
+  var after = copy before
+  is_beside = F64(nearest.distance_to(hand)) * 10.0 > F64(radius) * 1.5
+  is_drawn = is_first and is_beside and near.size == 1
+  after[nearest] = if is_drawn { 0 } else { radius + 300 }
+  if is_drawn { after[hand] = max(radius, 3200) }
+  expect_open_holes(
+    migration,
+    after.map((at, size) => (meters.of(at), size)).filter(it => it.1 > 0),
+  )
+  expect spent(migration) == if is_drawn { 3200 } else { 300 }
+}
+
 // ## Pods and drawn holes
 
 fn east_of_center(distance: F32) -> Point { meters.to_point(center + vec2(distance, 0)) }
