@@ -77,8 +77,8 @@ view Guide(mode: Mode) {
   >
     <h2>"Help the belugas east to open water"</h2>
     <p>
-      "Press the ice to open a hole, and hold to widen it. "
-      "Press just beside a hole to draw it to your hand, unless a whale is at it or another hole is too near. "
+      "Press the ice to open a hole, and hold or press its water to widen it. "
+      "Press just beside a hole to draw it to your hand, unless it's very wide, a whale is at it or another hole is too near. "
       "The ring round your hand is your strength. "
       "Holes freeze unless whales keep using them, and the tide cracks a few of its own."
     </p>

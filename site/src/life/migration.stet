@@ -157,10 +157,11 @@ spec fn is_nearest_hole(sound: Sound, at: Point, hand: Point) -> Bool {
   }
 }
 
-// The hole shows, the aim is outside its radius, and it's the only one that shows within 11 meters.
+// The hole shows, the aim is beyond 1.5 radii, and it's the only one that shows within 11 meters.
 spec fn is_drawable(sound: Sound, from: Point, aim: Point) -> Bool {
   sound.can_draw(from)
-    and 500 <= sound.radius_at(from) < from.distance_to(aim) * 10 < 11_000
+    and sound.radius_at(from) >= 500
+    and sound.radius_at(from) * 3 / 2 < from.distance_to(aim) * 10 < 11_000
     and every other, hole in sound.holes {
       other == from or hole.radius < 500 or other.distance_to(aim) >= 1100
     }
@@ -170,7 +171,9 @@ fn Migration.hole_to_draw(self, aim: Point) -> Point? {
   claim if result is some(drawn) { is_drawable(@sound, drawn, aim) }
 
   from = try @hole_to_push(aim)
-  is_beside = from.distance_to(aim) * 10 > @radius_of(from)
+
+  // A pool's ragged water reaches well past its radius.
+  is_beside = from.distance_to(aim) * 10 > @radius_of(from) * 3 / 2
   has_room = @holes_near(aim).all(other => other == from or not @is_visible(other))
   if @is_visible(from) and is_beside and has_room and @sound.can_draw(from) { from } else { none }
 }

@@ -709,7 +709,7 @@ test "a tap on the ice along a shore draws a hole to where it would open one" {
 }
 
 test "a drawn hole's old place is bare ice to the next push" {
-  drawn = center - vec2(6, 0)
+  drawn = center - vec2(8, 0)
   (hand, is_first, after) = each<(Vec2, Bool, (Vec2, Radius))>(
     (center - vec2(2, 0), true, (drawn, 5300)),
     (center, false, (drawn, 5300)),
