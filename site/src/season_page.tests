@@ -439,3 +439,41 @@ test "in a small window, the clock and the tally are in view, in no more room th
   tab.resize(320, 600, pixel_ratio: 0.25)
   expect_masthead_fits(tab, 320, 600)
 }
+
+// ## Strength on a touch screen
+
+fn strength(tab: BrowserTab) -> Int {
+  tab.attribute(css(".strength"), "aria-valuenow")?.to_int() else panic("no strength")
+}
+
+fn is_amber(tab: BrowserTab) -> Bool { tab.is_visible(css(".strength.weak")) }
+
+// The bar is as full as it says, and lies clear of all else that's to be read.
+fn expect_strength_in_view(tab: BrowserTab, width: Int, height: Int) {
+  meter = tab.bounding_box(css(".strength"))
+  expect is_inside(meter, BoundingBox { x: 0.0, y: 0.0, width: F64(width), height: F64(height) })
+  others = tab.bounding_boxes(css("h1, hgroup p, .clock, .tally, .toolbar, .pod, .toast"))
+  expect not others.any(other => other.overlaps(meter))
+  [bar, fill] = tab.bounding_boxes(css(".strength .bar, .strength .fill")) else panic("no bar")
+  expect bar.width > 60.0 and (fill.width / bar.width * 100.0 - F64(strength(tab))).abs() < 1.0
+}
+
+test "after six taps, strength is in view and amber with no finger down, and then it returns" {
+  set_time_limit(30m)
+  (width, height, top_left_tap, gap) =
+    each((390, 780, (40.0, 320.0), 50.0), (844, 340, (90.0, 60.0), 80.0))
+  tab = open("/?seed=7", has_touch_screen: true)
+  tab.resize(width, height, pixel_ratio: 0.25)
+  wait(250ms)
+  for k in 0..6 {
+    press_at(tab, top_left_tap.0 + F64(k) * gap, top_left_tap.1, true)
+    wait(250ms)
+  }
+
+  expect_strength_in_view(tab, width, height)
+  expect 4 <= strength(tab) <= 9 and is_amber(tab)
+  before = strength(tab)
+  wait(10s)
+  expect_strength_in_view(tab, width, height)
+  expect 27 <= strength(tab) - before <= 28 and not is_amber(tab)
+}
