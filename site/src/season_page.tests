@@ -1,4 +1,5 @@
 // A season as the page shows it. Little is drawn here, which lets whole seasons pass quickly.
+import random
 import shading { Vec2, vec2 }
 import test_tabs { BoundingBox, BrowserTab, becomes_true, css, open_blank_tab, role, wait }
 import ./helpers { as_read, is_pool }
@@ -476,4 +477,34 @@ test "after six taps, strength is in view and amber with no finger down, and the
   wait(10s)
   expect_strength_in_view(tab, width, height)
   expect 27 <= strength(tab) - before <= 28 and not is_amber(tab)
+}
+
+test "once a finger has touched the ice, strength shows, and is amber just when a tap opens nothing" {
+  set_time_limit(30m)
+  tab = open_with_notices()
+  tab.tap("See the whole sound")
+  press_at(tab, 1200.0, 400.0, false)
+  wait(250ms)
+  expect not tab.is_visible(css(".strength"))
+
+  // That's the sea, where a press costs nothing.
+  press_at(tab, 1200.0, 400.0, true)
+  wait(250ms)
+  for (width, height) in [(390, 780), (844, 340), (1280, 720)] {
+    tab.resize(width, height, pixel_ratio: 0.25)
+    expect_strength_in_view(tab, width, height)
+  }
+
+  // These are on bare ice, 15 meters apart.
+  var rng = random.new(1), refused = 0
+  for k in 0..15 {
+    wait(250ms * rng.below(16))
+    (before, was_amber) = (strength(tab), is_amber(tab))
+    press_at(tab, 230.0 + F64(k % 5) * 76.0, 300.0 + F64(k / 5) * 76.0, rng.chance(0.7))
+    wait(250ms)
+    expect (strength(tab) >= before) == was_amber
+    refused += Int(was_amber)
+  }
+
+  expect 3 <= refused <= 12
 }
