@@ -9,7 +9,7 @@ canvas { position: fixed; inset: 0; width: 100%; height: 100%; touch-action: non
 .focus-ring { position: fixed; inset: 2px; border: 3px solid #9fe4ff; box-shadow: 0 0 0 2px #04122b, inset 0 0 0 2px #04122b; pointer-events: none; }
 
 /* What's laid over the picture lets the pointer through to the ice, except on its controls. */
-.masthead, .cards { position: fixed; inset-inline: 0; margin: 0; pointer-events: none; color: #e8f4ff; }
+.masthead, .foot { position: fixed; inset-inline: 0; margin: 0; pointer-events: none; color: #e8f4ff; }
 .toasts, .toast, .floating-panel { pointer-events: none; }
 .masthead button, .cards button, .toast button { pointer-events: auto; }
 
@@ -31,8 +31,19 @@ canvas { position: fixed; inset: 0; width: 100%; height: 100%; touch-action: non
 .toolbar button[aria-pressed="true"] { color: #04122b; background: #9fe4ff; }
 .no-gpu { position: fixed; inset: 45% 1rem auto; text-align: center; color: #e8f4ff; }
 
+.foot { bottom: 0; }
+
+/* It lies in the shading above the cards, on the side that notices don't reach. */
+.strength {
+  position: absolute; top: 0.3rem; left: 0.5rem; display: flex; align-items: center; gap: 0.5rem; padding: 0.15rem 0.6rem;
+  border: 1px solid #ffffff1c; border-radius: 1rem; background: #04142fd0; font-size: 0.75rem; line-height: 1rem;
+}
+.strength.weak { color: #ffb03a; border-color: currentColor; }
+.strength .bar { display: flex; width: 6rem; height: 0.5rem; border-radius: 0.25rem; overflow: hidden; background: #ffffff2e; }
+.strength .fill { background: currentColor; }
+
 .cards {
-  bottom: 0; display: flex; gap: 0.6rem; justify-content: center; padding: 2.5rem 1rem 0.8rem; list-style: none;
+  display: flex; gap: 0.6rem; justify-content: center; margin: 0; padding: 2.5rem 1rem 0.8rem; list-style: none;
   background: linear-gradient(transparent, #031028b0);
 }
 .cards li { flex: 0 1 21rem; min-width: 0; margin: 0; }

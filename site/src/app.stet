@@ -14,6 +14,7 @@ import ./input
 import ./life/migration { Mode }
 import ./report { Report }
 import ./result { Result }
+import ./strength_bar { StrengthBar }
 import ./voice
 import ./world { World }
 
@@ -138,7 +139,10 @@ view Page() {
       <p class="tally"><strong>{@latest.tally}</strong>" reached open water"</p>
       <controls.Toolbar mode={@mode}/>
     </header>
-    <Cards pods={@latest.pods}/>
+    <div class="foot">
+      if input.has_used_finger { <StrengthBar strength={@latest.strength}/> }
+      <Cards pods={@latest.pods}/>
+    </div>
     <focus.Ring/>
     if @has_gpu == false { <p class="no-gpu">"This page needs WebGPU."</p> }
     <toasts.ToastList/>

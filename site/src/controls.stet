@@ -80,6 +80,8 @@ view Guide(mode: Mode) {
       "Press the ice to open a hole, and hold or press its water to widen it. "
       "Press just beside a hole to draw it to your hand, unless it's very wide, a whale is at it or another hole is too near. "
       "The ring round your hand is your strength. "
+      "Once you've touched the ice with a finger, it's also the bar at the left, just above the cards. "
+      "It's amber when you can't open a hole. "
       "Holes freeze unless whales keep using them, and the tide cracks a few of its own."
     </p>
     <p>

@@ -59,3 +59,12 @@ test "the guide says how to draw a hole" {
   tab.click("Guide")
   expect tab.has_text(css(".guide"), "Press just beside a hole to draw it to your hand")
 }
+
+test "the guide says where a touch screen shows strength" {
+  tab = open_tab(each("/", "/?endless"))
+  tab.click("Guide")
+  expect tab.has_text(
+    css(".guide"),
+    "a finger, it's also the bar at the left, just above the cards",
+  )
+}

@@ -14,6 +14,7 @@ pub type Watching = everything | pod(id: Int) | free
 data Drag { from: Vec2, to: Vec2, scale: F32 }
 
 pub var watching = Watching.everything
+pub var has_used_finger = false
 var pointers = gestures.Pointers.new()
 var grip = Grip.loose
 var pointer: Vec2? = none
@@ -34,6 +35,7 @@ fn move_camera(motion: Motion, event: PointerEvent) {
 
 pub fn press(event: PointerEvent) {
   @pointers.press(event)
+  if event.touch { @has_used_finger = true }
   @pointer = in_window(event.x, event.y, event)
   @grip = if @pointers.count() == 1 and event.button == 0 and not event.shift {
     :landed(if event.touch { :finger } else { :button })

@@ -3,6 +3,7 @@ import ./life/events { Event }
 import ./life/migration { Migration }
 import ./life/outcome { Fate, Outcome }
 import ./life/pod { Pod }
+import ./life/strength { full }
 import ./rules/chart { Point }
 import ./rules/hole { News }
 import ./rules/sound { Sound }
@@ -14,20 +15,29 @@ pub data Report {
   clock: Text? = none,
   outcome: Outcome? = none,
   pods: List<PodReport> = [],
+  strength: StrengthReport = StrengthReport {},
 }
 
+pub data StrengthReport { percent: Int = 100, can_open_hole: Bool = true }
 pub data PodReport { key id: Int, name: Text, range: Text, status: Text, lungs: List<Lungs> }
 pub data Lungs { key id: Int, percent: Int, is_breathing: Bool, is_calf: Bool }
 
 // The pods are listed from west to east, as they are in the picture.
 pub fn of(migration: Migration) -> Report {
   pods = migration.pods.sorted_by(pod => pod.home().x).map(pod => of_pod(pod, migration.sound))
-  season = migration.season else return Report { tally: "{migration.whales_at_sea}", pods }
+  strength = StrengthReport {
+    percent: migration.strength.left * 100 / full,
+    can_open_hole: migration.can_open_hole(),
+  }
+
+  season = migration.season
+    else return Report { tally: "{migration.whales_at_sea}", pods, strength }
   Report {
     tally: "{migration.whales_at_sea} of {season.whales()}",
     clock: clock(season.ticks_left),
     outcome: season.outcome,
     pods,
+    strength,
   }
 }
 

@@ -137,17 +137,18 @@ test "a mouse or a finger on a notice opens a hole beneath it, and the notice st
 
 fn middle_of(box: BoundingBox) -> (F64, F64) { (box.x + box.width / 2.0, box.y + box.height / 2.0) }
 
-// A tooltip is the smallest thing that could be in the way, and `point_at` fails if anything is.
+// The points are too close for a tooltip to fit between them. `point_at` fails if one is covered.
 test "nothing but a button comes between the pointer and the ice" {
   set_time_limit(30m)
   tab = open_with_notices()
+  tab.tap(css("canvas"))
   tab.press("tab")
   wait(500ms)
   for (width, height) in [(1280, 720), (390, 780), (844, 340)] {
     tab.resize(width, height, pixel_ratio: 0.25)
-    expect tab.count(css(".toast")) == 2 and tab.count(role(:tooltip)) == 1
+    expect tab.count(css(".toast, .strength")) == 3 and tab.count(role(:tooltip)) == 1
     buttons = tab.bounding_boxes(css("button"))
-    for y in 5..height by 24 {
+    for y in 5..height by 20 {
       for x in 5..width by 60 {
         spot = BoundingBox { x: F64(x - 1), y: F64(y - 1), width: 2.0, height: 2.0 }
         if not buttons.any(button => button.overlaps(spot)) {
@@ -163,7 +164,9 @@ test "only a Dismiss button keeps notices up, and a press on it just takes its o
   is_finger = each(false, true)
   tab = open_with_notices()
 
-  // The buttons are over the sea until the view closes in.
+  // A finger on the sea brings up the strength. The buttons are over the sea too, till it's zoomed.
+  press_at(tab, 1200.0, 400.0, true)
+  wait(250ms)
   for _ in 0..3 { tab.press("+") }
   button = css(".toast:last-of-type button")
   tab.focus(button)
@@ -182,7 +185,9 @@ test "only a Dismiss button keeps notices up, and a press on it just takes its o
   }
 
   expect tab.count(css(".toast")) == 1 and notices(tab).starts_with("All 8 of the Ivory pod")
-  wait(5s)
+  wait(250ms)
+  expect strength(tab) == 100
+  wait(4750ms)
   draw_frame(tab)
   expect notices(tab) == "" and not is_pool(tab.color_at(css("canvas"), x, y))
 
@@ -327,7 +332,7 @@ test "a won season shows its time to spare, and trying again starts it afresh" {
   expect notices(tab) == "" and not has_result(tab) and not tab.is_visible("Result")
   expect tab.is_focused(css("canvas"))
   expect ["Pause", "Fast forward"].all(label => tab.attribute(label, "aria-pressed") == "false")
-  expect first_seconds(tab) == at_first
+  expect first_seconds(tab) == at_first and strength(tab) == 100
 }
 
 // A season is slow to play, so this does all that it can with two of them.
