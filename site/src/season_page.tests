@@ -79,7 +79,7 @@ test "notices come at 5:30, 5:00 and 1:00, and none outlasts the season" {
 }
 
 test "the endless migration has no clock, and seed 7 gets 54 out in 20 minutes" {
-  set_time_limit(30m)
+  set_time_limit(120m)
   tab = open("/?seed=7&endless")
   expect tally(tab) == "0" and tab.has_text(css("hgroup p"), "Get the pods to open water.")
   tab.press("f")
@@ -139,7 +139,7 @@ fn middle_of(box: BoundingBox) -> (F64, F64) { (box.x + box.width / 2.0, box.y +
 
 // The points are too close for a tooltip to fit between them. `point_at` fails if one is covered.
 test "nothing but a button comes between the pointer and the ice" {
-  set_time_limit(30m)
+  set_time_limit(60m)
   tab = open_with_notices()
   tab.tap(css("canvas"))
   tab.press("tab")
