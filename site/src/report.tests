@@ -1,4 +1,5 @@
 import random
+import shading { vec2 }
 import ./life/outcome { PodFate }
 import ./life/pod { Family }
 import ./rules/hole
@@ -97,10 +98,32 @@ test "any news whose age is on a card is stale, and is really that old" {
 
 fn clock_of(migration: Migration) -> Text { of(migration).clock else panic("no clock") }
 
+// A season with no presses, in the first tick in which its clock has this reading.
+fn season_at(seed: Int, reading: Str) -> Migration {
+  var migration = Migration(seed, mode: :season)
+  while clock_of(migration) != reading { migration.tick() }
+  migration
+}
+
+test "a card says when news is too old to go by, and when the next hole is too crowded" {
+  (seed, reading, name, says) = each(
+    (7, "6:22", "Ivory", "News that's 7 s old isn't worth 44\u{a0}m."),
+    (334, "6:30", "Hoarfrost", "Waiting for room at the next hole."),
+  )
+  expect of(season_at(seed, reading)).pods.first_where(card => card.name == name)?.status == says
+}
+
+test "a notice says when a pod has turned back" {
+  var migration = season_at(6, "7:49")
+  _ = migration.take_events()
+  while clock_of(migration) != "7:48" { migration.tick() }
+  expect migration.take_events().filter_map(notice)
+    == ["The news was too old, and the Ivory pod has turned back."]
+}
+
 test "nothing says that a pod turns back from the sea when its news is forgotten on the way" {
   (seed, sets_out, arrives) = each((6869, "5:52", "5:45"), (3397, "6:37", "6:32"))
-  var migration = Migration(seed, mode: :season)
-  while clock_of(migration) != sets_out { migration.tick() }
+  var migration = season_at(seed, sets_out)
   _ = migration.take_events()
   var said = List<Text>()
   while clock_of(migration) != arrives {
@@ -170,6 +193,27 @@ test "a won season's result has the time to spare, even if that's none" {
   (ticks_left, reading) = each((720, "1:12"), (0, "0:00"))
   outcome = Outcome { pods: [PodFate { name: "Test", whales: 6, fate: :reached_sea }], ticks_left }
   expect time_to_spare(outcome) == "Every pod is out, with {reading} to spare."
+}
+
+// The player taps every five seconds, 8 meters farther east each time, and then starts over.
+fn result_of_tapping_along(seed: Int) -> Outcome {
+  var migration = season_at(seed, "9:00")
+  for taps in 0..108 {
+    migration.push(vec2(30 + F32(taps % 22) * 8, 60), is_first: true)
+    for _ in 0..50 { migration.tick() }
+  }
+
+  for _ in 0..600 { migration.tick() }
+  migration.outcome() else panic("no result")
+}
+
+test "taps along the middle of the sound win seed 7, and leave one pod of seed 1 to winter" {
+  (won, lost) = (result_of_tapping_along(7), result_of_tapping_along(1))
+  expect headline(won) == "46 of 46 whales reached open water"
+  expect time_to_spare(won) == "Every pod is out, with 0:24 to spare."
+  expect headline(lost) == "42 of 49 whales reached open water"
+  expect lost.pods.filter(pod => pod.fate != :reached_sea).map(pod => (pod.name, fate(pod.fate)))
+    == [("Polaris", "wintering 85\u{a0}m west of the sea")]
 }
 
 test fate {

@@ -55,6 +55,12 @@ test "the clock keeps the world's time" {
   expect clock(tab) == "8:10"
 }
 
+test "a seed that isn't a number opens a season all the same, and stays in the address" {
+  set_time_limit(30m)
+  tab = open("/?seed=abc")
+  expect tab.count(css(".pod")) == 3 and clock(tab) == "9:00" and tab.address() == "/?seed=abc"
+}
+
 test "notices come at 5:30, 5:00 and 1:00, and none outlasts the season" {
   set_time_limit(30m)
   tab = open("/?seed=7")

@@ -942,3 +942,61 @@ test "pods stay whole and never stick, though the player keeps drawing the holes
 
   expect draws > 30
 }
+
+// ## Just where a tap goes
+
+// The holes whose radius a tap changes, with their new radii, and what it costs.
+fn changes_by_tap(edit migration: Migration, place: Vec2) -> (List<(Vec2, Int)>, Int) {
+  before = copy migration
+  tap(edit migration, place)
+  changed = migration.sound.holes
+    .map((at, hole) => (meters.of(at), Int(hole.radius)))
+    .filter(((at, radius)) => radius != radius_at(before, at))
+  (changed, spent(migration) - spent(before))
+}
+
+test "a tap up to 6 meters outside the ice that can move lands at its edge, and no farther" {
+  (place, edge) = each<(Vec2, Vec2?)>(
+    (vec2(120, 11), vec2(120, 17)),
+    (vec2(213, 100), vec2(207, 100)),
+    (vec2(211, 122), vec2(207, 118)),
+    (vec2(120, 10.9), none),
+    (vec2(213.1, 100), none),
+    (vec2(212, 122), none),
+  )
+  var migration = opening(7)
+  expect changes_by_tap(edit migration, place)
+    == if edge is some(at) { ([(at, 3200)], 3200) } else { ([], 0) }
+}
+
+test "a tap reopens a hole that has frozen from 3.65 meters, and opens a new one from 3.66" {
+  (place, opened) = each((vec2(166.35, 30), frozen), (vec2(166.34, 30), vec2(166.34, 30)))
+  var migration = after_a_hole_froze()
+  expect changes_by_tap(edit migration, place) == ([(opened, 3200)], 3200)
+}
+
+test "a tap midway between two holes widens the one that was opened first" {
+  (first, second) = each((vec2(170, 30), vec2(186, 30)), (vec2(186, 30), vec2(170, 30)))
+  var migration = opening(7)
+  for place in [first, second] { tap(edit migration, place) }
+  expect changes_by_tap(edit migration, vec2(178, 30)) == ([(first, 3500)], 300)
+  expect radius_at(migration, second) == 3200
+}
+
+test "without the strength to draw a hole, a tap beside it does nothing, and one in it widens it" {
+  var migration = opening(7)
+  for k in 0..6 { tap(edit migration, vec2(170 - F32(k) * 20, 22)) }
+  expect migration.strength.left == 800
+  expect changes_by_tap(edit migration, vec2(178, 22)) == ([], 0)
+  expect changes_by_tap(edit migration, vec2(172, 22)) == ([(vec2(170, 22), 3500)], 300)
+  expect migration.strength.left == 500
+}
+
+test "the last push to a hole's full width costs just what it adds, and the next costs nothing" {
+  place = vec2(130, 110)
+  var migration = opening(7), costs = List<Int>()
+  run_to(edit migration, clock(5, 0))
+  for _ in 0..22 { costs.push(changes_by_tap(edit migration, place).1) }
+  expect costs == [6400] + List.filled(19, 600) + [200, 0]
+  expect radius_at(migration, place) == 9000 and migration.strength.left == 2000
+}
