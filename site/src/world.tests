@@ -1,5 +1,6 @@
 import shading { vec2 }
 import ./grip { Grip }
+import ./life/spacing
 import ./picture/pools { Opening, Pool }
 import ./picture/scene { Scene }
 import ./picture/shore
@@ -150,7 +151,7 @@ test "a hold pushes once in each tick, however long the frames are" {
 }
 
 test "the picture has water in the smallest hole that a push takes to be in view" (x: u8, y: u8) {
-  pool = Pool { at: vec2(F32(x), F32(y)), radius: F32(migration.least_visible) / 1000 }
+  pool = Pool { at: vec2(F32(x), F32(y)), radius: F32(spacing.least_visible) / 1000 }
   expect Opening.of(pool.map_at(pool.at + vec2(0.5, 0))).water > 0
 }
 

@@ -14,6 +14,7 @@ import ./meters
 import ./outcome { Outcome }
 import ./pod { Pod }
 import ./season { Phase, Season }
+import ./spacing
 import ./strength { Strength }
 import ./tide
 
@@ -23,12 +24,6 @@ pub const most_pods = line.most_whales / families.largest
 
 const ticks_between_pods = 25 * chart.ticks_per_second
 const cracks_per_tick = 0.035
-
-// Holes that are closer together than this would be one hole.
-const hole_spacing = 1100
-
-// The picture may show no water in a hole whose radius is less than this.
-pub const least_visible = 500
 
 pub type Mode = season | endless
 
@@ -90,8 +85,12 @@ pub fn Migration.outcome(self) -> Outcome? { try @season?.outcome }
 // An endless migration is always mild.
 pub fn Migration.phase(self) -> Phase { @season?.phase() else :mild }
 
-spec fn Migration.has_at_most(self, seconds: Int) -> Bool {
-  @season is some(season) and season.ticks_left <= seconds * 10
+spec fn Migration.is_in_last_five_minutes(self) -> Bool {
+  @season is some(season) and season.ticks_left <= 3000
+}
+
+spec fn Migration.is_out_of_time(self) -> Bool {
+  @season is some(season) and season.ticks_left <= 0
 }
 
 pub fn Migration.take_events(edit self) -> List<Event> { replace(edit @events, []) }
@@ -126,12 +125,12 @@ pub fn Migration.tick(edit self) {
   }
 
   // In the last five minutes the tide makes no hole.
-  claim if @has_at_most(300) {
+  claim if @is_in_last_five_minutes() {
     every at, _ in @sound.holes { (old @sound.holes).has(at) }
   }
 
   // From freeze-up on no pod comes, and any that's crossing was on that crossing already.
-  claim if @has_at_most(0) {
+  claim if @is_out_of_time() {
     every pod in @pods {
       any was in old @pods {
         was.id == pod.id and if pod.plan is :crossing(_) { was.plan == pod.plan }
@@ -195,22 +194,10 @@ fn Migration.let_tide_crack_ice(edit self) {
   (across, down) = @rng.float32_pair()
   place = meters.channel_start + (meters.channel_end - meters.channel_start) * vec2(across, down)
   at = meters.to_point(place)
-  if tide.pressure(place, @seconds()) < 0 and @holes_near(at).is_empty() {
+  if tide.pressure(place, @seconds()) < 0 and spacing.has_room_at(at, @sound) {
     @sound.open(at, @rng.between(2200, 5000))
     @events.push(:cracked(at))
   }
 }
-
-// The holes that are too close for another to be made here. One that has frozen over, or nearly,
-// only counts if it's right at hand, or a push could go to a hole that can't be seen.
-fn Migration.holes_near(self, at: Point) -> List<Point> {
-  @sound.holes.keys().filter(
-    hole => hole.distance_to(at) < if @is_visible(hole) { hole_spacing } else { hole_spacing / 3 }
-  )
-}
-
-fn Migration.radius_of(self, hole: Point) -> Radius { @sound.holes.get(hole)?.radius else 0 }
-
-fn Migration.is_visible(self, hole: Point) -> Bool { @radius_of(hole) >= least_visible }
 
 fn Migration.is_open(self, hole: Point) -> Bool { line.places_at(@sound.holes, hole) > 0 }
