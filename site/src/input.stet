@@ -117,7 +117,7 @@ pub fn apply(edit world: World, seconds: F32) {
   aim_camera(edit world, seconds)
   @grip = @grip.after_frame(seconds)
   is_pushing = @grip.is_pushing()
-  for uv in replace(edit @taps, []) { world.push_at(world.camera.place_at(uv)) }
+  for uv in replace(edit @taps, []) { world.press(world.camera.place_at(uv)) }
   world.point(@pointer.map(uv => Hand { at: world.camera.place_at(uv), is_pushing }))
 }
 

@@ -50,12 +50,12 @@ pub fn World.place_of_pod(self, id: Int) -> Vec2? {
 }
 
 pub fn World.point(edit self, hand: Hand?) {
-  if hand is some(now) and now.is_pushing and @hand?.is_pushing != true { @push_at(now.at) }
+  if hand is some(now) and now.is_pushing and @hand?.is_pushing != true { @press(now.at) }
   @hand = hand
 }
 
-// A press can come during a pause, so each is kept for the next step.
-pub fn World.push_at(edit self, at: Vec2) { @presses.push(at) }
+// A press begins. It can come during a pause, so its first push is kept for the next step.
+pub fn World.press(edit self, at: Vec2) { @presses.push(at) }
 
 // Springs and steering stay steady only if their steps are short.
 const longest_step: F32 = 0.05
@@ -71,7 +71,7 @@ pub fn World.run(edit self, seconds: F32) {
 fn World.step(edit self, seconds: F32) {
   @time += seconds
   @unspent += seconds
-  for at in replace(edit @presses, []) { @push_now(at, is_first: true) }
+  for at in replace(edit @presses, []) { @push(at, is_first: true) }
   while @unspent >= meters.seconds(1) {
     @unspent -= meters.seconds(1)
     @tick()
@@ -92,12 +92,12 @@ fn World.step(edit self, seconds: F32) {
 }
 
 fn World.tick(edit self) {
-  if not @has_pushed and @hand is some(hand) and hand.is_pushing { @push_now(hand.at) }
+  if not @has_pushed and @hand is some(hand) and hand.is_pushing { @push(hand.at) }
   @migration.tick()
   @has_pushed = false
 }
 
-fn World.push_now(edit self, at: Vec2, is_first: Bool = false) {
+fn World.push(edit self, at: Vec2, is_first: Bool = false) {
   if @migration.push(at, is_first: is_first) { @effects.throw_chips(at, 2, F32(@time)) }
   @has_pushed = true
 }

@@ -74,7 +74,7 @@ test "three presses during a pause open three holes when it ends" {
   places = [vec2(170, 25), vec2(185, 25), vec2(200, 25)]
   var world = World(1)
   for place in places {
-    world.push_at(place)
+    world.press(place)
     world.run(0)
   }
 
@@ -94,7 +94,7 @@ test "every press opens its hole, however the frames and pauses fall" (presses: 
   places = List.filled_by(4, k => vec2(60 + F32(k) * 30, 20))
   var world = World { migration: Migration(1), floes: [] }
   for k, press in presses {
-    if not press.is_held { world.push_at(places[k]) }
+    if not press.is_held { world.press(places[k]) }
     world.point(Hand { at: places[k], is_pushing: press.is_held })
     world.run(press.frame.seconds())
     world.point(none)
@@ -111,7 +111,7 @@ test "a press cracks the ice in the first frame that isn't paused, however near 
   place = vec2(170, 25)
   var world = World { migration: Migration(1), floes: [] }
   world.run(F32(milliseconds_before) / 1000)
-  if not press.is_held { world.push_at(place) }
+  if not press.is_held { world.press(place) }
   world.point(Hand { at: place, is_pushing: press.is_held })
   world.run(press.frame.seconds())
   has_run = press.frame.seconds() > 0
@@ -163,7 +163,7 @@ const new_place: Vec2 = vec2(162, 30)
 // The hole's radius is about 4 meters.
 fn world_with_hole() -> World {
   var world = World { migration: Migration(1) }
-  for _ in 0..4 { world.push_at(old_place) }
+  for _ in 0..4 { world.press(old_place) }
   world.run(1)
   _ = world.take_events()
   world
@@ -191,9 +191,9 @@ test "every press beside a hole draws it, however the frames and pauses fall" (
 ) {
   places = List.filled_by(5, k => old_place - vec2(F32(k) * 8, 0))
   var world = World { migration: Migration(1), floes: [] }
-  world.push_at(places[0])
+  world.press(places[0])
   for k, press in presses {
-    if not press.is_held { world.push_at(places[k + 1]) }
+    if not press.is_held { world.press(places[k + 1]) }
     world.point(Hand { at: places[k + 1], is_pushing: press.is_held })
     world.run(press.frame.seconds())
     world.point(none)
@@ -205,7 +205,7 @@ test "every press beside a hole draws it, however the frames and pauses fall" (
 
 test "a drawn hole's water goes at once, and the floes part as they do for a new hole" {
   var world = world_with_hole()
-  world.push_at(new_place)
+  world.press(new_place)
   world.run(0.01)
   expect world.pools.radius_at(meters.to_point(old_place)) == 0
   expect world.effects.rings.any(ring => ring.at == new_place)
