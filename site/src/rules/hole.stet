@@ -57,10 +57,11 @@ pub fn Hole.places(self) -> Int {
   min(@radius.ceil_div(2500), 4)
 }
 
-pub fn Hole.widen(edit self, by: Radius) {
-  if by == 0 { return }
-  @radius = min(@radius + by, widest)
-  (@closed_for, @is_drawn_away) = (0, false)
+pub fn Hole.widen(edit self, by: Radius) { @widen_to(min(@radius + by, widest)) }
+
+// A hole that's this wide already stays as it is.
+pub fn Hole.widen_to(edit self, radius: Radius) {
+  if radius > @radius { (@radius, @closed_for, @is_drawn_away) = (radius, 0, false) }
 }
 
 pub fn Hole.draw_away(edit self) { (@radius, @is_drawn_away) = (0, true) }

@@ -82,7 +82,7 @@ pub fn Sound.draw(edit self, from: Point, to: Point, radius: Radius) {
   claim every at: Point { @news_of(at) == old @news_of(at) }
 
   if edit @holes.get(from) is some(left) { left.draw_away() }
-  @open(to, max(radius - (@holes.get(to)?.radius else 0), 0))
+  if radius > 0 { @holes.get_or_insert(to, Hole(:gap, 0)).widen_to(radius) }
 }
 
 // Returns false if the sound is full, there's no open hole there, or the whale's family is
