@@ -5,6 +5,7 @@ import ../life/meters
 import ../rules/chart { Point }
 import ../rules/hole { Hole }
 import ../rules/sound { Sound }
+import ../rules/whale
 
 // `radius` is that of the open water. `spread` is how far the floes have been pushed back, and new
 // ice fills the ring between the two. `glow` is greatest where whales are.
@@ -22,7 +23,7 @@ pub fn Pools.follow(edit self, sound: Sound, seconds: F32) {
   @by_place.retain((at, _) => sound.holes.has(at))
   for at, hole in sound.holes {
     if hole.kind == :sea { continue }
-    is_used = sound.whales.any(whale => whale.is_at(at))
+    is_used = whale.is_any_at(sound.whales, at)
     @by_place.get_or_insert(at, Pool { at: meters.of(at) }).follow(hole, is_used, seconds)
   }
 }

@@ -48,7 +48,7 @@ fn ranges(migration: Migration) -> List<Arc> {
 fn rumors(sound: Sound) -> List<Arc> {
   var arcs = List<Arc>()
   for at, hole in sound.holes {
-    is_empty = hole.kind == :gap and not sound.whales.any(whale => whale.is_at(at))
+    is_empty = hole.kind == :gap and not whale.is_any_at(sound.whales, at)
     if is_empty and hole.news is some(news) { arcs.push(rumor(meters.of(at), news)) }
   }
 

@@ -47,8 +47,6 @@ pub fn Hole.is_open(self) -> Bool { @radius > 0 }
 
 pub fn Hole.is_gone(self) -> Bool { @closed_for == memory_ticks }
 
-pub fn Hole.has_fresh_news(self) -> Bool { @news is some(news) and news.is_fresh() }
-
 // How many whales can breathe here at once.
 pub fn Hole.places(self) -> Int {
   claim (result > 0) == @is_open() and 0 <= result <= 4

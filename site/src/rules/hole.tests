@@ -38,9 +38,9 @@ test "news outlives the hole, until a whale looks again" {
   expect hole.news is none
   hole.report()
   neglect(edit hole, fresh_ticks)
-  expect hole.has_fresh_news() and not hole.is_open()
+  expect hole.news?.is_fresh() == true and not hole.is_open()
   neglect(edit hole, 1)
-  expect hole.news == News { age: fresh_ticks + 1, radius: 400 } and not hole.has_fresh_news()
+  expect hole.news == News { age: fresh_ticks + 1, radius: 400 } and hole.news?.is_fresh() == false
   hole.report()
   expect hole.news is none
 }

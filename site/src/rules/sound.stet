@@ -66,7 +66,7 @@ pub fn Sound.open(edit self, at: Point, by: Radius, kind: Kind = :gap) {
 
 // A hole stays open while a whale is at it. One that's on its way there can break the new ice.
 pub fn Sound.can_draw(self, from: Point) -> Bool {
-  @holes.get(from)?.kind == :gap and not @whales.any(whale => whale.is_at(from))
+  @holes.get(from)?.kind == :gap and not whale.is_any_at(@whales, from)
 }
 
 // Closes a hole, and opens it again somewhere else. Any water that's there already is part of it.
@@ -426,6 +426,6 @@ fn tend(edit hole: Hole, whales: [Whale], at: Point, growth: Radius) {
 
   claim is_tended(hole, old hole, whales, at, growth)
 
-  if whales.any(whale => whale.is_at(at)) { hole.keep_open() } else { hole.freeze(growth) }
+  if whale.is_any_at(whales, at) { hole.keep_open() } else { hole.freeze(growth) }
   if whales.any(whale => whale.position().distance_to(at) <= sight) { hole.report() }
 }

@@ -40,7 +40,7 @@ test "whales hear only of holes that one of them can see" {
   for at in [home, near, far] { sound.open(at, 3000) }
   expect sound.add_whale(1, 1, 16, home)
   run(edit sound, 1)
-  expect sound.holes.values().map(hole => hole.has_fresh_news()) == [true, true, false]
+  expect sound.holes.values().map(hole => hole.news?.is_fresh() == true) == [true, true, false]
 }
 
 test "a whale can leave from the sea, and from nowhere else" {

@@ -48,7 +48,10 @@ pub fn Whale.refuge(self) -> Point { @way.to }
 
 pub fn Whale.is_swimming(self) -> Bool { @doing is :venturing(_) | :homing }
 
+// The whale is breathing there, or waiting its turn.
 pub fn Whale.is_at(self, hole: Point) -> Bool { not @is_swimming() and @refuge() == hole }
+
+pub fn is_any_at(whales: [Whale], hole: Point) -> Bool { whales.any(whale => whale.is_at(hole)) }
 
 pub fn Whale.is_breathing_at(self, hole: Point) -> Bool {
   @doing == :breathing and @refuge() == hole
