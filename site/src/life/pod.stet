@@ -7,7 +7,7 @@ import ../rules/line
 import ../rules/sound { Sound }
 import ../rules/whale { Whale }
 import ./events { Event }
-import ./scout { Scout, Search, least_progress }
+import ./scout { Scout, Search }
 
 // A pod that's gathering has chosen its next hole, and is waiting for its scouts and its breath.
 pub type Plan =
@@ -24,6 +24,8 @@ data Noise { at: Point, age: Int = 0 }
 
 // `calf` is the whale with the shortest range. `ticks` counts from the last change of home.
 // `noises` are all the recent ones, however far off, from the oldest to the newest.
+// `gathered_for` counts the ticks in a row in which it has had a hole to go to, and no scout to
+// wait for.
 pub type Pod {
   pub readonly id: Int,
   pub readonly name: Text,
@@ -41,9 +43,15 @@ pub type Pod {
 
 // After each crossing the calf nurses, while the scouts' first finds grow stale.
 const nursing_ticks = 12 * chart.ticks_per_second
+
+// A pod that has gathered waits this long before it sets out, so that its whales can breathe.
 const last_breath_ticks = 4 * chart.ticks_per_second
+
 const leaving_ticks = 4 * chart.ticks_per_second
 const noise_memory_ticks = 30 * chart.ticks_per_second
+
+// Scouts are sent to a hole that their pod has heard only if it's under 70 meters off.
+const farthest_lead = 7000
 
 // A pod will share a hole with one other, but it won't join a bigger crowd than this.
 const largest_crowd = 8
@@ -99,10 +107,8 @@ pub fn Pod.hear_ice(edit self, at: Point) {
 }
 
 fn Pod.is_worth_a_look(self, at: Point) -> Bool {
-  @is_progress(at) and @home().distance_to(at) < 7000
+  @search.is_progress(at) and @home().distance_to(at) < farthest_lead
 }
-
-fn Pod.is_progress(self, at: Point) -> Bool { at.x >= @home().x + least_progress }
 
 pub fn Pod.think(
   edit self,
@@ -183,9 +189,7 @@ fn Pod.is_gathered(self, to: Point) -> Bool {
 pub fn Pod.prospects(self, sound: Sound) -> List<(Point, News)> {
   var prospects = List<(Point, News)>()
   for at, hole in sound.holes {
-    if hole.news is some(news) and (@is_progress(at) or hole.kind == :sea) {
-      prospects.push((at, news))
-    }
+    if hole.news is some(news) and @search.is_ahead(at, hole) { prospects.push((at, news)) }
   }
 
   prospects

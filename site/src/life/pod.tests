@@ -263,7 +263,7 @@ test "a pod's scouts look at each hole that it hears before anywhere else, until
   var trial = searching_trial(Int(start) * 2), unseen = List<Point>()
   for crack in [first] + more[..min(more.size, 2)] {
     for _ in 0..crack.delay / 8 { trial.search(edit unseen) }
-    if trial.pod.plan != :searching or not trial.pod.is_progress(crack.place()) { continue }
+    if trial.pod.plan != :searching or not trial.pod.search.is_progress(crack.place()) { continue }
     trial.crack(crack.place())
     unseen.push(crack.place())
   }
@@ -306,7 +306,8 @@ test "a pod that starts to gather sets out, however the holes ahead of it lie" (
   }
 
   expect cracks.all(crack => {
-    home.distance_to(crack.place()) > trial.pod.range() or not trial.pod.is_progress(crack.place())
+    home.distance_to(crack.place()) > trial.pod.range()
+      or not trial.pod.search.is_progress(crack.place())
   })
 }
 

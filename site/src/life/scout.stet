@@ -3,6 +3,7 @@ import random { Rng }
 import shading { Vec2, direction, smoothstep }
 import ../rules/chart { Point }
 import ../rules/crossing { sight }
+import ../rules/hole { Hole }
 import ../rules/line
 import ../rules/sound { Sound }
 import ../rules/whale { Whale }
@@ -30,6 +31,16 @@ pub data Search {
   choice: Point? = none,
 }
 
+const least_progress = 600
+
+// The place is at least 6 meters nearer to the sea than home is.
+pub fn Search.is_progress(self, at: Point) -> Bool { at.x >= @home.x + least_progress }
+
+// A pod goes only to such a hole, or to any part of the sea.
+pub fn Search.is_ahead(self, at: Point, hole: Hole) -> Bool {
+  hole.kind == :sea or @is_progress(at)
+}
+
 // Whether the pod could reach this hole only on fresh news, so that a scout has to stay and call.
 fn Search.needs_caller(self, hole: Point) -> Bool {
   @home.strokes_to(hole) <= @strokes < crossing.strokes_to_try(@home, hole)
@@ -50,9 +61,6 @@ fn Search.take_lead(edit self, scout: Whale) -> Point? {
 fn Search.hand_back(edit self, errand: Errand) {
   if errand is :checking(lead) { @leads.push(lead) }
 }
-
-// A hole is only of interest if it's at least this much nearer to the sea than home is.
-pub const least_progress = 600
 
 const patience_ticks = 35 * chart.ticks_per_second
 const ticks_between_calls = 3 * chart.ticks_per_second
@@ -135,8 +143,7 @@ fn Scout.look_around(
 // An open hole in sight that leads toward the sea, and that this pod hasn't tried yet.
 fn discovery(me: Whale, sound: Sound, search: Search) -> Point? {
   for at, hole in sound.holes {
-    is_ahead = hole.kind == :sea or at.x >= search.home.x + least_progress
-    is_new = is_ahead and not search.visited.has(at)
+    is_new = search.is_ahead(at, hole) and not search.visited.has(at)
     if is_new and hole.is_open() and me.position().distance_to(at) <= sight { return at }
   }
 
