@@ -81,15 +81,14 @@ fn status(pod: Pod, sound: Sound) -> Text {
 const turning_back = "Turning back while there's air."
 const memory_seconds = hole.memory_ticks / chart.ticks_per_second
 
-// A pod acts on its news in the next tick, so this goes by the news as well as the plan.
+// A pod acts on its outlook in the next tick, so this says already that it turns back from ice.
 fn how_crossing(pod: Pod, to: Point, sound: Sound) -> Text {
-  if pod.weakest(sound).refuge() != to {
-    if sound.is_ice_seen_at(to) { return turning_back }
-    news = sound.news_of(to) else return "Chancing it on news that's over {memory_seconds} s old."
-    if not news.is_fresh() { return "Chancing it on news that's {age(news)} old." }
+  match pod.outlook(to, sound) {
+    :committed | :news_confirmed => "Crossing {distance(pod, to)} on one breath."
+    :news_stale(news) => "Chancing it on news that's {age(news)} old."
+    :news_forgotten => "Chancing it on news that's over {memory_seconds} s old."
+    :ice_seen => turning_back
   }
-
-  "Crossing {distance(pod, to)} on one breath."
 }
 
 fn why_waiting(pod: Pod, sound: Sound) -> Text {

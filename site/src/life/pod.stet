@@ -19,6 +19,10 @@ pub type Plan =
   | leaving
   | gone
 
+// How a crossing stands. A pod that's `committed` is counting on its goal for its next breath. In
+// each other case it still has the hole behind it as its way back.
+pub type Outlook = committed | news_confirmed | news_stale(News) | news_forgotten | ice_seen
+
 // The pod heard the player open a hole here, `age` ticks ago.
 data Noise { at: Point, age: Int = 0 }
 
@@ -220,19 +224,26 @@ pub fn Pod.finds_crowded(self, at: Point, sound: Sound) -> Bool {
 // A hole is better for being nearer the sea, and worse for each tick that its news has aged.
 fn appeal(at: Point, news: News) -> Int { at.x - news.age }
 
+pub fn Pod.outlook(self, to: Point, sound: Sound) -> Outlook {
+  if @weakest(sound).refuge() == to { return :committed }
+  if sound.is_ice_seen_at(to) { return :ice_seen }
+  news = sound.news_of(to) else return :news_forgotten
+  if news.is_fresh() { :news_confirmed } else { :news_stale(news) }
+}
+
 fn Pod.keep_crossing(edit self, to: Point, edit sound: Sound, edit events: List<Event>) {
   if @is_all_at(to, sound) { return @settle(to, sound) }
-  calf = @weakest(sound)
-  if calf.refuge() == to { return }
 
-  // The pod set out on stale news. It commits if that's confirmed, and otherwise it turns back as
-  // soon as it hears the worst, or its calf has to.
-  if sound.news_of(to)?.is_fresh() == true and sound.cross(@id, to) { return }
-  has_air = @members.all(id => sound.whale(id)?.doing == :venturing(to))
-  if has_air and not sound.is_ice_seen_at(to) { return }
-  sound.retreat(@id)
-  @plan = :retreating
-  events.push(:turned_back(@name))
+  // A pod that set out on stale news commits once that's confirmed, if it still has the air. Until
+  // then, it turns back as soon as it hears of ice, or any of its whales has turned.
+  outlook = @outlook(to, sound)
+  if outlook == :committed or (outlook == :news_confirmed and sound.cross(@id, to)) { return }
+  has_any_turned = @members.any(id => sound.whale(id)?.doing != :venturing(to))
+  if outlook == :ice_seen or has_any_turned {
+    sound.retreat(@id)
+    @plan = :retreating
+    events.push(:turned_back(@name))
+  }
 }
 
 fn Pod.is_all_at(self, at: Point, sound: Sound) -> Bool {
