@@ -91,8 +91,11 @@ pub fn Pod.range(self) -> Int { @search.strokes * chart.stride }
 // Some calves take longer than others, which keeps the pods from moving in step.
 pub fn Pod.is_nursing(self) -> Bool { @ticks < nursing_ticks + @id % 3 * 35 }
 
+// The pod is staying at its hole, though its scouts may be out.
+fn Pod.is_stopped(self) -> Bool { @plan is :searching | :gathering(_) | :wintering }
+
 pub fn Pod.is_scouting(self, whale: Int) -> Bool {
-  @plan is :searching | :gathering(_) | :wintering and @scouts.any(scout => scout.id == whale)
+  @is_stopped() and @scouts.any(scout => scout.id == whale)
 }
 
 pub fn Pod.is_together_for_winter(self, sound: Sound) -> Bool {
@@ -114,6 +117,7 @@ fn Pod.is_worth_a_look(self, at: Point) -> Bool {
   @search.is_progress(at) and @home().distance_to(at) < farthest_lead
 }
 
+// One tick of the pod's life. `is_winter` is true from freeze-up on.
 pub fn Pod.think(
   edit self,
   edit sound: Sound,
@@ -140,17 +144,33 @@ pub fn Pod.think(
   @ticks += 1
   for edit noise in @noises { noise.age += 1 }
   @noises.retain(noise => noise.age <= noise_memory_ticks)
+  if is_winter or @plan == :wintering {
+    @face_winter(edit sound, edit events)
+  } else if @is_stopped() {
+    @stay(edit sound, edit rng, edit events)
+  } else {
+    @travel(edit sound, edit events)
+  }
+}
+
+// A pod that's under way goes on. Any other winters where it is, even if it has only just settled.
+fn Pod.face_winter(edit self, edit sound: Sound, edit events: List<Event>) {
+  @travel(edit sound, edit events)
+  if @is_stopped() {
+    @plan = :wintering
+    @call_scouts_in(edit sound)
+  }
+}
+
+fn Pod.travel(edit self, edit sound: Sound, edit events: List<Event>) {
+  claim if @plan is :crossing(_) { @plan == old @plan }
+
   match @plan {
-    :searching | :gathering(_) if not is_winter => @stay(edit sound, edit rng, edit events)
-    :searching | :gathering(_) | :wintering => @call_scouts_in(edit sound)
     :crossing(to) => @keep_crossing(to, edit sound, edit events)
     :retreating => if @is_all_at(@home(), sound) { @settle(@home(), sound) }
     :leaving => if @ticks > leaving_ticks { @leave(edit sound, edit events) }
-    :gone => {}
+    :searching | :gathering(_) | :wintering | :gone => {}
   }
-
-  // This comes last, so that it takes in a pod that has only just settled.
-  if is_winter and @plan is :searching | :gathering(_) { @plan = :wintering }
 }
 
 fn Pod.call_scouts_in(edit self, edit sound: Sound) {
