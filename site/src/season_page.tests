@@ -3,6 +3,7 @@ import random
 import shading { Vec2, vec2 }
 import test_tabs { BoundingBox, BrowserTab, becomes_true, css, open_blank_tab, role, wait }
 import ./helpers { as_read, is_pool }
+import ./life/helpers as playing { aim_for }
 import ./life/meters
 import ./life/migration { Migration }
 import ./report
@@ -281,17 +282,9 @@ const meters_per_pixel: F32 = 0.328125
 // and odd, so that none is halfway between two centimeters.
 fn aims(twin: Migration) -> List<Vec2> {
   twin.pods.filter_map(pod => {
-    has_hole = twin.sound.holes.any((at, hole) => {
-      hole.radius > 1500
-        and at.x > pod.home().x + 1500
-        and pod.home().distance_to(at) <= pod.range()
-    })
-
-    if pod.plan != :searching or has_hole { return none }
     home = meters.of(pod.home())
-    ahead =
-      home + (vec2(home.x + 120, 95) - home).normalize_or_zero() * (F32(pod.range()) / 100 - 1)
-    ((meters.in_channel(ahead) - top_left) / meters_per_pixel).map(at => (at / 2).round() * 2 + 1)
+    ahead = try aim_for(pod, twin, (vec2(home.x + 120, 95) - home).normalize_or_zero())
+    ((ahead - top_left) / meters_per_pixel).map(at => (at / 2).round() * 2 + 1)
   })
 }
 

@@ -1,5 +1,6 @@
 import shading { vec2 }
 import ./grip { Grip }
+import ./life/helpers { radius_at }
 import ./life/spacing
 import ./picture/pools { Opening, Pool }
 import ./picture/scene { Scene }
@@ -66,10 +67,6 @@ test "whales that leave by either end of the sea never swim onto land" (id: u8) 
   }
 }
 
-fn radius_at(world: World, place: Vec2) -> Int {
-  world.migration.sound.holes.get(meters.to_point(place))?.radius else 0
-}
-
 test "three presses during a pause open three holes when it ends" {
   places = [vec2(170, 25), vec2(185, 25), vec2(200, 25)]
   var world = World(1)
@@ -79,7 +76,7 @@ test "three presses during a pause open three holes when it ends" {
   }
 
   world.run(0.2)
-  expect places.map(place => radius_at(world, place) > 3000) == [true, true, true]
+  expect places.map(place => radius_at(world.migration, place) > 3000) == [true, true, true]
 }
 
 // A press is a tap or a hold, and lasts for one frame, in which no time passes if it's paused.
@@ -101,7 +98,7 @@ test "every press opens its hole, however the frames and pauses fall" (presses: 
   }
 
   world.run(0.15)
-  expect places.all(place => radius_at(world, place) > 3000)
+  expect places.all(place => radius_at(world.migration, place) > 3000)
 }
 
 test "a press cracks the ice in the first frame that isn't paused, however near a tick is" (
@@ -115,7 +112,7 @@ test "a press cracks the ice in the first frame that isn't paused, however near 
   world.point(Hand { at: place, is_pushing: press.is_held })
   world.run(press.frame.seconds())
   has_run = press.frame.seconds() > 0
-  expect (radius_at(world, place) > 3000) == has_run
+  expect (radius_at(world.migration, place) > 3000) == has_run
   expect world.take_events().has(:cracked(meters.to_point(place))) == has_run
 }
 
@@ -129,7 +126,7 @@ test "at 60 frames a second, a mouse's button has opened its hole by 200 ms, whe
     world.run(frame)
   }
 
-  expect radius_at(world, place) > 3000
+  expect radius_at(world.migration, place) > 3000
 }
 
 // On a slow machine that's hurrying, one frame can be a whole second.
@@ -173,14 +170,14 @@ test "a held press draws a hole once, and then widens it wherever the hand stray
   stray = new_place + each(vec2(-10, 0), vec2(0, 10), vec2(10, 0))
   var world = world_with_hole()
   for at in [new_place, stray] {
-    before = max(radius_at(world, old_place), radius_at(world, new_place))
+    before = max(radius_at(world.migration, old_place), radius_at(world.migration, new_place))
     for _ in 0..10 {
       world.point(Hand { at, is_pushing: true })
       world.run(0.05)
     }
 
-    expect radius_at(world, new_place) > before + 1000
-    expect radius_at(world, old_place) == 0 and radius_at(world, stray) == 0
+    expect radius_at(world.migration, new_place) > before + 1000
+    expect radius_at(world.migration, old_place) == 0 and radius_at(world.migration, stray) == 0
   }
 
   expect world.take_events().count(event => event == :cracked(meters.to_point(new_place))) == 1
@@ -200,7 +197,8 @@ test "every press beside a hole draws it, however the frames and pauses fall" (
   }
 
   world.run(0.15)
-  expect places.map(place => radius_at(world, place) > 0) == [false, false, false, false, true]
+  expect places.map(place => radius_at(world.migration, place) > 0)
+    == [false, false, false, false, true]
 }
 
 test "a drawn hole's water goes at once, and the floes part as they do for a new hole" {

@@ -1,13 +1,11 @@
 import ../picture/hues
+import ./helpers {
+  aim, bare_ice, clock, minute, opening, push_at_random, radius_at, result_of, run, run_to, spent,
+  tap, ticks_left,
+}
 import ./outcome { Fate }
 import ./pod { Family }
 import ../rules/whale
-
-const minute = 60 * chart.ticks_per_second
-
-fn run(edit migration: Migration, ticks: Int) {
-  for _ in 0..ticks { migration.tick() }
-}
 
 test "left alone, pods find their way to the sea, and more come" {
   set_time_limit(60s)
@@ -34,10 +32,6 @@ test "no two pods in the sound share a name" {
     run(edit migration, minute)
     expect Set.of(migration.pods.map(pod => pod.name)).size == migration.pods.size
   }
-}
-
-fn radius_at(migration: Migration, place: Vec2) -> Int {
-  migration.sound.holes.get(meters.to_point(place))?.radius else 0
 }
 
 test "a push opens a hole, and more pushing nearby widens the same one" {
@@ -112,13 +106,24 @@ fn is_together(pod: Pod, sound: Sound) -> Bool {
   })
 }
 
-test "a push beside a hole that has frozen over makes a new one, right where it's aimed" {
-  (first, second) = (vec2(170, 20), vec2(178, 20))
+test "a push beside a hole that has frozen over, or is too small to see, opens one where it lands" {
+  first = vec2(170, 20)
+  (shrunk_to, second) = each((0, vec2(178, 20)), (100, vec2(180, 20)))
   var migration = Migration(1)
   migration.push(first)
-  while radius_at(migration, first) > 0 { migration.tick() }
+  while radius_at(migration, first) > shrunk_to { migration.tick() }
+  before = radius_at(migration, first)
   migration.push(second)
-  expect (radius_at(migration, first), radius_at(migration, second)) == (0, 3200)
+  expect (radius_at(migration, first), radius_at(migration, second)) == (before, 3200)
+}
+
+// Counts how long it is since each pod was last searching. It's called after each tick.
+fn expect_none_stuck(migration: Migration, edit busy_for: Map<Int, Int>) {
+  for pod in migration.pods {
+    edit ticks = busy_for.get_or_insert(pod.id, 0)
+    ticks = if pod.plan == :searching { 0 } else { ticks + 1 }
+    expect ticks < minute
+  }
 }
 
 test "no pod is stuck for long in gathering, crossing or turning back" {
@@ -127,29 +132,8 @@ test "no pod is stuck for long in gathering, crossing or turning back" {
   for tick in 0..30 * minute {
     if tick % 450 == 0 { help(edit migration) }
     migration.tick()
-    for pod in migration.pods {
-      edit ticks = busy_for.get_or_insert(pod.id, 0)
-      ticks = if pod.plan == :searching { 0 } else { ticks + 1 }
-      expect ticks < minute
-    }
+    expect_none_stuck(migration, edit busy_for)
   }
-}
-
-test "a push beside a hole that's too small to see makes a new one, right where it's aimed" {
-  (first, second) = (vec2(170, 20), vec2(180, 20))
-  var migration = Migration(1)
-  migration.push(first)
-  while radius_at(migration, first) > 100 { migration.tick() }
-  migration.push(second)
-  expect radius_at(migration, second) == 3200
-}
-
-// Opens or widens a hole somewhere near a pod, and returns its place if it's a new one.
-fn push_at_random(edit migration: Migration, edit rng: Rng) -> Point? {
-  pod = try migration.pods.get(rng.below(most_pods))
-  (across, down) = rng.float32_pair()
-  migration.push(meters.of(pod.home()) + vec2(across * 120, down * 80 - 40))
-  if migration.take_events() is [:cracked(at)] { at } else { none }
 }
 
 // The ticks in which a pod came into the sound, and last settled at a hole.
@@ -183,29 +167,6 @@ test "scouts are sent only to holes that the player opened lately, while their p
 
 // ## The season
 
-// The season as it is when the page opens.
-fn opening(seed: Int) -> Migration {
-  var migration = Migration(seed, mode: :season)
-  run(edit migration, season.head_start)
-  migration
-}
-
-fn ticks_left(migration: Migration) -> Int { migration.season?.ticks_left else panic("no season") }
-
-// Opens a hole ahead of each waiting pod that has none in its reach.
-fn aim(edit migration: Migration) {
-  for pod in copy migration.pods {
-    (home, range) = (pod.home(), pod.range())
-    has_hole = migration.sound.holes.any((at, hole) => {
-      hole.radius > 1500 and at.x > home.x + 1500 and home.distance_to(at) <= range
-    })
-
-    if pod.plan == :searching and not has_hole {
-      migration.push(meters.in_channel(meters.of(home) + vec2(F32(range) / 100 - 1, 0)))
-    }
-  }
-}
-
 // Each pod that comes in a whole season: its name, its number of whales and its calf's range.
 fn arrivals(seed: Int, is_aimed: Bool) -> List<(Text, Int, Int)> {
   var migration = opening(seed), seen = Map<Int, (Text, Int, Int)>()
@@ -238,9 +199,9 @@ test "a season opens with nine minutes left, and just as the endless migration d
   expect migration.sound == endless.sound
 }
 
-// The figures of seeds 7 and 1 are from before there were seasons. In seed 42, a pod's news is
-// forgotten while it crosses.
-test "the endless migration plays as it always has" {
+// Nearly any change to the pods or the tide shows here. In seed 42, a pod's news is forgotten while
+// it crosses.
+test "left alone for 20 minutes, three endless migrations come to just these tallies and pods" {
   set_time_limit(2m)
   (seed, tally, names) = each(
     (7, 54, "Aurora Ivory Hoarfrost Canary"),
@@ -251,20 +212,6 @@ test "the endless migration plays as it always has" {
   run(edit migration, season.head_start + 20 * minute)
   expect migration.whales_at_sea == tally and migration.season is none
   expect migration.pods.map(pod => pod.name).join(" ") == names
-}
-
-// A reading of the clock, in ticks.
-fn clock(minutes: Int, seconds: Int) -> Int { minutes * minute + seconds * chart.ticks_per_second }
-
-fn run_to(edit migration: Migration, reading: Int) {
-  run(edit migration, ticks_left(migration) - reading)
-}
-
-// Places on bare ice that are far from each other.
-fn bare_ice(migration: Migration) -> List<Vec2> {
-  List
-    .filled_by(27, k => vec2(30 + F32(k % 9) * 20, 20 + F32(k / 9) * 45))
-    .filter(at => migration.sound.holes.keys().all(hole => (meters.of(hole) - at).length() > 14))
 }
 
 test "full strength opens six holes before the deep cold, and three in it, each as wide" {
@@ -386,8 +333,6 @@ fn run_until(edit migration: Migration, is_done: fn(Migration) -> Bool) {
     expect ticks_left(migration) > 0
   }
 }
-
-fn result_of(migration: Migration) -> Outcome { migration.outcome() else panic("no result") }
 
 fn fates(migration: Migration) -> List<Fate> { result_of(migration).pods.map(pod => pod.fate) }
 
@@ -593,10 +538,6 @@ test "an empty sound doesn't end a season that has pods to come" {
 
 const center: Vec2 = vec2(120, 60)
 
-fn tap(edit migration: Migration, place: Vec2) -> ignorable Bool {
-  migration.push(place, is_first: true)
-}
-
 // An endless migration that has just these holes, and no pods.
 fn with_holes(holes: [(Vec2, Radius)]) -> Migration {
   var migration = Migration { sound: Sound(), rng: random.new(1) }
@@ -613,8 +554,6 @@ fn expect_open_holes(migration: Migration, holes: [(Vec2, Radius)]) {
   open = migration.sound.holes.map((at, hole) => (at, hole.radius)).filter(hole => hole.1 > 0)
   expect Set.of(open) == Set.of(holes.map(((place, radius)) => (meters.to_point(place), radius)))
 }
-
-fn spent(migration: Migration) -> Int { strength.full - migration.strength.left }
 
 test "a tap beside a hole draws it, at least as wide as a new hole and for the same cost" {
   (before, offset, after) = each<(Radius, Vec2, Radius)>(
@@ -933,11 +872,8 @@ test "pods stay whole and never stick, though the player keeps drawing the holes
     }
 
     migration.tick()
-    for pod in migration.pods {
-      edit ticks = busy_for.get_or_insert(pod.id, 0)
-      ticks = if pod.plan == :searching { 0 } else { ticks + 1 }
-      expect ticks < minute and is_together(pod, migration.sound)
-    }
+    expect_none_stuck(migration, edit busy_for)
+    for pod in migration.pods { expect is_together(pod, migration.sound) }
   }
 
   expect draws > 30

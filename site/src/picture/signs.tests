@@ -1,4 +1,5 @@
 import shading { vec2 }
+import ../life/helpers { bare_ice }
 import ./camera { Camera }
 
 test "a scout's two arcs show its spare air, and what it needs to get back" {
@@ -24,9 +25,7 @@ test "the hand's ring is amber when it can't open a hole, which is sooner in the
   (ticks, holes, is_amber) = each((2600, 4, false), (2700, 2, true))
   var migration = Migration(7, mode: :season)
   for _ in 0..ticks { migration.tick() }
-  bare = List
-    .filled_by(27, k => vec2(30 + F32(k % 9) * 20, 20 + F32(k / 9) * 45))
-    .filter(at => migration.sound.holes.keys().all(hole => (meters.of(hole) - at).length() > 14))
+  bare = bare_ice(migration)
   for at in bare[..holes] { migration.push(at) }
   while migration.strength.left > 6000 { expect migration.push(bare[0]) }
   expect migration.strength.left == 6000
