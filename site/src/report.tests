@@ -1,25 +1,25 @@
-import random
 import shading { vec2 }
 import ./life/outcome { PodFate }
-import ./life/pod { Family }
+import ./life/trial { Trial, east_by, home }
 import ./rules/hole
 
-const home = Point { x: 3000, y: 6000 }
-const family = Family { name: "Test", calf_name: "Tiny", efforts: [16, 16, 20, 40] }
+const efforts: List<whale.Effort> = [16, 16, 20, 40]
 
-// Everything that the card says in a minute, without repeats, when the pod hears a hole open.
-// Ice grows only while the pod is crossing.
+// Adds what the pod's card says now, unless it has said that before.
+fn listen(trial: Trial, edit said: List<Text>) {
+  text = status(trial.pod, trial.sound)
+  if not said.has(text) { said.push(text) }
+}
+
+// Everything that the card says in a minute, when the pod hears a hole open. Ice grows only while
+// the pod is crossing.
 fn statuses(distance: Int, growth: hole.Radius) -> List<Text> {
-  ahead = Point.nearest(home.x + distance, home.y)
-  var sound = Sound(), rng = random.new(1), events = List<Event>(), said = List<Text>()
-  for at in [home, ahead] { sound.open(at, 6000) }
-  var pod = Pod(1, family, home, edit sound)
-  pod.hear_ice(ahead)
+  var trial = Trial(east_by(distance), efforts: efforts), said = List<Text>()
   for _ in 0..600 {
-    pod.think(edit sound, edit rng, edit events)
-    chill = if pod.plan is :crossing(_) { growth } else { 0 }
-    sound.tick(_ => chill)
-    if not said.has(status(pod, sound)) { said.push(status(pod, sound)) }
+    trial.think()
+    chill = if trial.pod.plan is :crossing(_) { growth } else { 0 }
+    trial.sound.tick(_ => chill)
+    listen(trial, edit said)
   }
 
   said
@@ -43,11 +43,9 @@ test "a card says when the news is stale, and when it proves wrong" {
 }
 
 test "a card says when a hole has just been sighted" {
-  var sound = Sound()
-  for at in [home, Point { ..home, x: home.x + 1200 }] { sound.open(at, 6000) }
-  pod = Pod(1, family, home, edit sound)
-  sound.tick(_ => 0)
-  expect why_waiting(pod, sound) == "A hole has been sighted, 12\u{a0}m on."
+  var trial = Trial(east_by(1200), efforts: efforts)
+  trial.sound.tick(_ => 0)
+  expect why_waiting(trial.pod, trial.sound) == "A hole has been sighted, 12\u{a0}m on."
 }
 
 test "a card says when a hole is too far for the calf" {
@@ -55,11 +53,9 @@ test "a card says when a hole is too far for the calf" {
 }
 
 test "a card has the calf's range, and each whale's air" {
-  var sound = Sound()
-  sound.open(home, 2000)
-  pod = Pod(1, family, home, edit sound)
-  for _ in 0..50 { sound.tick(_ => 0) }
-  card = of_pod(pod, sound)
+  var trial = Trial.at_home(efforts: efforts, radius: 2000)
+  for _ in 0..50 { trial.sound.tick(_ => 0) }
+  card = of_pod(trial.pod, trial.sound)
   expect card.range == "Tiny can swim 49\u{a0}m"
   expect card.lungs.map(lungs => (lungs.percent, lungs.is_breathing, lungs.is_calf))
     == [(100, true, false), (100, true, false), (98, false, false), (98, false, true)]
@@ -138,13 +134,10 @@ test "nothing says that a pod turns back from the sea when its news is forgotten
 }
 
 test "a card says that its pod is wintering, and whether its scouts are home" {
-  var sound = Sound(), rng = random.new(1), events = List<Event>(), said = List<Text>()
-  sound.open(home, 6000)
-  var pod = Pod(1, family, home, edit sound)
+  var trial = Trial.at_home(efforts: efforts), said = List<Text>()
   for tick in 0..200 {
-    pod.think(edit sound, edit rng, edit events, is_winter: tick >= 50)
-    sound.tick(_ => 0)
-    if not said.has(status(pod, sound)) { said.push(status(pod, sound)) }
+    trial.run(1, is_winter: tick >= 50)
+    listen(trial, edit said)
   }
 
   expect said == [

@@ -1,31 +1,6 @@
 import shading { direction }
 import ./meters
-
-const home = Point { x: 3000, y: 6000 }
-
-// The calf can swim 83 strokes, which is 49.8 meters.
-const family = Family { name: "Test", calf_name: "Tiny", efforts: [16, 16, 20, 30, 40] }
-
-data Trial { sound: Sound, pod: Pod, rng: Rng, events: List<Event> = [] }
-
-fn east_by(distance: Int) -> Point { Point.nearest(home.x + distance, home.y) }
-
-// The pod has just heard a hole being opened.
-fn Trial.new(hole: Point, kind: hole.Kind = :gap) -> Trial {
-  var sound = Sound()
-  sound.open(home, 6000)
-  sound.open(hole, 6000, kind: kind)
-  var pod = Pod(1, family, home, edit sound)
-  pod.hear_ice(hole)
-  Trial { sound, pod, rng: random.new(1) }
-}
-
-fn Trial.run(edit self, ticks: Int, growth: hole.Radius = 0) {
-  for _ in 0..ticks {
-    @pod.think(edit @sound, edit @rng, edit @events)
-    @sound.tick(_ => growth)
-  }
-}
+import ./trial { Trial, east_by, home }
 
 test "a pod crosses to the hole that its scout found, with everyone" {
   var trial = Trial(east_by(4900))
@@ -106,11 +81,11 @@ test "on stale news of a hole that has frozen, the whole pod turns back" {
 // The calf can swim 45 meters. The pod has just set out, on news of this age that came from a
 // stranger, who is now 70 meters beyond the hole. The hole shuts once the news is `shut_at` old.
 fn crossing_trial(to: Point, age: Int, shut_at: Int? = none, kind: hole.Kind = :gap) -> Trial {
-  var sound = Sound()
-  for at in [home, beyond(to)] { sound.open(at, 6000) }
+  var trial = Trial.at_home(efforts: [16, 16, 20, 30, 44])
+  edit sound = trial.sound
+  sound.open(beyond(to), 6000)
   sound.open(to, 6000, kind: kind)
-  var pod = Pod(1, Family { ..family, efforts: [16, 16, 20, 30, 44] }, home, edit sound)
-  expect pod.range() == 4500 and sound.add_whale(stranger, 2, 16, beyond(to))
+  expect trial.pod.range() == 4500 and sound.add_whale(stranger, 2, 16, beyond(to))
   sound.steer(stranger, to)
   while sound.news_of(to) is none { sound.tick(_ => 0) }
   sound.recall(stranger)
@@ -119,8 +94,7 @@ fn crossing_trial(to: Point, age: Int, shut_at: Int? = none, kind: hole.Kind = :
     sound.tick(at => if at == to and is_shut { hole.widest } else { 0 })
   }
 
-  (pod.ticks, pod.gathered_for) = (2 * nursing_ticks, last_breath_ticks)
-  var trial = Trial { sound, pod, rng: random.new(1) }
+  (trial.pod.ticks, trial.pod.gathered_for) = (2 * nursing_ticks, last_breath_ticks)
   trial.run(1)
   expect trial.pod.plan == :crossing(to)
   trial
@@ -178,7 +152,7 @@ test "a pod that has set out turns back only for ice that a whale has seen, or f
     sees_ice = line.places_at(trial.sound.holes, chance.goal()) == 0
       and trial.sound.whales.any(whale => whale.position().distance_to(chance.goal()) <= 1400)
     has_way_back = trial.pod.weakest(trial.sound).refuge() == home
-    trial.pod.think(edit trial.sound, edit trial.rng, edit trial.events)
+    trial.think()
     if sees_ice and has_way_back { expect trial.pod.plan == :retreating }
     if trial.pod.plan == :retreating { expect sees_ice or has_cause }
   }
@@ -196,10 +170,7 @@ test "a pod shares a hole with eight others, but not with nine" {
 
 // The pod has been searching for a while, with no hole but its own.
 fn searching_trial(ticks: Int) -> Trial {
-  var sound = Sound()
-  sound.open(home, 6000)
-  pod = Pod(1, family, home, edit sound)
-  var trial = Trial { sound, pod, rng: random.new(1) }
+  var trial = Trial.at_home()
   trial.run(ticks)
   trial
 }
