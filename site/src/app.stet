@@ -11,6 +11,7 @@ import ./controls
 import ./draw { draw }
 import ./focus
 import ./input
+import ./life/events { Event }
 import ./life/migration { Mode }
 import ./report { Report }
 import ./result { Result }
@@ -61,15 +62,21 @@ task play {
     input.apply(edit world, seconds)
     world.run(seconds * controls.pace)
     draw(world, canvas)
-    tell(edit world)
+    show_report(report.of(world.migration))
+    announce(world.take_events())
   }
 }
 
-fn start_over() {
-  @restarts += 1
-  @latest.outcome = none
-  controls.reset_pace()
-  input.reset()
+fn show_report(take next: Report) {
+  if next.outcome is not none and @latest.outcome is none { make_way_for_result() }
+  @latest = next
+}
+
+// The result takes the pointer and the keys, so the picture may never hear them let go. It takes
+// the place of notices too, which would lie over it.
+fn make_way_for_result() {
+  input.forget_presses()
+  clear_notices()
 }
 
 // Only its own button takes a toast away early.
@@ -79,27 +86,27 @@ action clear_notices() {
   for dismiss in document.query_selector_all(".toast button") { await dismiss.click() }
 }
 
+// Sounds go on once there's a result, but notices don't.
+fn announce(events: [Event]) {
+  for event in events {
+    voice.play(event)
+    if @latest.outcome is none and report.notice(event) is some(text) { toasts.show(text) }
+  }
+}
+
+fn start_over() {
+  @restarts += 1
+  @latest.outcome = none
+  controls.reset_pace()
+  input.forget_presses()
+  input.reset_camera()
+}
+
 fn start_new_season() {
   last = copy @seed
   while @seed == last { @seed = random_seed() }
   address.update_seed(@seed)
   start_over()
-}
-
-fn tell(edit world: World) {
-  // The result takes the pointer and the keys, so the picture may never hear them let go. It takes
-  // the place of notices too, which would lie over it.
-  is_over = world.migration.outcome() is not none
-  if is_over and @latest.outcome is none {
-    input.drop_presses()
-    clear_notices()
-  }
-
-  @latest = report.of(world.migration)
-  for event in world.take_events() {
-    voice.play(event)
-    if not is_over and report.notice(event) is some(text) { toasts.show(text) }
-  }
 }
 
 table goal(mode: Mode) -> Str {
@@ -161,11 +168,11 @@ view Picture() {
     on.pointermove={input.move(event)}
     on.pointerup={input.lift(event)}
     on.pointercancel={input.cancel(event)}
-    on.pointerleave={input.leave()}
+    on.pointerleave={input.withdraw_hand()}
     on.focus={focus.enter_picture()}
     on.blur={
       focus.leave_picture()
-      input.leave()
+      input.withdraw_hand()
     }
     on.wheel={input.turn_wheel(event)}
     on.contextmenu={event.prevent_default()}

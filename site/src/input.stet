@@ -60,31 +60,31 @@ pub fn move(event: PointerEvent) {
 
 pub fn lift(event: PointerEvent) {
   @pointers.lift(event)
-  if @pointers.count() == 0 { let_go() }
+  if @pointers.count() == 0 { complete_press() }
   if event.touch { @pointer = none }
-}
-
-fn let_go() {
-  if @grip.is_tap() and @pointer is some(uv) { @taps.push(uv) }
-  @grip = :loose
 }
 
 pub fn cancel(event: PointerEvent) {
   @pointers.cancel(event)
-  leave()
+  withdraw_hand()
 }
 
-pub fn leave() { (@pointer, @grip) = (none, :loose) }
+// The player lets go. A press that was too short to have pushed yet counts as a tap.
+fn complete_press() {
+  if @grip.is_tap() and @pointer is some(uv) { @taps.push(uv) }
+  @grip = :loose
+}
 
-pub fn drop_presses() {
+// The hand leaves the picture. A press that's under way ends, and doesn't count as a tap.
+pub fn withdraw_hand() { (@pointer, @grip) = (none, :loose) }
+
+// The hand leaves, and any fingers that are down or taps that wait for a frame are forgotten.
+pub fn forget_presses() {
+  withdraw_hand()
   (@pointers, @taps) = (gestures.Pointers.new(), [])
-  leave()
 }
 
-pub fn reset() {
-  drop_presses()
-  (@drags, @watching) = ([], :everything)
-}
+pub fn reset_camera() { (@drags, @watching) = ([], :everything) }
 
 pub fn turn_wheel(event: PointerEvent) {
   event.prevent_default()
@@ -110,7 +110,7 @@ pub fn key_down(event: KeyEvent) {
 }
 
 pub fn key_up(event: KeyEvent) {
-  if event.key == "Enter" { let_go() }
+  if event.key == "Enter" { complete_press() }
 }
 
 pub fn apply(edit world: World, seconds: F32) {
