@@ -111,7 +111,7 @@ fn Pane.whole_view(self) -> Camera2d {
 // The place has to be in the window.
 pub fn Pane.pixel_of(self, place: Vec2) -> Vec2 {
   view = @whole_view()
-  pixel = (place - view.top_left) * (F32(@width) / view.size.x)
+  pixel = (place - view.top_left) * F32(@width) / view.size.x
   expect 0 <= pixel.x < F32(@width) and 0 <= pixel.y < F32(@height)
   pixel
 }
