@@ -6,7 +6,7 @@
 //
 // A `place` is in meters in the sound, and a `pixel` is in the window.
 import shading { Camera2d, Vec2, vec2 }
-import test_tabs { BrowserTab, TestColor, becomes_true, css, open_blank_tab, wait }
+import test_tabs { BoundingBox, BrowserTab, TestColor, becomes_true, css, open_blank_tab, wait }
 import ./life/migration { Mode }
 import ./picture/camera { Camera }
 import ./world { World }
@@ -185,6 +185,28 @@ pub fn Game.color_of_place(self, place: Vec2) -> TestColor { @color_at(@pane.pix
 
 pub fn is_pool(color: TestColor) -> Bool {
   color.g > 115 and color.g > color.r + 30 and color.g > color.b - 45
+}
+
+pub fn Game.clock(self) -> Text { @tab.texts(css(".clock")).join("") }
+
+pub fn Game.tally(self) -> Text { @tab.texts(css(".tally strong")).join("") }
+
+pub fn Game.notices(self) -> Text { @tab.texts(css(".toast")).join("\n") }
+
+// It's a percentage, from the bar that shows once a finger has touched the ice.
+pub fn Game.strength(self) -> Int {
+  @tab.attribute(css(".strength"), "aria-valuenow")?.to_int() else panic("no strength")
+}
+
+pub fn Game.window(self) -> BoundingBox {
+  BoundingBox { x: 0.0, y: 0.0, width: F64(@pane.width), height: F64(@pane.height) }
+}
+
+pub fn is_inside(box: BoundingBox, outer: BoundingBox) -> Bool {
+  outer.x <= box.x
+    and box.x + box.width <= outer.x + outer.width
+    and outer.y <= box.y
+    and box.y + box.height <= outer.y + outer.height
 }
 
 // A tab reads a no-break space as a plain one.
