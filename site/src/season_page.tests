@@ -1,14 +1,16 @@
 // A season as the page shows it. Little is drawn here, which lets whole seasons pass quickly.
-import random
 import shading { Vec2, vec2 }
-import test_tabs { BoundingBox, becomes_true, css, role, wait }
+import test_tabs { becomes_true, css, wait }
 import ./life/helpers { aim_for }
 import ./life/meters
 import ./life/migration { Migration }
-import ./page_helpers { Device, Game, Pane, as_read, is_inside, is_pool }
+import ./page_helpers { Game, Pane, as_read }
 import ./report
+import ./small_windows { expect_result_fits }
 
 with test_tabs
+
+// ## The clock
 
 test "the clock keeps the world's time" {
   set_time_limit(30m)
@@ -72,101 +74,6 @@ test "the endless migration has no clock, and seed 7 gets 54 out in 20 minutes" 
     and game.tab.count(css("dialog")) == 0
 }
 
-// ## Notices over the ice
-
-// Seed 7 at 4:58, in a window of 1280 by 720. Two notices lie ahead of the Hoarfrost pod.
-fn open_with_notices() -> Game {
-  var game = Game.for_words("/?seed=7")
-  game.tab.press("f")
-  game.skip(1m)
-  game.tab.press("f")
-  game.resize(1280, 720)
-  wait(2s)
-  expect game.clock() == "4:58" and game.tab.count(css(".toast")) == 2
-  game
-}
-
-test "a mouse or a finger on a notice opens a hole beneath it, and the notice still goes" {
-  set_time_limit(30m)
-  (device, pixel) = (each(Device.mouse, Device.finger), vec2(1010, 170))
-  game = open_with_notices()
-  spot = BoundingBox { x: F64(pixel.x), y: F64(pixel.y), width: 1.0, height: 1.0 }
-  expect game.tab.bounding_boxes(css(".toast")).any(notice => is_inside(spot, notice))
-  game.redraw()
-  expect not is_pool(game.color_at(pixel))
-  game.tap(device, pixel)
-  wait(1250ms)
-  game.redraw()
-  expect is_pool(game.color_at(pixel))
-  wait(5750ms)
-  expect game.clock() == "4:50" and game.notices() == ""
-}
-
-fn middle_of(box: BoundingBox) -> Vec2 {
-  vec2(F32(box.x + box.width / 2.0), F32(box.y + box.height / 2.0))
-}
-
-// The points are too close for a tooltip to fit between them. A move fails if one is covered.
-test "nothing but a button comes between the pointer and the ice" {
-  set_time_limit(60m)
-  var game = open_with_notices()
-  game.tab.tap(css("canvas"))
-  game.tab.press("tab")
-  wait(500ms)
-  for (width, height) in [(1280, 720), (390, 780), (844, 340)] {
-    game.resize(width, height)
-    expect game.tab.count(css(".toast, .strength")) == 3 and game.tab.count(role(:tooltip)) == 1
-    buttons = game.tab.bounding_boxes(css("button"))
-    for y in 5..height by 20 {
-      for x in 5..width by 60 {
-        spot = BoundingBox { x: F64(x - 1), y: F64(y - 1), width: 2.0, height: 2.0 }
-        if not buttons.any(button => button.overlaps(spot)) {
-          game.move(:mouse, vec2(F32(x), F32(y)))
-        }
-      }
-    }
-  }
-}
-
-test "only a Dismiss button keeps notices up, and a press on it just takes its own away" {
-  set_time_limit(30m)
-  device = each(Device.mouse, Device.finger)
-  game = open_with_notices()
-
-  // A finger on the sea brings up the strength. The buttons are over the sea too, till it's zoomed.
-  game.tap(:finger, vec2(1200, 400))
-  wait(250ms)
-  for _ in 0..3 { game.tab.press("+") }
-  button = css(".toast:last-of-type button")
-  game.tab.focus(button)
-  wait(6s)
-  game.tab.hover(button)
-  game.tab.focus(css("canvas"))
-  wait(6s)
-  expect game.tab.count(css(".toast")) == 2
-
-  pixel = middle_of(game.tab.bounding_box(button))
-  if device == :finger {
-    game.move(:mouse, vec2(100, 300))
-    game.tab.tap(button)
-  } else {
-    game.tab.click(button)
-  }
-
-  expect game.tab.count(css(".toast")) == 1 and game.notices().starts_with("All 8 of the Ivory pod")
-  wait(250ms)
-  expect game.strength() == 100
-  wait(4500ms)
-  game.redraw()
-  expect game.notices() == "" and not is_pool(game.color_at(pixel))
-
-  // A press on the ice there would have shown.
-  game.tap(device, pixel)
-  wait(4750ms)
-  game.redraw()
-  expect is_pool(game.color_at(pixel))
-}
-
 // ## The result
 
 fn hurry_to_last_second(game: Game) {
@@ -202,7 +109,7 @@ test "the result lists the pods, and a mouse, a finger or the keys close it and 
   expect result_lines(game) == left_alone and game.clock() == "0:00" and game.tally() == "15 of 46"
   expect game.tab.texts(css(".pod .doing")) == List.filled(3, "Wintering at this hole.")
 
-  for (width, height) in small_windows { expect_result_fits(edit game, width, height) }
+  expect_result_fits(edit game)
   game.resize(768, 576)
   game.tab.press("escape")
   game.skip(10s)
@@ -277,7 +184,7 @@ test "a won season shows its time to spare, and trying again starts it afresh" {
   spare = outcome.ticks_left.ceil_div(10)
   reading = "{spare / 60}:{(spare % 60).zero_pad(2)}"
   expect outcome.is_won() and spare > 0 and game.clock() == reading and game.tally() == "46 of 46"
-  for (width, height) in small_windows { expect_result_fits(edit game, width, height) }
+  expect_result_fits(edit game)
   expect result_lines(game)
     == ["46 of 46 whales reached open water", "Every pod is out, with {reading} to spare."]
       + left_alone[1..].map(line => "{line.cut(':').0}: reached open water")
@@ -335,133 +242,4 @@ test "a press that's under way chooses nothing, and a fresh one starts the same 
   expect address.starts_with("/?seed=") and address != "/?seed=7"
   game.tab.close()
   expect fresh == first_seconds(Game.for_words(address))
-}
-
-// ## Small windows
-
-const small_windows = [(390, 780), (844, 340)]
-
-// All that's in the masthead is in the window, and none of it lies over the rest.
-fn expect_masthead_fits(game: Game) {
-  parts = game.tab.bounding_boxes(css("h1, hgroup p, .season > button, .clock, .tally, .toolbar"))
-  expect game.tab.is_visible(css(".clock"))
-    and game.tab.is_visible(css(".tally"))
-    and parts.size >= 5
-  for k, part in parts {
-    expect is_inside(part, game.window()) and not parts[..k].any(other => other.overlaps(part))
-  }
-}
-
-// It needs no scrolling.
-fn expect_result_fits(edit game: Game, width: Int, height: Int) {
-  game.resize(width, height)
-  expect_masthead_fits(game)
-  result = game.tab.bounding_box(css(".result"))
-  parts = game.tab.bounding_boxes(css(".result :is(h2, p, li, button)"))
-  expect is_inside(result, game.window())
-  expect parts.size >= 11 and parts.all(part => is_inside(part, result))
-}
-
-test "in a small window, each card shows its calf's range, in no more room than before" {
-  set_time_limit(30m)
-  var game = Game.for_words("/?seed=7&endless")
-  game.skip(500ms)
-  game.tab.press("f")
-
-  // These were measured a minute apart, when a phone's cards left out the range.
-  for heights in [[184.1, 104.5], [167.0, 137.7], [149.8, 120.5]] {
-    for k, (width, height) in small_windows {
-      game.resize(width, height)
-      expect game.tab.bounding_box(css(".cards")).height <= heights[k]
-      cards = game.tab.bounding_boxes(css(".pod"))
-      ranges = game.tab.bounding_boxes(css(".pod small"))
-      expect cards.size >= 3 and game.tab.texts(css(".pod small")).size == cards.size
-      for place, range in ranges { expect range.width > 80.0 and is_inside(range, cards[place]) }
-    }
-
-    game.resize(768, 576)
-    game.skip(15s)
-  }
-}
-
-test "in a small window, the clock and the tally are in view, in no more room than before" {
-  set_time_limit(30m)
-  has_touch_screen = each(false, true)
-  var game = Game.for_words("/?seed=7", has_touch_screen: has_touch_screen)
-  for k, (width, height) in small_windows {
-    game.resize(width, height)
-    expect_masthead_fits(game)
-
-    // These were measured before there was a clock.
-    before = [if has_touch_screen { 198.6 } else { 157.5 }, 129.1]
-    expect game.tab.bounding_box(css(".masthead")).height <= before[k]
-  }
-
-  game.resize(320, 600)
-  expect_masthead_fits(game)
-}
-
-// ## Strength on a touch screen
-
-fn is_amber(game: Game) -> Bool { game.tab.is_visible(css(".strength.weak")) }
-
-// The bar is as full as it says, and lies clear of all else that's to be read.
-fn expect_strength_in_view(game: Game) {
-  meter = game.tab.bounding_box(css(".strength"))
-  expect is_inside(meter, game.window())
-  others = game.tab.bounding_boxes(css("h1, hgroup p, .clock, .tally, .toolbar, .pod, .toast"))
-  expect not others.any(other => other.overlaps(meter))
-  [bar, fill] = game.tab.bounding_boxes(css(".strength .bar, .strength .fill")) else panic("no bar")
-  expect bar.width > 60.0 and (fill.width / bar.width * 100.0 - F64(game.strength())).abs() < 1.0
-}
-
-test "after six taps, strength is in view and amber with no finger down, and then it returns" {
-  set_time_limit(30m)
-  (width, height, first_tap, gap) =
-    each<(Int, Int, Vec2, F32)>((390, 780, vec2(40, 320), 50), (844, 340, vec2(90, 60), 80))
-  var game = Game.for_words("/?seed=7", has_touch_screen: true)
-  game.resize(width, height)
-  wait(250ms)
-  for k in 0..6 {
-    game.tap(:finger, first_tap + vec2(F32(k) * gap, 0))
-    wait(250ms)
-  }
-
-  expect_strength_in_view(game)
-  expect 4 <= game.strength() <= 9 and is_amber(game)
-  before = game.strength()
-  wait(10s)
-  expect_strength_in_view(game)
-  expect 27 <= game.strength() - before <= 28 and not is_amber(game)
-}
-
-test "once a finger has touched the ice, strength shows, and is amber just when a tap opens nothing" {
-  set_time_limit(30m)
-  var game = open_with_notices()
-  game.tab.tap("See the whole sound")
-  game.tap(:mouse, vec2(1200, 400))
-  wait(250ms)
-  expect not game.tab.is_visible(css(".strength"))
-
-  // That's the sea, where a press costs nothing.
-  game.tap(:finger, vec2(1200, 400))
-  wait(250ms)
-  for (width, height) in [(390, 780), (844, 340), (1280, 720)] {
-    game.resize(width, height)
-    expect_strength_in_view(game)
-  }
-
-  // These are on bare ice, 15 meters apart.
-  var rng = random.new(1), refused = 0
-  for k in 0..15 {
-    wait(250ms * rng.below(16))
-    (before, was_amber) = (game.strength(), is_amber(game))
-    device: Device = if rng.chance(0.7) { :finger } else { :mouse }
-    game.tap(device, vec2(230, 300) + vec2(F32(k % 5), F32(k / 5)) * 76)
-    wait(250ms)
-    expect (game.strength() >= before) == was_amber
-    refused += Int(was_amber)
-  }
-
-  expect 3 <= refused <= 12
 }
