@@ -35,7 +35,7 @@ pub fn of(migration: Migration) -> Report {
   Report {
     tally: "{migration.whales_at_sea} of {season.whales()}",
     clock: clock(season.ticks_left),
-    outcome: season.outcome,
+    outcome: migration.outcome(),
     pods,
     strength,
   }
