@@ -1,4 +1,4 @@
-// How every test of the page opens it, passes time, presses the ice and reads what shows.
+// How a test opens the page with a GPU, passes time, presses the ice and reads what shows.
 //
 // The GPU here is software, and a frame takes time for each of its pixels even when it isn't drawn.
 // So nothing is drawn until `redraw`, and `skip` shrinks the window. A plain `wait` leaves the

@@ -10,6 +10,27 @@ import ./small_windows { expect_result_fits }
 
 with test_tabs
 
+test "the README's example plays as it says" {
+  set_time_limit(30m)
+  game = Game.for_words("/?seed=3")
+  game.tab.press("p")
+  expect aurora_says(game) == "The next hole is 52 m on: too far for Pip."
+
+  // The pod is at (106, 85), and Pip can swim 42 meters.
+  game.tap(:mouse, game.pane.pixel_of(vec2(146, 85)))
+  game.tab.press("p")
+  game.skip(12s)
+  expect aurora_says(game) == "Gathering for a crossing of 40 m."
+  game.skip(10s)
+  expect aurora_says(game) == "Resting while Pip nurses."
+}
+
+// The Aurora pod is the farthest east.
+fn aurora_says(game: Game) -> Text {
+  expect game.tab.texts(css(".pod strong"))[2] == "Aurora pod"
+  game.tab.texts(css(".pod .doing"))[2]
+}
+
 // ## The clock
 
 test "the clock keeps the world's time" {
